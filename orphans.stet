@@ -1,0 +1,3 @@
+// Keeps track of which nodes a set of roots still reaches, as references come and go.
+
+pub module
