@@ -24,6 +24,18 @@ pub fn Graph.targets(self, node: Id) -> read Set<Id> {
 
 pub fn Graph.has(self, edge: Edge) -> Bool { @targets(edge.source).has(edge.target) }
 
+pub fn Graph.is_isolated(self, node: Id) -> Bool {
+  @sources(node).is_empty() and @targets(node).is_empty()
+}
+
+// The edges into and out of a node. One from the node to itself is listed twice.
+pub fn Graph.edges_at(self, node: Id) -> List<Edge> {
+  var edges = List<Edge>()
+  for source in @sources(node) { edges.push(Edge { source, target: node }) }
+  for target in @targets(node) { edges.push(Edge { source: node, target }) }
+  edges
+}
+
 // Returns false if the edge was already there.
 pub fn Graph.add(edit self, edge: Edge) -> Bool {
   @nodes.grow_to(max(edge.source, edge.target) + 1, Neighbors {})
