@@ -1,0 +1,35 @@
+// A graph, and a forest that follows it. Node 0 is the anchor.
+type Tracked { graph: Graph = Graph.new(), forest: Forest = Forest.new() }
+
+fn edges_of(pairs: [(Id, Id)]) -> List<Edge> {
+  pairs.map(((source, target)) => Edge { source, target })
+}
+
+fn Tracked.add(edit self, pairs: [(Id, Id)]) {
+  added = edges_of(pairs)
+  for edge in added { _ = @graph.add(edge) }
+  @forest.commit(@forest.plan(@graph, added))
+}
+
+fn Tracked.live_nodes(self) -> List<Id> {
+  var live = List<Id>()
+  for node in 1..@forest.supports.size {
+    if @forest.is_live(node) { live.push(node) }
+  }
+
+  live
+}
+
+test "one edge revives all that it leads to" {
+  var tracked = Tracked {}
+  tracked.add([(1, 2), (2, 3), (3, 1), (4, 1)])
+  expect tracked.live_nodes() == []
+  tracked.add([(anchor, 2)])
+  expect tracked.live_nodes() == [1, 2, 3]
+}
+
+test "the edges of a path can come in any order" {
+  var tracked = Tracked {}
+  tracked.add([(2, 3), (1, 2), (anchor, 1), (3, 4)])
+  expect tracked.live_nodes() == [1, 2, 3, 4]
+}
