@@ -21,10 +21,14 @@ pub fn Forest.is_live(self, node: Id) -> Bool { @support(node) is not none }
 // The supports that have to change for a forest to fit its graph again.
 pub type Plan { supports: Map<Id, Support?> }
 
-// Works out the effect of edges that were just added to the graph.
-pub fn Forest.plan(self, graph: Graph, added: [Edge]) -> Plan {
+// Works out the effect of edges that were just added to the graph, or removed from it.
+pub fn Forest.plan(self, graph: Graph, added: [Edge], removed: [Edge]) -> Plan {
   var repair = Repair { forest: self, graph }
+
+  // Additions go first, so that a node that loses its parent can move to one that has just arrived.
   repair.spread(added)
+  dropped = repair.drop_unsupported(removed)
+  repair.spread(repair.ways_back(dropped))
   Plan { supports: take repair.changed }
 }
 
@@ -65,4 +69,55 @@ fn Repair.revive_along(edit self, edge: Edge) -> Bool {
   above = @support(edge.source) else return false
   @changed[edge.target] = Support { parent: edge.source, rank: above.rank + 1 }
   true
+}
+
+// Finds a new parent for each node that has lost its own. A node that finds none is marked as dead,
+// and its children then have to look too. Returns those nodes, some of which may still be
+// reachable.
+fn Repair.drop_unsupported(edit self, removed: [Edge]) -> List<Id> {
+  var suspects = removed.map(edge => edge.target), next = 0, dropped = List<Id>()
+  while next < suspects.size {
+    node = suspects[next]
+    next += 1
+    support = @support(node) else continue
+    if @can_lean_on(support.parent, node) or @adopt(node, support) { continue }
+    @changed[node] = none
+    dropped.push(node)
+    for target in @graph.targets(node) {
+      if @support(target)?.parent == node { suspects.push(target) }
+    }
+  }
+
+  dropped
+}
+
+// Whether the source is live, and has an edge to the node.
+fn Repair.can_lean_on(self, source: Id, node: Id) -> Bool {
+  @support(source) is not none and @graph.has(Edge { source, target: node })
+}
+
+// Moves a node to a live parent of a lower rank, which can't be one of its own descendants. Returns
+// false if it has no such source.
+fn Repair.adopt(edit self, node: Id, lost: Support) -> Bool {
+  for source in @graph.sources(node) {
+    if @support(source) is some(above) and above.rank < lost.rank {
+      @changed[node] = Support { parent: source, rank: lost.rank }
+      return true
+    }
+  }
+
+  false
+}
+
+// An edge from a live node, for each of these nodes that has one.
+fn Repair.ways_back(self, dropped: [Id]) -> List<Edge> {
+  dropped.filter_map(node => Edge { source: try @live_source(node), target: node })
+}
+
+fn Repair.live_source(self, node: Id) -> Id? {
+  for source in @graph.sources(node) {
+    if @support(source) is not none { return source }
+  }
+
+  none
 }

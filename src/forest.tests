@@ -8,7 +8,13 @@ fn edges_of(pairs: [(Id, Id)]) -> List<Edge> {
 fn Tracked.add(edit self, pairs: [(Id, Id)]) {
   added = edges_of(pairs)
   for edge in added { _ = @graph.add(edge) }
-  @forest.commit(@forest.plan(@graph, added))
+  @forest.commit(@forest.plan(@graph, added, []))
+}
+
+fn Tracked.remove(edit self, pairs: [(Id, Id)]) {
+  removed = edges_of(pairs)
+  for edge in removed { _ = @graph.remove(edge) }
+  @forest.commit(@forest.plan(@graph, [], removed))
 }
 
 fn Tracked.live_nodes(self) -> List<Id> {
@@ -32,4 +38,27 @@ test "the edges of a path can come in any order" {
   var tracked = Tracked {}
   tracked.add([(2, 3), (1, 2), (anchor, 1), (3, 4)])
   expect tracked.live_nodes() == [1, 2, 3, 4]
+}
+
+test "a loop can't hold itself up" {
+  var tracked = Tracked {}
+  tracked.add([(anchor, 1), (1, 2), (2, 3), (3, 2), (3, 3)])
+  tracked.remove([(1, 2)])
+  expect tracked.live_nodes() == [1]
+}
+
+test "a node that loses its parent moves to another" {
+  var tracked = Tracked {}
+  tracked.add([(anchor, 1), (anchor, 2), (1, 3), (2, 3), (3, 4)])
+  tracked.remove([(anchor, 1)])
+  expect tracked.live_nodes() == [2, 3, 4]
+  expect tracked.forest.support(3)?.parent == 2
+}
+
+test "a loop is saved by an edge into its far side" {
+  var tracked = Tracked {}
+  tracked.add([(anchor, 1), (1, 2), (2, 3), (3, 1)])
+  tracked.add([(anchor, 4), (4, 5), (5, 6), (6, 7), (7, 3)])
+  tracked.remove([(anchor, 1)])
+  expect tracked.live_nodes() == [1, 2, 3, 4, 5, 6, 7]
 }
