@@ -1,3 +1,61 @@
 // Keeps track of which nodes a set of roots still reaches, as references come and go.
+//
+// A node is any key of yours, such as an Int, a Text or a variant. It's live exactly when it's a
+// root or a path of edges leads to it from one, so a loop can't keep itself alive. Nodes don't have
+// to be declared, and one that the tracker has never heard of isn't live.
 
 pub module
+
+import ./src/forest { Forest, Plan }
+import ./src/references { References }
+
+// One of `:add_root(node)`, `:add_edge(source, target)` and `:remove(removal)`.
+pub type Change<K> = references.Change<K>
+
+// One of `:root(node)`, `:edge(source, target)` and `:node(node)`. The last removes every edge into
+// or out of the node, and stops it from being a root.
+pub type Removal<K> = references.Removal<K>
+
+// What a batch did. `stranded` has the nodes that were live before it and aren't now. `revived` has
+// those that are live now and weren't before, including any that are new.
+pub data Report<K: Key + Copy + Owned> { stranded: Set<K> = Set(), revived: Set<K> = Set() }
+
+pub type Tracker<K: Key + Copy + Owned> { references: References<K>, forest: Forest }
+
+pub fn Tracker.new() -> Tracker<K> {
+  Tracker { references: References.new(), forest: Forest.new() }
+}
+
+pub fn Tracker.is_root(self, node: read K) -> Bool { @references.is_root(node) }
+
+pub fn Tracker.has_edge(self, source: read K, target: read K) -> Bool {
+  @references.has_edge(source, target)
+}
+
+// Whether some root reaches the node. It takes constant time.
+pub fn Tracker.is_live(self, node: read K) -> Bool {
+  @references.numbering.id(node) is some(id) and @forest.is_live(id)
+}
+
+// Makes the changes in order, and reports how the end differs from the start. Roots and edges are
+// sets, so adding one that's there, or removing one that isn't, does nothing.
+pub fn Tracker.apply(edit self, changes: [Change<K>]) -> Report<K> {
+  edits = @references.apply(changes)
+  plan = @forest.plan(@references.graph, edits.added, edits.removed)
+  report = report_of(plan, @forest, @references)
+  @forest.commit(plan)
+  @references.forget_isolated(edits.removed)
+  report
+}
+
+fn report_of<K: Key + Copy + Owned>(plan: Plan, before: Forest, known: References<K>) -> Report<K> {
+  var report = Report<K> {}
+  for id, support in plan.supports {
+    is_live = support is not none
+    if is_live == before.is_live(id) { continue }
+    node = known.numbering.key(id) else panic("a node that is or was live has a key")
+    if is_live { report.revived.add(node) } else { report.stranded.add(node) }
+  }
+
+  report
+}

@@ -7,7 +7,7 @@ import ./graph { Edge, Graph, Id }
 import ./numbering { anchor }
 
 type Rank = Int where it >= 0
-type Support { parent: Id, rank: Rank }
+pub type Support { parent: Id, rank: Rank }
 
 // A node is live if it has a Support. The anchor always does, and is its own parent.
 pub type Forest { supports: List<Support?> }
@@ -19,7 +19,7 @@ fn Forest.support(self, node: Id) -> Support? { try @supports.get(node) }
 pub fn Forest.is_live(self, node: Id) -> Bool { @support(node) is not none }
 
 // The supports that have to change for a forest to fit its graph again.
-pub type Plan { supports: Map<Id, Support?> }
+pub type Plan { pub readonly supports: Map<Id, Support?> }
 
 // Works out the effect of edges that were just added to the graph, or removed from it.
 pub fn Forest.plan(self, graph: Graph, added: [Edge], removed: [Edge]) -> Plan {

@@ -1,0 +1,58 @@
+fn tracker_with(roots: [Str], edges: [(Str, Str)]) -> Tracker<Text> {
+  var changes = List<Change<Text>>(), tracker = Tracker<Text>.new()
+  for root in roots { changes.push(:add_root(root)) }
+  for (source, target) in edges { changes.push(:add_edge(source, target)) }
+  _ = tracker.apply(changes)
+  tracker
+}
+
+fn nodes(names: [Text]) -> Set<Text> { Set.of(names) }
+
+test "a loop is stranded as a whole, and revived as a whole" {
+  var tracker = tracker_with(["home"], [("home", "a"), ("a", "b"), ("b", "a")])
+  expect tracker.apply([:remove(:edge("home", "a"))]) == Report { stranded: nodes(["a", "b"]) }
+  expect tracker.is_live("home") and not tracker.is_live(each("a", "b", "unknown"))
+  expect tracker.apply([:add_edge("home", "b")]) == Report { revived: nodes(["a", "b"]) }
+}
+
+test "a node is stranded only when its last root lets go" {
+  var tracker = tracker_with(["ann", "bo"], [("ann", "logo"), ("bo", "logo")])
+  expect tracker.apply([:remove(:root("ann"))]) == Report { stranded: nodes(["ann"]) }
+  expect tracker.apply([:remove(:root("bo"))]) == Report { stranded: nodes(["bo", "logo"]) }
+}
+
+test "losing and regaining support within a batch isn't reported" {
+  var tracker = tracker_with(["home", "trash"], [("home", "a"), ("a", "b")])
+  expect tracker.apply([:remove(:edge("home", "a")), :add_edge("home", "a")]) == Report {}
+  expect tracker.apply([:remove(:edge("home", "a")), :add_edge("trash", "a")]) == Report {}
+  expect tracker.apply([:remove(:node("b")), :add_root("b")]) == Report {}
+}
+
+test "gaining and losing support within a batch isn't reported" {
+  var tracker = tracker_with(["home"], [("home", "a"), ("b", "c")])
+  expect tracker.apply([:add_root("b"), :remove(:root("b"))]) == Report {}
+  report = tracker.apply([:add_edge("a", "b"), :remove(:edge("home", "a"))])
+  expect report == Report { stranded: nodes(["a"]) }
+}
+
+test "a new node is reported when it first becomes live" {
+  var tracker = Tracker<Text>.new()
+  expect tracker.apply([:add_edge("a", "b")]) == Report {}
+  expect tracker.apply([:add_root("a")]) == Report { revived: nodes(["a", "b"]) }
+}
+
+test "a live node that's removed is reported with those that needed it" {
+  var tracker = tracker_with(["home"], [("home", "a"), ("a", "b")])
+  expect tracker.apply([:remove(:node("a"))]) == Report { stranded: nodes(["a", "b"]) }
+  expect tracker.apply([:add_root("a")]) == Report { revived: nodes(["a"]) }
+}
+
+test "a change that asks for what's already so does nothing" {
+  var tracker = tracker_with(["home"], [("home", "a")])
+  before = copy tracker
+  expect tracker.apply([]) == Report {}
+  expect tracker.apply([:add_root("home"), :add_edge("home", "a")]) == Report {}
+  expect tracker.apply([:remove(:root("a")), :remove(:edge("a", "home"))]) == Report {}
+  expect tracker.apply([:remove(:node("x")), :remove(:edge("x", "y"))]) == Report {}
+  expect tracker == before
+}
