@@ -1,0 +1,105 @@
+// Compares the tracker with a plain model, which searches from the roots whenever it's asked.
+import orphans { Change, Removal, Report, Tracker }
+import random
+
+type Model { roots: Set<Int> = Set(), edges: Set<(Int, Int)> = Set() }
+
+fn Model.change(edit self, change: Change<Int>) {
+  match change {
+    :add_root(node) => @roots.add(node)
+    :add_edge(source, target) => @edges.add((source, target))
+    :remove(:root(node)) => @roots.swap_remove(node)
+    :remove(:edge(source, target)) => @edges.swap_remove((source, target))
+    :remove(:node(node)) => {
+      @roots.swap_remove(node)
+      @edges.retain(((source, target)) => source != node and target != node)
+    }
+  }
+}
+
+fn Model.live(self) -> Set<Int> {
+  var live = copy @roots
+  loop {
+    size_before = live.size
+    for (source, target) in @edges {
+      if live.has(source) { live.add(target) }
+    }
+
+    if live.size == size_before { return live }
+  }
+}
+
+// A tracker and a model that get the same batches, about the nodes in 0..node_count.
+type Pair { node_count: Size, tracker: Tracker<Int> = Tracker.new(), model: Model = Model {} }
+
+fn Pair.apply(edit self, batch: [Change<Int>]) {
+  before = @model.live()
+  for change in batch { @model.change(change) }
+  after = @model.live()
+  expected = Report { stranded: before.difference(after), revived: after.difference(before) }
+  expect @tracker.apply(batch) == expected
+
+  for node in 0..@node_count {
+    expect @tracker.is_live(node) == after.has(node)
+    expect @tracker.is_root(node) == @model.roots.has(node)
+  }
+}
+
+fn Pair.expect_same_edges(self) {
+  for source in 0..@node_count {
+    for target in 0..@node_count {
+      expect @tracker.has_edge(source, target) == @model.edges.has((source, target))
+    }
+  }
+}
+
+// With so few nodes, random changes often meet.
+type Few = Int where 0 <= it < 5
+
+fn widened(change: Change<Few>) -> Change<Int> {
+  match change {
+    :add_root(node) => :add_root(node)
+    :add_edge(source, target) => :add_edge(source, target)
+    :remove(:root(node)) => :remove(:root(node))
+    :remove(:edge(source, target)) => :remove(:edge(source, target))
+    :remove(:node(node)) => :remove(:node(node))
+  }
+}
+
+test "any batches give the model's answers" (batches: List<List<Change<Few>>>) {
+  var pair = Pair { node_count: 5 }
+  for batch in batches {
+    pair.apply(batch.map(widened))
+    pair.expect_same_edges()
+  }
+}
+
+// Keeps about `edge_count` edges and one or two roots. An edge spans at most `span` nodes, so a
+// short span makes long paths.
+fn Pair.random_change(self, edit rng: random.Rng, edge_count: Int, span: Int) -> Change<Int> {
+  node = rng.below(@node_count)
+  roots = @model.roots
+  edges = @model.edges
+  match rng.below(20) {
+    0 => :remove(:node(node))
+    1 if roots.size >= 2 => :remove(:root(roots.key_at(rng.below(roots.size))))
+    1 => :add_root(node)
+    _ if rng.below(2 * edge_count) < edges.size => {
+      (source, target) = edges.key_at(rng.below(edges.size))
+      :remove(:edge(source, target))
+    }
+    else => :add_edge(node, (node + rng.below(2 * span + 1) - span).floor_mod(@node_count))
+  }
+}
+
+test "a long run on a larger graph gives the model's answers" {
+  (edge_count, span) = each((60, 15), (120, 15), (150, 2))
+  var rng = random.new(each(1, 2)), pair = Pair { node_count: 30 }
+  for _ in 0..600 {
+    pair.apply(
+      List.filled_by(1 + rng.below(6), _ => pair.random_change(edit rng, edge_count, span))
+    )
+  }
+
+  pair.expect_same_edges()
+}
