@@ -37,6 +37,14 @@ pub fn Tracker.is_live(self, node: read K) -> Bool {
   @references.numbering.id(node) is some(id) and @forest.is_live(id)
 }
 
+// Says why a node is live, with a path of current edges that starts at a root and ends at the node.
+// It may not be the shortest one. Returns none if the node isn't live.
+pub fn Tracker.explain(self, node: read K) -> List<K>? {
+  id = try @references.numbering.id(node)
+  if not @forest.is_live(id) { return none }
+  @forest.path_to(@references.graph, id).map(step => @references.key(step))
+}
+
 // Makes the changes in order, and reports how the end differs from the start. Roots and edges are
 // sets, so adding one that's there, or removing one that isn't, does nothing.
 pub fn Tracker.apply(edit self, changes: [Change<K>]) -> Report<K> {
@@ -53,7 +61,7 @@ fn report_of<K: Key + Copy + Owned>(plan: Plan, before: Forest, known: Reference
   for id, support in plan.supports {
     is_live = support is not none
     if is_live == before.is_live(id) { continue }
-    node = known.numbering.key(id) else panic("a node that is or was live has a key")
+    node = known.key(id)
     if is_live { report.revived.add(node) } else { report.stranded.add(node) }
   }
 

@@ -56,3 +56,18 @@ test "a change that asks for what's already so does nothing" {
   expect tracker.apply([:remove(:node("x")), :remove(:edge("x", "y"))]) == Report {}
   expect tracker == before
 }
+
+test "an explanation follows the edges as they change" {
+  var tracker = tracker_with(["home"], [("home", "a"), ("a", "b"), ("b", "a")])
+  expect tracker.explain("b") == ["home", "a", "b"]
+  _ = tracker.apply([:add_edge("home", "b"), :remove(:edge("home", "a"))])
+  expect tracker.explain("a") == ["home", "b", "a"]
+  _ = tracker.apply([:remove(:root("home"))])
+  expect tracker.explain(each("home", "a", "unknown")) is none
+}
+
+test "a root explains itself, even if it was live before it became one" {
+  var tracker = tracker_with(["home"], [("home", "a"), ("a", "b")])
+  _ = tracker.apply([:add_root("a")])
+  expect tracker.explain("a") == ["a"] and tracker.explain("b") == ["a", "b"]
+}

@@ -18,6 +18,19 @@ fn Forest.support(self, node: Id) -> Support? { try @supports.get(node) }
 
 pub fn Forest.is_live(self, node: Id) -> Bool { @support(node) is not none }
 
+// The nodes on a path from the anchor to a live node, without the anchor. Only the first of them
+// has an edge from the anchor, since a path that passes a root may as well start there.
+pub fn Forest.path_to(self, graph: Graph, node: Id) -> List<Id> {
+  var path: List<Id> = [node], at = node
+  while not graph.has(Edge { source: anchor, target: at }) {
+    at = @support(at)?.parent else panic("a live node's parent is live")
+    path.push(at)
+  }
+
+  path.reverse()
+  path
+}
+
 // The supports that have to change for a forest to fit its graph again.
 pub type Plan { pub readonly supports: Map<Id, Support?> }
 

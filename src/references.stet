@@ -29,6 +29,11 @@ pub fn References.has_edge(self, source: read K, target: read K) -> Bool {
   @numbered_edge(source, target) is some(edge) and @graph.has(edge)
 }
 
+// The key of a node that has an edge, or had one until the latest batch.
+pub fn References.key(self, node: Id) -> K {
+  @numbering.key(node) else panic("a node has a key until it's forgotten")
+}
+
 fn References.numbered_edge(self, source: read K, target: read K) -> Edge? {
   Edge { source: try @numbering.id(source), target: try @numbering.id(target) }
 }

@@ -29,6 +29,14 @@ fn Model.live(self) -> Set<Int> {
   }
 }
 
+fn Model.is_path(self, path: [Int]) -> Bool {
+  for at in 1..path.size {
+    if not @edges.has((path[at - 1], path[at])) { return false }
+  }
+
+  path.first() is some(start) and @roots.has(start)
+}
+
 // A tracker and a model that get the same batches, about the nodes in 0..node_count.
 type Pair { node_count: Size, tracker: Tracker<Int> = Tracker.new(), model: Model = Model {} }
 
@@ -42,6 +50,10 @@ fn Pair.apply(edit self, batch: [Change<Int>]) {
   for node in 0..@node_count {
     expect @tracker.is_live(node) == after.has(node)
     expect @tracker.is_root(node) == @model.roots.has(node)
+    match @tracker.explain(node) {
+      some(path) => expect @model.is_path(path) and path.last() == node
+      none => expect not after.has(node)
+    }
   }
 }
 
