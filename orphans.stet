@@ -56,6 +56,12 @@ pub fn Tracker.apply(edit self, changes: [Change<K>]) -> Report<K> {
   report
 }
 
+// Returns the nodes that these removals would strand if they were applied as one batch.
+pub fn Tracker.preview(self, removals: [Removal<K>]) -> Set<K> {
+  edges = removals.flat_map(removal => @references.edges_removed_by(removal))
+  report_of(@forest.plan_without(@references.graph, edges), @forest, @references).stranded
+}
+
 fn report_of<K: Key + Copy + Owned>(plan: Plan, before: Forest, known: References<K>) -> Report<K> {
   var report = Report<K> {}
   for id, support in plan.supports {

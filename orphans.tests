@@ -71,3 +71,19 @@ test "a root explains itself, even if it was live before it became one" {
   _ = tracker.apply([:add_root("a")])
   expect tracker.explain("a") == ["a"] and tracker.explain("b") == ["a", "b"]
 }
+
+test "a preview names what a removal would strand, and leaves it live" {
+  var tracker = tracker_with(["home"], [("home", "a"), ("a", "b"), ("b", "a"), ("home", "c")])
+  before = copy tracker
+  expect tracker.preview([:edge("home", "a")]) == nodes(["a", "b"])
+  expect tracker.preview([:node("b")]) == nodes(["b"])
+  expect tracker.preview([:root("home")]) == nodes(["home", "a", "b", "c"])
+  expect tracker.preview([:edge("b", "a"), :root("c"), :node("unknown")]).is_empty()
+  expect tracker == before
+}
+
+test "removals that are harmless alone can strand a node together" {
+  tracker = tracker_with(["ann", "bo"], [("ann", "logo"), ("bo", "logo")])
+  expect tracker.preview([:edge(each("ann", "bo"), "logo")]).is_empty()
+  expect tracker.preview([:edge("ann", "logo"), :edge("bo", "logo")]) == nodes(["logo"])
+}

@@ -36,12 +36,15 @@ pub type Plan { pub readonly supports: Map<Id, Support?> }
 
 // Works out the effect of edges that were just added to the graph, or removed from it.
 pub fn Forest.plan(self, graph: Graph, added: [Edge], removed: [Edge]) -> Plan {
-  var repair = Repair { forest: self, graph }
+  var repair = Repair { forest: self, graph, hidden: Set() }
+  repair.run(added, removed)
+  Plan { supports: take repair.changed }
+}
 
-  // Additions go first, so that a node that loses its parent can move to one that has just arrived.
-  repair.spread(added)
-  dropped = repair.drop_unsupported(removed)
-  repair.spread(repair.ways_back(dropped))
+// Works out the effect of removing edges that are still in the graph.
+pub fn Forest.plan_without(self, graph: Graph, edges: [Edge]) -> Plan {
+  var repair = Repair { forest: self, graph, hidden: Set.of(edges) }
+  repair.run([], edges)
   Plan { supports: take repair.changed }
 }
 
@@ -52,11 +55,29 @@ pub fn Forest.commit(edit self, plan: Plan) {
   }
 }
 
-// A plan in the making. It reads the forest through the changes that it has made so far.
-type Repair { forest: read Forest, graph: read Graph, changed: Map<Id, Support?> = Map() }
+// A plan in the making. It reads the forest through the changes that it has made so far, and
+// treats the hidden edges as if they weren't in the graph.
+type Repair {
+  forest: read Forest,
+  graph: read Graph,
+  hidden: Set<Edge>,
+  changed: Map<Id, Support?> = Map(),
+}
+
+fn Repair.run(edit self, added: [Edge], removed: [Edge]) {
+  // Additions go first, so that a node that loses its parent can move to one that has just arrived.
+  @spread(added)
+  dropped = @drop_unsupported(removed)
+  @spread(@ways_back(dropped))
+}
 
 fn Repair.support(self, node: Id) -> Support? {
   if @changed.get(node) is some(support) { support } else { @forest.support(node) }
+}
+
+// The support of an edge's source, or none if that's dead or the edge is hidden.
+fn Repair.support_along(self, edge: Edge) -> Support? {
+  if @hidden.has(edge) { none } else { @support(edge.source) }
 }
 
 // Revives the targets of those edges that lead from a live node to a dead one, and then all that
@@ -79,7 +100,7 @@ fn Repair.spread(edit self, edges: [Edge]) {
 // Returns false, and does nothing, unless the edge leads from a live node to a dead one.
 fn Repair.revive_along(edit self, edge: Edge) -> Bool {
   if @support(edge.target) is not none { return false }
-  above = @support(edge.source) else return false
+  above = @support_along(edge) else return false
   @changed[edge.target] = Support { parent: edge.source, rank: above.rank + 1 }
   true
 }
@@ -106,14 +127,15 @@ fn Repair.drop_unsupported(edit self, removed: [Edge]) -> List<Id> {
 
 // Whether the source is live, and has an edge to the node.
 fn Repair.can_lean_on(self, source: Id, node: Id) -> Bool {
-  @support(source) is not none and @graph.has(Edge { source, target: node })
+  edge = Edge { source, target: node }
+  @support_along(edge) is not none and @graph.has(edge)
 }
 
 // Moves a node to a live parent of a lower rank, which can't be one of its own descendants. Returns
 // false if it has no such source.
 fn Repair.adopt(edit self, node: Id, lost: Support) -> Bool {
   for source in @graph.sources(node) {
-    if @support(source) is some(above) and above.rank < lost.rank {
+    if @support_along(Edge { source, target: node }) is some(above) and above.rank < lost.rank {
       @changed[node] = Support { parent: source, rank: lost.rank }
       return true
     }
@@ -129,7 +151,7 @@ fn Repair.ways_back(self, dropped: [Id]) -> List<Edge> {
 
 fn Repair.live_source(self, node: Id) -> Id? {
   for source in @graph.sources(node) {
-    if @support(source) is not none { return source }
+    if @support_along(Edge { source, target: node }) is not none { return source }
   }
 
   none

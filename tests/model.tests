@@ -40,7 +40,15 @@ fn Model.is_path(self, path: [Int]) -> Bool {
 // A tracker and a model that get the same batches, about the nodes in 0..node_count.
 type Pair { node_count: Size, tracker: Tracker<Int> = Tracker.new(), model: Model = Model {} }
 
+fn Pair.preview(self, removals: [Removal<Int>]) {
+  var after = copy @model
+  for removal in removals { after.change(:remove(removal)) }
+  expect @tracker.preview(removals) == @model.live().difference(after.live())
+}
+
 fn Pair.apply(edit self, batch: [Change<Int>]) {
+  @preview(batch.filter_map(change => if change is :remove(removal) { removal } else { none }))
+
   before = @model.live()
   for change in batch { @model.change(change) }
   after = @model.live()
