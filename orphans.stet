@@ -37,6 +37,17 @@ pub fn Tracker.is_live(self, node: read K) -> Bool {
   @references.numbering.id(node) is some(id) and @forest.is_live(id)
 }
 
+// The nodes that some edge still names, but that aren't live. That includes any that never were,
+// which no report mentions. It looks at every node.
+pub fn Tracker.dead_nodes(self) -> Set<K> {
+  var dead = Set<K>()
+  for node, id in @references.numbering.ids {
+    if not @forest.is_live(id) { dead.add(node) }
+  }
+
+  dead
+}
+
 // Says why a node is live, with a path of current edges that starts at a root and ends at the node.
 // It may not be the shortest one. Returns none if the node isn't live.
 pub fn Tracker.explain(self, node: read K) -> List<K>? {

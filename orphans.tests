@@ -87,3 +87,12 @@ test "removals that are harmless alone can strand a node together" {
   expect tracker.preview([:edge(each("ann", "bo"), "logo")]).is_empty()
   expect tracker.preview([:edge("ann", "logo"), :edge("bo", "logo")]) == nodes(["logo"])
 }
+
+test "a dead node is listed until its last edge is removed" {
+  var tracker = tracker_with(["home"], [("home", "a"), ("a", "b"), ("draft", "home")])
+  expect tracker.dead_nodes() == nodes(["draft"])
+  _ = tracker.apply([:remove(:edge("home", "a"))])
+  expect tracker.dead_nodes() == nodes(["draft", "a", "b"])
+  expect tracker.apply(tracker.dead_nodes().map(node => :remove(:node(node)))) == Report {}
+  expect tracker.dead_nodes().is_empty()
+}

@@ -6,7 +6,11 @@ import ./graph { Id }
 // come and go just as edges do.
 pub const anchor: Id = 0
 
-pub type Numbering<K: Key + Copy + Owned> { ids: Map<K, Id>, keys: List<K?>, vacant: List<Id> }
+pub type Numbering<K: Key + Copy + Owned> {
+  pub readonly ids: Map<K, Id>,
+  keys: List<K?>,
+  vacant: List<Id>,
+}
 
 pub fn Numbering.new() -> Numbering<K> { Numbering { ids: Map(), keys: [none], vacant: [] } }
 

@@ -29,6 +29,10 @@ fn Model.live(self) -> Set<Int> {
   }
 }
 
+fn Model.edge_ends(self) -> Set<Int> {
+  Set.of(@edges.keys().flat_map(((source, target)) => [source, target]))
+}
+
 fn Model.is_path(self, path: [Int]) -> Bool {
   for at in 1..path.size {
     if not @edges.has((path[at - 1], path[at])) { return false }
@@ -54,6 +58,7 @@ fn Pair.apply(edit self, batch: [Change<Int>]) {
   after = @model.live()
   expected = Report { stranded: before.difference(after), revived: after.difference(before) }
   expect @tracker.apply(batch) == expected
+  expect @tracker.dead_nodes() == @model.edge_ends().difference(after)
 
   for node in 0..@node_count {
     expect @tracker.is_live(node) == after.has(node)
