@@ -1,0 +1,94 @@
+// Runs the tracker on large graphs of awkward shapes, checks its answers and prints the times. It
+// takes the number of nodes as an argument.
+import orphans { Change, Tracker }
+import random
+
+fn main() {
+  size = match Env.args() {
+    [] => 100_000
+    [count] => count.to_int() else panic("the size is a number")
+    else => panic("the size is the only argument")
+  }
+
+  ring(size)
+  random_graph(size)
+}
+
+fn timed(label: Str, count: Int, work: fn()) {
+  start = Clock.monotonic()
+  work()
+  elapsed = Clock.monotonic() - start
+  Console.print("{label.pad_end(48)} {elapsed.ms()} ms, {elapsed.micros() * 1000 / count} ns each")
+}
+
+fn check(holds: Bool, what: Str) {
+  if not holds { panic("wrong answer: {what}") }
+}
+
+fn ring(size: Int) {
+  var tracker = Tracker<Int>.new()
+  _ = tracker.apply(List.filled_by(size, node => :add_edge(node, (node + 1) % size)))
+  timed("ring: revive every node", size, () => {
+    check(tracker.apply([:add_root(0)]).revived.size == size, "a root revives the ring")
+  })
+
+  timed("ring: explain the farthest node", size, () => {
+    check(tracker.explain(size - 1)?.size == size, "the path goes all the way around")
+  })
+
+  timed("ring: preview stranding every node", size, () => {
+    check(tracker.preview([:root(0)]).size == size, "the ring needs its root")
+  })
+
+  timed("ring: strand every node", size, () => {
+    check(tracker.apply([:remove(:root(0))]).stranded.size == size, "the ring is stranded")
+  })
+}
+
+// Three edges for each node, and ten roots.
+fn random_graph(size: Int) {
+  var rng = random.new(1), tracker = Tracker<Int>.new(), live_count = 0
+  var edges = Set<(Int, Int)>()
+  while edges.size < 3 * size { edges.add((rng.below(size), rng.below(size))) }
+  roots = List.filled_by(10, node => node)
+  timed("random: load the edges", edges.size, () => {
+    _ = tracker.apply(edges.map(((source, target)) => :add_edge(source, target)))
+    live_count = tracker.apply(roots.map(root => :add_root(root))).revived.size
+  })
+
+  timed("random: replace one edge in each batch", size, () => {
+    for _ in 0..size {
+      gone = edges.key_at(rng.below(edges.size))
+      fresh = (rng.below(size), rng.below(size))
+      edges.swap_remove(gone)
+      edges.add(fresh)
+      report = tracker.apply([:remove(:edge(gone.0, gone.1)), :add_edge(fresh.0, fresh.1)])
+      live_count += report.revived.size - report.stranded.size
+    }
+  })
+
+  var reached = List<Bool>()
+  timed("random: one plain search, for comparison", size, () => {
+    reached = plain_search(size, roots, edges)
+  })
+
+  check(live_count == reached.count(is_reached => is_reached), "the reports add up")
+  for node, is_reached in reached { check(tracker.is_live(node) == is_reached, "node {node}") }
+
+  timed("random: strand every node", size, () => {
+    report = tracker.apply(roots.map(root => :remove(:root(root))))
+    check(report.stranded.size == live_count, "nothing is live without a root")
+  })
+}
+
+fn plain_search(size: Int, roots: [Int], edges: Set<(Int, Int)>) -> List<Bool> {
+  var targets = List.filled(size, List<Int>()), reached = List.filled(size, false)
+  for (source, target) in edges { targets[source].push(target) }
+  var waiting = copy roots
+  while waiting.pop() is some(node) {
+    if not reached[node] { waiting.extend(targets[node]) }
+    reached[node] = true
+  }
+
+  reached
+}
