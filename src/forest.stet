@@ -6,13 +6,23 @@
 import ./graph { Edge, Graph, Id }
 import ./numbering { anchor }
 
+// Ranks start in the middle of their range, so that they have room to fall as well as rise.
 type Rank = Int where it >= 0
+const first_rank = 1 << 62
+
+// These two only affect speed. They limit how many ancestors are given a lower rank to make room
+// for one node, and how many nodes may ask for that after each removed edge.
+const max_climb = 64
+const climbers_per_removal = 8
+
 pub type Support { parent: Id, rank: Rank }
 
 // A node is live if it has a Support. The anchor always does, and is its own parent.
 pub type Forest { supports: List<Support?> }
 
-pub fn Forest.new() -> Forest { Forest { supports: [Support { parent: anchor, rank: 0 }] } }
+pub fn Forest.new() -> Forest {
+  Forest { supports: [Support { parent: anchor, rank: first_rank }] }
+}
 
 fn Forest.support(self, node: Id) -> Support? { try @supports.get(node) }
 
@@ -114,7 +124,11 @@ fn Repair.drop_unsupported(edit self, removed: [Edge]) -> List<Id> {
     node = suspects[next]
     next += 1
     support = @support(node) else continue
-    if @can_lean_on(support.parent, node) or @adopt(node, support) { continue }
+    if @can_lean_on(support.parent, node) { continue }
+
+    // Once a loss has spread far, the nodes above are likely to be lost too.
+    climb = if next <= climbers_per_removal * removed.size { max_climb } else { 0 }
+    if @adopt(node, support, climb) { continue }
     @changed[node] = none
     dropped.push(node)
     for target in @graph.targets(node) {
@@ -133,15 +147,29 @@ fn Repair.can_lean_on(self, source: Id, node: Id) -> Bool {
 
 // Moves a node to a live parent of a lower rank, which can't be one of its own descendants. Returns
 // false if it has no such source.
-fn Repair.adopt(edit self, node: Id, lost: Support) -> Bool {
+fn Repair.adopt(edit self, node: Id, lost: Support, climb: Size) -> Bool {
   for source in @graph.sources(node) {
-    if @support_along(Edge { source, target: node }) is some(above) and above.rank < lost.rank {
+    if @hidden.has(Edge { source, target: node }) { continue }
+    if @rank_below(source, lost.rank, node, climb) {
       @changed[node] = Support { parent: source, rank: lost.rank }
       return true
     }
   }
 
   false
+}
+
+// Returns true if the node is live and its rank is now below the limit. It may lower the ranks of
+// the node and its ancestors, `climb` of them at most, but gives up if one of those is the orphan.
+// That lets an orphan move further from the roots without disturbing its descendants.
+fn Repair.rank_below(edit self, node: Id, limit: Rank, orphan: Id, climb: Size) -> Bool {
+  support = @support(node) else return false
+  if support.rank < limit { return true }
+  if node == orphan or climb == 0 or limit == 0 { return false }
+  rank = limit - 1
+  if node != anchor and not @rank_below(support.parent, rank, orphan, climb - 1) { return false }
+  @changed[node] = Support { ..support, rank }
+  true
 }
 
 // An edge from a live node, for each of these nodes that has one.

@@ -62,3 +62,33 @@ test "a loop is saved by an edge into its far side" {
   tracked.remove([(anchor, 1)])
   expect tracked.live_nodes() == [1, 2, 3, 4, 5, 6, 7]
 }
+
+// The edges of a path through first, first + 1 and so on, up to last.
+fn chain(first: Id, last: Id) -> List<(Id, Id)> {
+  List.filled_by(last - first, step => (first + step, first + step + 1))
+}
+
+test "a subtree moves deeper without a visit to its nodes" {
+  var tracked = Tracked {}
+  tracked.add(chain(anchor, 10) + [(anchor, 100)] + chain(100, 1000) + [(10, 100)])
+  plan = tracked.forest.plan_without(tracked.graph, edges_of([(anchor, 100)]))
+  expect plan.supports.all((node, support) => node <= 100 and support is not none)
+}
+
+test "a subtree survives a move to a parent that's too deep to climb from" {
+  depth = max_climb + each(-2..=2)
+  var tracked = Tracked {}
+  tracked.add(chain(anchor, depth) + [(anchor, 100)] + chain(100, 110) + [(depth, 100)])
+  before = tracked.live_nodes()
+  tracked.remove([(anchor, 100)])
+  expect tracked.live_nodes() == before
+  expect tracked.forest.path_to(tracked.graph, 110).size == depth + 11
+}
+
+// No run would get this far, so it starts at the limit.
+test "a node still finds its new parent when ranks can't fall any further" {
+  var tracked = Tracked { forest: Forest { supports: [Support { parent: anchor, rank: 0 }] } }
+  tracked.add([(anchor, 1), (anchor, 2), (1, 2), (2, 3)])
+  tracked.remove([(anchor, 2)])
+  expect tracked.forest.path_to(tracked.graph, 3) == [1, 2, 3]
+}

@@ -11,6 +11,7 @@ fn main() {
   }
 
   ring(size)
+  history(size)
   random_graph(size)
 }
 
@@ -43,6 +44,22 @@ fn ring(size: Int) {
   timed("ring: strand every node", size, () => {
     check(tracker.apply([:remove(:root(0))]).stranded.size == size, "the ring is stranded")
   })
+}
+
+// Each version refers to the one before it, and only the latest is a root.
+fn history(size: Int) {
+  var tracker = Tracker<Int>.new()
+  _ = tracker.apply([:add_root(0)])
+  timed("history: move the root to a new version", size, () => {
+    for version in 1..size {
+      before = version - 1
+      report =
+        tracker.apply([:remove(:root(before)), :add_root(version), :add_edge(version, before)])
+      check(report.stranded.is_empty() and report.revived.size == 1, "only the new version changes")
+    }
+  })
+
+  check(tracker.explain(0)?.size == size, "the first version is reached through all the others")
 }
 
 // Three edges for each node, and ten roots.
