@@ -15,7 +15,9 @@ const first_rank = 1 << 62
 const max_climb = 64
 const climbers_per_removal = 8
 
-pub type Support { parent: Id, rank: Rank }
+// The next search of the node's sources starts at `cursor`, where the last one ended. Otherwise a
+// node whose many sources die in turn would pass over all the dead ones each time.
+pub type Support { parent: Id, rank: Rank, cursor: Size = 0 }
 
 // A node is live if it has a Support. The anchor always does, and is its own parent.
 pub type Forest { supports: List<Support?> }
@@ -148,10 +150,13 @@ fn Repair.can_lean_on(self, source: Id, node: Id) -> Bool {
 // Moves a node to a live parent of a lower rank, which can't be one of its own descendants. Returns
 // false if it has no such source.
 fn Repair.adopt(edit self, node: Id, lost: Support, climb: Size) -> Bool {
-  for source in @graph.sources(node) {
+  sources = @graph.sources(node)
+  for step in 0..sources.size {
+    cursor = (lost.cursor + step) % sources.size
+    source = sources.key_at(cursor)
     if @hidden.has(Edge { source, target: node }) { continue }
     if @rank_below(source, lost.rank, node, climb) {
-      @changed[node] = Support { parent: source, rank: lost.rank }
+      @changed[node] = Support { parent: source, rank: lost.rank, cursor }
       return true
     }
   }

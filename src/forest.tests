@@ -92,3 +92,14 @@ test "a node still finds its new parent when ranks can't fall any further" {
   tracked.remove([(anchor, 2)])
   expect tracked.forest.path_to(tracked.graph, 3) == [1, 2, 3]
 }
+
+test "a search for a parent resumes where the last one ended, and wraps around" {
+  var tracked = Tracked {}
+  tracked.add([(anchor, 1), (anchor, 2), (anchor, 3), (1, 9), (2, 9), (3, 9)])
+  tracked.remove([(anchor, 1)])
+  tracked.add([(anchor, 1)])
+  tracked.remove([(anchor, 2)])
+  expect tracked.forest.support(9)?.parent == 3
+  tracked.remove([(anchor, 3)])
+  expect tracked.forest.support(9)?.parent == 1
+}

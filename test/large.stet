@@ -12,6 +12,7 @@ fn main() {
 
   ring(size)
   history(size)
+  shared_asset(size)
   random_graph(size)
 }
 
@@ -60,6 +61,23 @@ fn history(size: Int) {
   })
 
   check(tracker.explain(0)?.size == size, "the first version is reached through all the others")
+}
+
+// Every document refers to one asset. Stranded documents keep their edges, so the asset's search
+// for support has more and more dead sources to pass.
+fn shared_asset(size: Int) {
+  asset = -1
+  var tracker = Tracker<Int>.new()
+  for document in 0..size {
+    _ = tracker.apply([:add_root(document), :add_edge(document, asset)])
+  }
+
+  timed("shared asset: strand its documents in turn", size, () => {
+    for document in 0..size {
+      stranded = tracker.apply([:remove(:root(document))]).stranded
+      check(stranded.has(asset) == (document == size - 1), "the asset goes with the last document")
+    }
+  })
 }
 
 // Three edges for each node, and ten roots.
