@@ -168,10 +168,14 @@ fn Repair.adopt(edit self, node: Id, lost: Support, climb: Size) -> Bool {
 // the node and its ancestors, `climb` of them at most, but gives up if one of those is the orphan.
 // That lets an orphan move further from the roots without disturbing its descendants.
 fn Repair.rank_below(edit self, node: Id, limit: Rank, orphan: Id, climb: Size) -> Bool {
+  decreases climb
+
   support = @support(node) else return false
   if support.rank < limit { return true }
   if node == orphan or climb == 0 or limit == 0 { return false }
   rank = limit - 1
+
+  // allow(deep-input): `climb` is at most `max_climb`.
   if node != anchor and not @rank_below(support.parent, rank, orphan, climb - 1) { return false }
   @changed[node] = Support { ..support, rank }
   true

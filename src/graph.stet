@@ -3,17 +3,30 @@
 pub type Id = Size
 pub data Edge { source: Id, target: Id }
 
+pub spec fn Edge.touches(self, node: Id) -> Bool { @source == node or @target == node }
+
 type Neighbors { sources: Set<Id> = Set(), targets: Set<Id> = Set() }
 
 const no_nodes: Set<Id> = Set()
 
 // Every Id is a node. Those past the end of the list just have no edges yet.
 pub type Graph { nodes: List<Neighbors> = [] }
+  // An edge is known at both of its ends, or at neither.
+  claim every source: Id, target: Id {
+    (source < @nodes.size and @nodes[source].targets.has(target))
+      == (target < @nodes.size and @nodes[target].sources.has(source))
+  }
 
-pub fn Graph.new() -> Graph { Graph {} }
+pub fn Graph.new() -> Graph {
+  claim every edge: Edge { not result.has(edge) }
+
+  Graph {}
+}
 
 // The nodes that have an edge to this one.
 pub fn Graph.sources(self, node: Id) -> read Set<Id> {
+  claim every source: Id { result.has(source) == @has(Edge { source, target: node }) }
+
   if node < @nodes.size { @nodes[node].sources } else { no_nodes }
 }
 
@@ -25,19 +38,28 @@ pub fn Graph.targets(self, node: Id) -> read Set<Id> {
 pub fn Graph.has(self, edge: Edge) -> Bool { @targets(edge.source).has(edge.target) }
 
 pub fn Graph.is_isolated(self, node: Id) -> Bool {
+  claim result == every edge: Edge { not (@has(edge) and edge.touches(node)) }
+
+  prove every source in @sources(node) { @has(Edge { source, target: node }) }
+  prove every target in @targets(node) { @has(Edge { source: node, target }) }
+  prove @sources(node).is_empty() or @has(Edge { source: @sources(node).key_at(0), target: node })
+  prove @targets(node).is_empty() or @has(Edge { source: node, target: @targets(node).key_at(0) })
   @sources(node).is_empty() and @targets(node).is_empty()
 }
 
 // The edges into and out of a node. One from the node to itself is listed twice.
 pub fn Graph.edges_at(self, node: Id) -> List<Edge> {
-  var edges = List<Edge>()
-  for source in @sources(node) { edges.push(Edge { source, target: node }) }
-  for target in @targets(node) { edges.push(Edge { source: node, target }) }
-  edges
+  claim every edge: Edge { result.has(edge) == (@has(edge) and edge.touches(node)) }
+
+  @sources(node).map(source => Edge { source, target: node })
+    + @targets(node).map(target => Edge { source: node, target })
 }
 
 // Returns false if the edge was already there.
 pub fn Graph.add(edit self, edge: Edge) -> Bool {
+  claim result == not (old self).has(edge)
+  claim every other: Edge { @has(other) == (other == edge or (old self).has(other)) }
+
   @nodes.grow_to(max(edge.source, edge.target) + 1, Neighbors {})
   @nodes[edge.target].sources.add(edge.source)
   @nodes[edge.source].targets.add(edge.target)
@@ -45,6 +67,9 @@ pub fn Graph.add(edit self, edge: Edge) -> Bool {
 
 // Returns false if the edge wasn't there.
 pub fn Graph.remove(edit self, edge: Edge) -> Bool {
+  claim result == (old self).has(edge)
+  claim every other: Edge { @has(other) == (other != edge and (old self).has(other)) }
+
   if not @has(edge) { return false }
   @nodes[edge.target].sources.swap_remove(edge.source)
   @nodes[edge.source].targets.swap_remove(edge.target)
