@@ -126,7 +126,7 @@ fn Repair.drop_unsupported(edit self, removed: [Edge]) -> List<Id> {
     node = suspects[next]
     next += 1
     support = @support(node) else continue
-    if @can_lean_on(support.parent, node) { continue }
+    if @is_sound(node) { continue }
 
     // Once a loss has spread far, the nodes above are likely to be lost too.
     climb = if next <= climbers_per_removal * removed.size { max_climb } else { 0 }
@@ -141,10 +141,12 @@ fn Repair.drop_unsupported(edit self, removed: [Edge]) -> List<Id> {
   dropped
 }
 
-// Whether the source is live, and has an edge to the node.
-fn Repair.can_lean_on(self, source: Id, node: Id) -> Bool {
-  edge = Edge { source, target: node }
-  @support_along(edge) is not none and @graph.has(edge)
+// Whether the node needs no parent, or else has an edge from one that's live and has a lower rank.
+fn Repair.is_sound(self, node: Id) -> Bool {
+  if node == anchor { return true }
+  support = @support(node) else return true
+  edge = Edge { source: support.parent, target: node }
+  @support_along(edge) is some(above) and above.rank < support.rank and @graph.has(edge)
 }
 
 // Moves a node to a live parent of a lower rank, which can't be one of its own descendants. Returns
@@ -155,7 +157,7 @@ fn Repair.adopt(edit self, node: Id, lost: Support, climb: Size) -> Bool {
     cursor = (lost.cursor + step) % sources.size
     source = sources.key_at(cursor)
     if @hidden.has(Edge { source, target: node }) { continue }
-    if @rank_below(source, lost.rank, node, climb) {
+    if @rank_below(source, lost.rank, climb) {
       @changed[node] = Support { parent: source, rank: lost.rank, cursor }
       return true
     }
@@ -165,18 +167,18 @@ fn Repair.adopt(edit self, node: Id, lost: Support, climb: Size) -> Bool {
 }
 
 // Returns true if the node is live and its rank is now below the limit. It may lower the ranks of
-// the node and its ancestors, `climb` of them at most, but gives up if one of those is the orphan.
-// That lets an orphan move further from the roots without disturbing its descendants.
-fn Repair.rank_below(edit self, node: Id, limit: Rank, orphan: Id, climb: Size) -> Bool {
+// the node and its ancestors, `climb` of them at most, but gives up if one of those has lost its
+// own parent. That lets an orphan move further from the roots without disturbing its descendants.
+fn Repair.rank_below(edit self, node: Id, limit: Rank, climb: Size) -> Bool {
   decreases climb
 
   support = @support(node) else return false
   if support.rank < limit { return true }
-  if node == orphan or climb == 0 or limit == 0 { return false }
+  if climb == 0 or limit == 0 or not @is_sound(node) { return false }
   rank = limit - 1
 
   // allow(deep-input): `climb` is at most `max_climb`.
-  if node != anchor and not @rank_below(support.parent, rank, orphan, climb - 1) { return false }
+  if node != anchor and not @rank_below(support.parent, rank, climb - 1) { return false }
   @changed[node] = Support { ..support, rank }
   true
 }
