@@ -21,6 +21,7 @@ pub type Removal<K> = references.Removal<K>
 pub data Report<K: Key + Copy + Owned> { stranded: Set<K> = Set(), revived: Set<K> = Set() }
 
 pub type Tracker<K: Key + Copy + Owned> { references: References<K>, forest: Forest }
+  claim @forest.fits(@references.graph, [], [])
 
 pub fn Tracker.new() -> Tracker<K> {
   Tracker { references: References.new(), forest: Forest.new() }

@@ -23,12 +23,32 @@ pub type Support { parent: Id, rank: Rank, cursor: Size = 0 }
 pub type Forest { supports: List<Support?> }
 
 pub fn Forest.new() -> Forest {
+  claim every node: Id { result.is_live(node) == (node == anchor) }
+
   Forest { supports: [Support { parent: anchor, rank: first_rank }] }
 }
 
 fn Forest.support(self, node: Id) -> Support? { try @supports.get(node) }
 
 pub fn Forest.is_live(self, node: Id) -> Bool { @support(node) is not none }
+
+// Whether the forest is right for the graph, apart from some edges that were just added or removed.
+// Each live node hangs from a live parent of a lower rank, and no edge leads from a live node to a
+// dead one.
+pub spec fn Forest.fits(self, graph: Graph, added: [Edge], removed: [Edge]) -> Bool {
+  @is_live(anchor)
+    and (every node: Id {
+      if node != anchor and @support(node) is some(support) {
+        edge = Edge { source: support.parent, target: node }
+        (graph.has(edge) or removed.has(edge))
+          and @support(support.parent) is some(above)
+          and above.rank < support.rank
+      }
+    })
+    and every edge: Edge {
+      if graph.has(edge) and @is_live(edge.source) { @is_live(edge.target) or added.has(edge) }
+    }
+}
 
 // The nodes on a path from the anchor to a live node, without the anchor. Only the first of them
 // has an edge from the anchor, since a path that passes a root may as well start there.
@@ -46,8 +66,35 @@ pub fn Forest.path_to(self, graph: Graph, node: Id) -> List<Id> {
 // The supports that have to change for a forest to fit its graph again.
 pub type Plan { pub readonly supports: Map<Id, Support?> }
 
+// The support that a node will have once the plan is carried out.
+pub spec fn Plan.support(self, forest: Forest, node: Id) -> Support? {
+  if @supports.get(node) is some(support) { support } else { forest.support(node) }
+}
+
+// Whether the plan makes the forest right for the graph, if that didn't have the hidden edges.
+pub spec fn Plan.settles(self, forest: Forest, graph: Graph, hidden: [Edge]) -> Bool {
+  @support(forest, anchor) is not none
+    and (every node: Id {
+      if node != anchor and @support(forest, node) is some(support) {
+        edge = Edge { source: support.parent, target: node }
+        graph.has(edge)
+          and not hidden.has(edge)
+          and @support(forest, support.parent) is some(above)
+          and above.rank < support.rank
+      }
+    })
+    and every edge: Edge {
+      if graph.has(edge) and not hidden.has(edge) and @support(forest, edge.source) is not none {
+        @support(forest, edge.target) is not none
+      }
+    }
+}
+
 // Works out the effect of edges that were just added to the graph, or removed from it.
 pub fn Forest.plan(self, graph: Graph, added: [Edge], removed: [Edge]) -> Plan {
+  proved require @fits(graph, added, removed)
+  claim result.settles(self, graph, [])
+
   var repair = Repair { forest: self, graph, hidden: Set() }
   repair.run(added, removed)
   Plan { supports: take repair.changed }
@@ -55,13 +102,26 @@ pub fn Forest.plan(self, graph: Graph, added: [Edge], removed: [Edge]) -> Plan {
 
 // Works out the effect of removing edges that are still in the graph.
 pub fn Forest.plan_without(self, graph: Graph, edges: [Edge]) -> Plan {
+  proved require @fits(graph, [], [])
+  claim result.settles(self, graph, edges)
+
   var repair = Repair { forest: self, graph, hidden: Set.of(edges) }
   repair.run([], edges)
   Plan { supports: take repair.changed }
 }
 
 pub fn Forest.commit(edit self, plan: Plan) {
+  claim every node: Id { @support(node) == plan.support(old self, node) }
+  claim every graph: Graph {
+    if plan.settles(old self, graph, []) { @fits(graph, [], []) }
+  }
+
   for node, support in plan.supports {
+    invariant every other: Id {
+      @support(other)
+        == if _rest.has(other) { (old self).support(other) } else { plan.support(old self, other) }
+    }
+
     @supports.grow_to(node + 1, none)
     @supports[node] = support
   }
@@ -77,6 +137,10 @@ type Repair {
 }
 
 fn Repair.run(edit self, added: [Edge], removed: [Edge]) {
+  proved require @is_live(anchor) and @leaks_only_at(added)
+  proved require every node: Id { @is_sound(node) or removed.any(edge => edge.target == node) }
+  claim @is_settled()
+
   // Additions go first, so that a node that loses its parent can move to one that has just arrived.
   @spread(added)
   dropped = @drop_unsupported(removed)
@@ -95,15 +159,44 @@ fn Repair.support_along(self, edge: Edge) -> Support? {
 // Revives the targets of those edges that lead from a live node to a dead one, and then all that
 // they reach. It goes breadth first, which keeps paths short.
 fn Repair.spread(edit self, edges: [Edge]) {
+  proved require @leaks_only_at(edges)
+  claim every edge: Edge { not @leaks(edge) }
+  claim @is_no_worse_than(old self)
+
   var revived = List<Id>(), next = 0
-  for edge in edges {
+  for at, edge in edges {
+    invariant @is_no_worse_than(old self)
+    invariant every node in revived { @is_live(node) }
+    invariant every node: Id {
+      if @is_live(node) { (old self).is_live(node) or revived.has(node) }
+    }
+
+    invariant every done in edges[..at] {
+      if (old self).leaks(done) { @is_live(done.target) }
+    }
+
     if @graph.has(edge) and @revive_along(edge) { revived.push(edge.target) }
   }
 
   while next < revived.size {
+    invariant @is_no_worse_than(old self)
+    invariant every node in revived { @is_live(node) }
+    invariant every edge: Edge {
+      if @leaks(edge) { revived[next..].has(edge.source) }
+    }
+
     source = revived[next]
     next += 1
-    for target in @graph.targets(source) {
+    targets = @graph.targets(source)
+    for target in targets {
+      invariant @is_no_worse_than(old self) and @is_live(source) and next <= revived.size
+      invariant every node in revived { @is_live(node) }
+      invariant every edge: Edge {
+        if @leaks(edge) {
+          revived[next..].has(edge.source) or (edge.source == source and _rest.has(edge.target))
+        }
+      }
+
       if @revive_along(Edge { source, target }) { revived.push(target) }
     }
   }
@@ -111,6 +204,14 @@ fn Repair.spread(edit self, edges: [Edge]) {
 
 // Returns false, and does nothing, unless the edge leads from a live node to a dead one.
 fn Repair.revive_along(edit self, edge: Edge) -> Bool {
+  proved require @graph.has(edge)
+  claim result == (old self).leaks(edge)
+  claim every node: Id {
+    @is_live(node) == ((old self).is_live(node) or (result and node == edge.target))
+  }
+
+  claim @is_no_worse_than(old self)
+
   if @support(edge.target) is not none { return false }
   above = @support_along(edge) else return false
   @changed[edge.target] = Support { parent: edge.source, rank: above.rank + 1 }
@@ -121,8 +222,21 @@ fn Repair.revive_along(edit self, edge: Edge) -> Bool {
 // and its children then have to look too. Returns those nodes, some of which may still be
 // reachable.
 fn Repair.drop_unsupported(edit self, removed: [Edge]) -> List<Id> {
+  proved require @is_live(anchor) and every edge: Edge { not @leaks(edge) }
+  proved require every node: Id { @is_sound(node) or removed.any(edge => edge.target == node) }
+  claim @is_live(anchor) and every node: Id { @is_sound(node) }
+  claim every edge: Edge {
+    if @leaks(edge) { result.has(edge.target) }
+  }
+
   var suspects = removed.map(edge => edge.target), next = 0, dropped = List<Id>()
   while next < suspects.size {
+    invariant @is_live(anchor)
+    invariant every node: Id { @is_sound(node) or suspects[next..].has(node) }
+    invariant every node: Id {
+      @is_live(node) == ((old self).is_live(node) and not dropped.has(node))
+    }
+
     node = suspects[next]
     next += 1
     support = @support(node) else continue
@@ -133,7 +247,15 @@ fn Repair.drop_unsupported(edit self, removed: [Edge]) -> List<Id> {
     if @adopt(node, support, climb) { continue }
     @changed[node] = none
     dropped.push(node)
-    for target in @graph.targets(node) {
+    targets = @graph.targets(node)
+    for target in targets {
+      invariant next <= suspects.size
+      invariant every other: Id {
+        @is_sound(other)
+          or suspects[next..].has(other)
+          or (_rest.has(other) and @support(other)?.parent == node)
+      }
+
       if @support(target)?.parent == node { suspects.push(target) }
     }
   }
@@ -152,8 +274,14 @@ fn Repair.is_sound(self, node: Id) -> Bool {
 // Moves a node to a live parent of a lower rank, which can't be one of its own descendants. Returns
 // false if it has no such source.
 fn Repair.adopt(edit self, node: Id, lost: Support, climb: Size) -> Bool {
+  proved require @support(node) == lost and not @is_sound(node)
+  claim if result { @is_sound(node) } else { identical(@changed, old @changed) }
+  claim @is_no_worse_than(old self) and @has_same_lives_as(old self)
+
   sources = @graph.sources(node)
   for step in 0..sources.size {
+    invariant identical(@changed, old @changed)
+
     cursor = (lost.cursor + step) % sources.size
     source = sources.key_at(cursor)
     if @hidden.has(Edge { source, target: node }) { continue }
@@ -170,6 +298,19 @@ fn Repair.adopt(edit self, node: Id, lost: Support, climb: Size) -> Bool {
 // the node and its ancestors, `climb` of them at most, but gives up if one of those has lost its
 // own parent. That lets an orphan move further from the roots without disturbing its descendants.
 fn Repair.rank_below(edit self, node: Id, limit: Rank, climb: Size) -> Bool {
+  claim if result {
+    @support(node) is some(now) and now.rank < limit
+  } else {
+    identical(@changed, old @changed)
+  }
+
+  claim @is_no_worse_than(old self) and @has_same_lives_as(old self)
+  claim every other: Id {
+    if not (old self).is_sound(other) or (old self).rank(other) > (old self).rank(node) {
+      @support(other) == (old self).support(other)
+    }
+  }
+
   decreases climb
 
   support = @support(node) else return false
@@ -185,13 +326,65 @@ fn Repair.rank_below(edit self, node: Id, limit: Rank, climb: Size) -> Bool {
 
 // An edge from a live node, for each of these nodes that has one.
 fn Repair.ways_back(self, dropped: [Id]) -> List<Edge> {
+  claim if every edge: Edge {
+    if @leaks(edge) { dropped.has(edge.target) }
+  } {
+    @leaks_only_at(result)
+  }
+
   dropped.filter_map(node => Edge { source: try @live_source(node), target: node })
 }
 
 fn Repair.live_source(self, node: Id) -> Id? {
+  claim match result {
+    some(source) => @has_edge(Edge { source, target: node }) and @is_live(source)
+    none => every edge: Edge {
+      if edge.target == node { not @leaks(edge) }
+    }
+  }
+
   for source in @graph.sources(node) {
     if @support_along(Edge { source, target: node }) is not none { return source }
   }
 
   none
+}
+
+// The claims above are written in these terms.
+
+spec fn Repair.has_edge(self, edge: Edge) -> Bool { @graph.has(edge) and not @hidden.has(edge) }
+spec fn Repair.is_live(self, node: Id) -> Bool { @support(node) is not none }
+spec fn Repair.rank(self, node: Id) -> Int { @support(node)?.rank else -1 }
+
+// Whether the edge leads from a live node to a dead one.
+spec fn Repair.leaks(self, edge: Edge) -> Bool {
+  @has_edge(edge) and @is_live(edge.source) and not @is_live(edge.target)
+}
+
+// Whether reviving along these edges would stop every leak that there is now.
+spec fn Repair.leaks_only_at(self, edges: [Edge]) -> Bool {
+  every leak: Edge {
+    if @leaks(leak) {
+      any edge in edges { edge.target == leak.target and @leaks(edge) }
+    }
+  }
+}
+
+spec fn Repair.is_no_worse_than(self, before: Repair) -> Bool {
+  (every node: Id {
+    if before.is_live(node) { @is_live(node) }
+  })
+    and every node: Id {
+      if before.is_sound(node) { @is_sound(node) }
+    }
+}
+
+spec fn Repair.has_same_lives_as(self, before: Repair) -> Bool {
+  every node: Id { @is_live(node) == before.is_live(node) }
+}
+
+spec fn Repair.is_settled(self) -> Bool {
+  @is_live(anchor)
+    and (every node: Id { @is_sound(node) })
+    and every edge: Edge { not @leaks(edge) }
 }

@@ -11,12 +11,25 @@ pub type Change<K> = add_root(K) | add_edge(K, K) | remove(Removal<K>)
 // The edges that a batch added and removed. One that came and went is in both lists.
 pub data Edits { added: List<Edge> = [], removed: List<Edge> = [] }
 
+// Whether these edits include every difference between two graphs.
+pub spec fn Edits.lead(self, before: Graph, after: Graph) -> Bool {
+  every edge: Edge {
+    if after.has(edge) {
+      before.has(edge) or @added.has(edge)
+    } else {
+      not before.has(edge) or @removed.has(edge)
+    }
+  }
+}
+
 pub type References<K: Key + Copy + Owned> {
   pub readonly numbering: Numbering<K>,
   pub readonly graph: Graph,
 }
 
 pub fn References.new() -> References<K> {
+  claim every edge: Edge { not result.graph.has(edge) }
+
   References { numbering: Numbering.new(), graph: Graph.new() }
 }
 
@@ -40,8 +53,12 @@ fn References.numbered_edge(self, source: read K, target: read K) -> Edge? {
 
 // Makes the changes in order.
 pub fn References.apply(edit self, changes: [Change<K>]) -> Edits {
+  claim result.lead(old @graph, @graph)
+
   var edits = Edits {}
   for change in changes {
+    invariant edits.lead(old @graph, @graph)
+
     match change {
       :add_root(node) => @add(Edge { source: anchor, target: @numbering.assign(node) }, edit edits)
       :add_edge(source, target) => {
