@@ -7,7 +7,7 @@
 pub module
 
 import ./src/forest { Forest, Plan }
-import ./src/references { References }
+import ./src/references { References, is_edge_after, is_root_after }
 
 // One of `:add_root(node)`, `:add_edge(source, target)` and `:remove(removal)`.
 pub type Change<K> = references.Change<K>
@@ -24,6 +24,9 @@ pub type Tracker<K: Key + Copy + Owned> { references: References<K>, forest: For
   claim @forest.fits(@references.graph, [], [])
 
 pub fn Tracker.new() -> Tracker<K> {
+  claim every node: K { not result.is_root(node) }
+  claim every source: K, target: K { not result.has_edge(source, target) }
+
   Tracker { references: References.new(), forest: Forest.new() }
 }
 
@@ -60,6 +63,16 @@ pub fn Tracker.explain(self, node: read K) -> List<K>? {
 // Makes the changes in order, and reports how the end differs from the start. Roots and edges are
 // sets, so adding one that's there, or removing one that isn't, does nothing.
 pub fn Tracker.apply(edit self, changes: [Change<K>]) -> Report<K> {
+  // The roots and edges are just what the changes say.
+  claim every node: K {
+    @is_root(node) == is_root_after((old self).is_root(node), changes, node)
+  }
+
+  claim every source: K, target: K {
+    @has_edge(source, target)
+      == is_edge_after((old self).has_edge(source, target), changes, source, target)
+  }
+
   edits = @references.apply(changes)
   plan = @forest.plan(@references.graph, edits.added, edits.removed)
   report = report_of(plan, @forest, @references)

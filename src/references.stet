@@ -26,6 +26,13 @@ pub type References<K: Key + Copy + Owned> {
   pub readonly numbering: Numbering<K>,
   pub readonly graph: Graph,
 }
+  // Each end of an edge has a key, unless it's the anchor that the edge comes from.
+  claim every edge: Edge {
+    if @graph.has(edge) {
+      @numbering.key(edge.target) is not none
+        and (edge.source == anchor or @numbering.key(edge.source) is not none)
+    }
+  }
 
 pub fn References.new() -> References<K> {
   claim every edge: Edge { not result.graph.has(edge) }
@@ -53,33 +60,73 @@ fn References.numbered_edge(self, source: read K, target: read K) -> Edge? {
 
 // Makes the changes in order.
 pub fn References.apply(edit self, changes: [Change<K>]) -> Edits {
-  claim result.lead(old @graph, @graph)
+  claim @follows(old self, changes)
+  claim result.lead(old @graph, @graph) and @keeps_keys_of(old self)
 
   var edits = Edits {}
-  for change in changes {
-    invariant edits.lead(old @graph, @graph)
+  for at, change in changes {
+    invariant @follows(old self, changes[..at])
+    invariant edits.lead(old @graph, @graph) and @keeps_keys_of(old self)
 
     match change {
-      :add_root(node) => @add(Edge { source: anchor, target: @numbering.assign(node) }, edit edits)
-      :add_edge(source, target) => {
-        edge = Edge { source: @numbering.assign(source), target: @numbering.assign(target) }
-        @add(edge, edit edits)
-      }
-      :remove(removal) => for edge in @edges_removed_by(removal) {
-        if @graph.remove(edge) { edits.removed.push(edge) }
-      }
+      :add_root(node) => @add_root(node, edit edits)
+      :add_edge(source, target) => @add_edge(source, target, edit edits)
+      :remove(removal) => @remove(removal, edit edits)
     }
   }
 
   edits
 }
 
-fn References.add(edit self, edge: Edge, edit edits: Edits) {
+fn References.add_root(edit self, node: read K, edit edits: Edits) {
+  claim every other: K {
+    @is_root(other) == (other == node or (old self).is_root(other))
+  }
+
+  claim every a: K, b: K { @has_edge(a, b) == (old self).has_edge(a, b) }
+
+  edge = Edge { source: anchor, target: @numbering.assign(node) }
   if @graph.add(edge) { edits.added.push(edge) }
+}
+
+fn References.add_edge(edit self, source: read K, target: read K, edit edits: Edits) {
+  claim every node: K { @is_root(node) == (old self).is_root(node) }
+  claim every a: K, b: K {
+    @has_edge(a, b) == ((a == source and b == target) or (old self).has_edge(a, b))
+  }
+
+  edge = Edge { source: @numbering.assign(source), target: @numbering.assign(target) }
+  if @graph.add(edge) { edits.added.push(edge) }
+}
+
+fn References.remove(edit self, removal: Removal<K>, edit edits: Edits) {
+  claim every node: K {
+    @is_root(node) == ((old self).is_root(node) and not takes_root(removal, node))
+  }
+
+  claim every a: K, b: K {
+    @has_edge(a, b) == ((old self).has_edge(a, b) and not takes_edge(removal, a, b))
+  }
+
+  edges = @edges_removed_by(removal)
+  for at, edge in edges {
+    invariant every other: Edge {
+      @graph.has(other) == ((old @graph).has(other) and not edges[..at].has(other))
+    }
+
+    invariant every other: Edge {
+      edits.removed.has(other)
+        == ((old edits).removed.has(other) or ((old @graph).has(other) and not @graph.has(other)))
+    }
+
+    if @graph.remove(edge) { edits.removed.push(edge) }
+  }
 }
 
 // The edges that mustn't be in the graph after a removal. They may not be there now.
 pub fn References.edges_removed_by(self, removal: Removal<K>) -> List<Edge> {
+  claim @is_same_removal([removal], result)
+
   match removal {
     :root(node) => [Edge { source: anchor, target: @numbering.id(node) else return [] }]
     :edge(source, target) => [@numbered_edge(source, target) else return []]
@@ -90,12 +137,92 @@ pub fn References.edges_removed_by(self, removal: Removal<K>) -> List<Edge> {
 // Forgets the keys that these removals left with no edges, so that memory follows the graph's size
 // and not its history. It's apart from `apply` because a batch's report needs those keys first.
 pub fn References.forget_isolated(edit self, removed: [Edge]) {
+  claim @follows(old self, [])
+
   for edge in removed {
+    invariant @follows(old self, [])
+
     @forget_if_isolated(edge.source)
     @forget_if_isolated(edge.target)
   }
 }
 
 fn References.forget_if_isolated(edit self, node: Id) {
+  claim @follows(old self, [])
+
   if @graph.is_isolated(node) { @numbering.release(node) }
+}
+
+// The claims above are written in these terms.
+
+pub spec fn takes_root<K: Key + Copy + Owned>(removal: Removal<K>, node: K) -> Bool {
+  match removal {
+    :root(gone) | :node(gone) => gone == node
+    :edge(_, _) => false
+  }
+}
+
+pub spec fn takes_edge<K: Key + Copy + Owned>(removal: Removal<K>, source: K, target: K) -> Bool {
+  match removal {
+    :root(_) => false
+    :edge(a, b) => a == source and b == target
+    :node(gone) => gone == source or gone == target
+  }
+}
+
+// The last change that adds or removes a root decides. If there's none, it stays as it was.
+pub spec fn is_root_after<K: Key + Copy + Owned>(
+  was_root: Bool,
+  changes: [Change<K>],
+  node: K,
+) -> Bool {
+  last = changes.last() else return was_root
+  match last {
+    :add_root(added) if added == node => true
+    :remove(removal) if takes_root(removal, node) => false
+    else => is_root_after(was_root, changes[..changes.size - 1], node)
+  }
+}
+
+// The same goes for an edge.
+pub spec fn is_edge_after<K: Key + Copy + Owned>(
+  was_edge: Bool,
+  changes: [Change<K>],
+  source: K,
+  target: K,
+) -> Bool {
+  last = changes.last() else return was_edge
+  match last {
+    :add_edge(a, b) if a == source and b == target => true
+    :remove(removal) if takes_edge(removal, source, target) => false
+    else => is_edge_after(was_edge, changes[..changes.size - 1], source, target)
+  }
+}
+
+// Whether the roots and edges are just what the changes make of those before.
+pub spec fn References.follows(self, before: References<K>, changes: [Change<K>]) -> Bool {
+  (every node: K {
+    @is_root(node) == is_root_after(before.is_root(node), changes, node)
+  })
+    and every a: K, b: K {
+      @has_edge(a, b) == is_edge_after(before.has_edge(a, b), changes, a, b)
+    }
+}
+
+pub spec fn References.keeps_keys_of(self, before: References<K>) -> Bool {
+  every id: Id {
+    if before.numbering.key(id) is some(key) { @numbering.key(id) == key }
+  }
+}
+
+// Whether the removals take just those roots and edges that are among the numbered edges.
+pub spec fn References.is_same_removal(self, removals: [Removal<K>], edges: [Edge]) -> Bool {
+  every edge: Edge {
+    if @graph.has(edge) and @numbering.key(edge.target) is some(target) {
+      edges.has(edge) == match @numbering.key(edge.source) {
+        some(source) => removals.any(removal => takes_edge(removal, source, target))
+        none => removals.any(removal => takes_root(removal, target))
+      }
+    }
+  }
 }
