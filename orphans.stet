@@ -6,8 +6,11 @@
 
 pub module
 
-import ./src/forest { Forest, Plan }
-import ./src/references { References, is_edge_after, is_root_after }
+part proofs/orphans
+
+import ./src/forest { Forest, Plan, Support }
+import ./src/graph { Edge }
+import ./src/references { References, is_edge_after, is_root_after, takes_edge, takes_root }
 
 // One of `:add_root(node)`, `:add_edge(source, target)` and `:remove(removal)`.
 pub type Change<K> = references.Change<K>
@@ -38,6 +41,10 @@ pub fn Tracker.has_edge(self, source: read K, target: read K) -> Bool {
 
 // Whether some root reaches the node. It takes constant time.
 pub fn Tracker.is_live(self, node: read K) -> Bool {
+  claim result == @is_reachable(node, []) by {
+    support_is_reachability(self, Plan.empty(), [], [], node)
+  }
+
   @references.numbering.id(node) is some(id) and @forest.is_live(id)
 }
 
@@ -55,6 +62,9 @@ pub fn Tracker.dead_nodes(self) -> Set<K> {
 // Says why a node is live, with a path of current edges that starts at a root and ends at the node.
 // It may not be the shortest one. Returns none if the node isn't live.
 pub fn Tracker.explain(self, node: read K) -> List<K>? {
+  claim if result is some(path) { @is_path_to(node, path, []) } else { not @is_live(node) }
+  claim terminates
+
   id = try @references.numbering.id(node)
   if not @forest.is_live(id) { return none }
   @forest.path_to(@references.graph, id).map(step => @references.key(step))
@@ -97,4 +107,25 @@ fn report_of<K: Key + Copy + Owned>(plan: Plan, before: Forest, known: Reference
   }
 
   report
+}
+
+// The claims above are written in these terms, which say nothing of how the tracker works.
+
+pub spec data Path<K> { nodes: List<K> }
+
+// Whether some root would still reach the node after the removals.
+pub spec fn Tracker.is_reachable(self, node: K, removals: [Removal<K>]) -> Bool {
+  any path: Path<K> { @is_path_to(node, path.nodes, removals) }
+}
+
+// Whether the path leads from a root to the node, by current edges that the removals leave alone.
+pub spec fn Tracker.is_path_to(self, node: K, path: [K], removals: [Removal<K>]) -> Bool {
+  path.size > 0
+    and path[path.size - 1] == node
+    and @is_root(path[0])
+    and not removals.any(removal => takes_root(removal, path[0]))
+    and every at in 1..path.size {
+      @has_edge(path[at - 1], path[at])
+        and not removals.any(removal => takes_edge(removal, path[at - 1], path[at]))
+    }
 }

@@ -7,7 +7,7 @@ import ./graph { Edge, Graph, Id }
 import ./numbering { anchor }
 
 // Ranks start in the middle of their range, so that they have room to fall as well as rise.
-type Rank = Int where it >= 0
+pub type Rank = Int where it >= 0
 const first_rank = 1 << 62
 
 // These two only affect speed. They limit how many ancestors are given a lower rank to make room
@@ -17,7 +17,7 @@ const climbers_per_removal = 8
 
 // The next search of the node's sources starts at `cursor`, where the last one ended. Otherwise a
 // node whose many sources die in turn would pass over all the dead ones each time.
-pub type Support { parent: Id, rank: Rank, cursor: Size = 0 }
+pub type Support { pub readonly parent: Id, pub readonly rank: Rank, cursor: Size = 0 }
 
 // A node is live if it has a Support. The anchor always does, and is its own parent.
 pub type Forest { supports: List<Support?> }
@@ -53,8 +53,18 @@ pub spec fn Forest.fits(self, graph: Graph, added: [Edge], removed: [Edge]) -> B
 // The nodes on a path from the anchor to a live node, without the anchor. Only the first of them
 // has an edge from the anchor, since a path that passes a root may as well start there.
 pub fn Forest.path_to(self, graph: Graph, node: Id) -> List<Id> {
+  proved require @fits(graph, [], []) and @is_live(node) and node != anchor
+  claim result.last() == node and graph.has(Edge { source: anchor, target: result[0] })
+  claim every at in 1..result.size {
+    graph.has(Edge { source: result[at - 1], target: result[at] })
+  }
+
   var path: List<Id> = [node], at = node
   while not graph.has(Edge { source: anchor, target: at }) {
+    invariant @is_live(at) and at != anchor and path.first() == node and path.last() == at
+    invariant every i in 1..path.size { graph.has(Edge { source: path[i], target: path[i - 1] }) }
+    decreases @support(at)?.rank else 0
+
     at = @support(at)?.parent else panic("a live node's parent is live")
     path.push(at)
   }
@@ -65,6 +75,8 @@ pub fn Forest.path_to(self, graph: Graph, node: Id) -> List<Id> {
 
 // The supports that have to change for a forest to fit its graph again.
 pub type Plan { pub readonly supports: Map<Id, Support?> }
+
+pub spec fn Plan.empty() -> Plan { Plan { supports: Map() } }
 
 // The support that a node will have once the plan is carried out.
 pub spec fn Plan.support(self, forest: Forest, node: Id) -> Support? {

@@ -1,0 +1,92 @@
+// Shows that a forest that fits its graph gives the same answers as a search along every path.
+
+part of orphans
+
+// A node has support under a plan exactly when a path reaches it that avoids the removals.
+proof fn support_is_reachability<K: Key + Copy + Owned>(
+  tracker: Tracker<K>,
+  plan: Plan,
+  removals: [Removal<K>],
+  hidden: [Edge],
+  node: K,
+) {
+  require tracker.is_settled_by(plan, removals, hidden)
+  claim tracker.is_supported(plan, node) == tracker.is_reachable(node, removals)
+
+  if tracker.is_supported(plan, node) {
+    parents_are_a_path(tracker, plan, removals, hidden, node)
+    path = Path<K> { nodes: tracker.parents_to(plan, node) }
+    prove tracker.is_path_to(node, path.nodes, removals)
+  } else {
+    prove every path: Path<K> { not tracker.is_path_to(node, path.nodes, removals) } by {
+      if tracker.is_path_to(node, path.nodes, removals) {
+        a_path_is_supported(tracker, plan, removals, hidden, path.nodes, path.nodes.size - 1)
+      }
+    }
+  }
+}
+
+// No edge leads from a live node to a dead one, so a path from a root stays among the live ones.
+proof fn a_path_is_supported<K: Key + Copy + Owned>(
+  tracker: Tracker<K>,
+  plan: Plan,
+  removals: [Removal<K>],
+  hidden: [Edge],
+  path: [K],
+  at: Int,
+) {
+  require tracker.is_settled_by(plan, removals, hidden)
+  require 0 <= at < path.size and tracker.is_path_to(path[path.size - 1], path, removals)
+  claim tracker.is_supported(plan, path[at])
+  decreases at
+
+  if at > 0 {
+    a_path_is_supported(tracker, plan, removals, hidden, path, at - 1)
+  }
+}
+
+// Ranks fall from child to parent, so following parents ends at a root.
+proof fn parents_are_a_path<K: Key + Copy + Owned>(
+  tracker: Tracker<K>,
+  plan: Plan,
+  removals: [Removal<K>],
+  hidden: [Edge],
+  node: K,
+) {
+  require tracker.is_settled_by(plan, removals, hidden) and tracker.is_supported(plan, node)
+  claim tracker.is_path_to(node, tracker.parents_to(plan, node), removals)
+  decreases tracker.rank(plan, node)
+
+  if tracker.parent(plan, node) is some(parent) {
+    parents_are_a_path(tracker, plan, removals, hidden, parent)
+  }
+}
+
+spec fn Tracker.is_settled_by(self, plan: Plan, removals: [Removal<K>], hidden: [Edge]) -> Bool {
+  plan.settles(@forest, @references.graph, hidden) and @references.is_same_removal(removals, hidden)
+}
+
+spec fn Tracker.support(self, plan: Plan, node: K) -> Support? {
+  id = @references.numbering.id(node) else return none
+  plan.support(@forest, id)
+}
+
+spec fn Tracker.is_supported(self, plan: Plan, node: K) -> Bool { @support(plan, node) is not none }
+
+spec fn Tracker.rank(self, plan: Plan, node: K) -> Int { @support(plan, node)?.rank else 0 }
+
+// This is none if the parent is the anchor, which has no key.
+spec fn Tracker.parent(self, plan: Plan, node: K) -> K? {
+  support = @support(plan, node) else return none
+  @references.numbering.key(support.parent)
+}
+
+spec fn Tracker.parents_to(self, plan: Plan, node: K) -> [K] {
+  decreases @rank(plan, node)
+
+  if @parent(plan, node) is some(parent) and @rank(plan, parent) < @rank(plan, node) {
+    @parents_to(plan, parent) + [node]
+  } else {
+    [node]
+  }
+}
