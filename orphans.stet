@@ -9,7 +9,7 @@ pub module
 part proofs/orphans
 
 import ./src/forest { Forest, Plan, Support }
-import ./src/graph { Edge }
+import ./src/graph { Edge, Id }
 import ./src/references { References, is_edge_after, is_root_after, takes_edge, takes_root }
 
 // One of `:add_root(node)`, `:add_edge(source, target)` and `:remove(removal)`.
@@ -51,6 +51,8 @@ pub fn Tracker.is_live(self, node: read K) -> Bool {
 // The nodes that some edge still names, but that aren't live. That includes any that never were,
 // which no report mentions. It looks at every node.
 pub fn Tracker.dead_nodes(self) -> Set<K> {
+  claim every node in result { not @is_live(node) }
+
   var dead = Set<K>()
   for node, id in @references.numbering.ids {
     if not @forest.is_live(id) { dead.add(node) }
@@ -73,6 +75,14 @@ pub fn Tracker.explain(self, node: read K) -> List<K>? {
 // Makes the changes in order, and reports how the end differs from the start. Roots and edges are
 // sets, so adding one that's there, or removing one that isn't, does nothing.
 pub fn Tracker.apply(edit self, changes: [Change<K>]) -> Report<K> {
+  claim every node: K {
+    result.stranded.has(node) == ((old self).is_live(node) and not @is_live(node))
+  }
+
+  claim every node: K {
+    result.revived.has(node) == (@is_live(node) and not (old self).is_live(node))
+  }
+
   // The roots and edges are just what the changes say.
   claim every node: K {
     @is_root(node) == is_root_after((old self).is_root(node), changes, node)
@@ -86,20 +96,65 @@ pub fn Tracker.apply(edit self, changes: [Change<K>]) -> Report<K> {
   edits = @references.apply(changes)
   plan = @forest.plan(@references.graph, edits.added, edits.removed)
   report = report_of(plan, @forest, @references)
+  prove every node: K {
+    (old self).is_live(node) == (@references.numbering.id(node) is some(id) and @forest.is_live(id))
+  }
+
   @forest.commit(plan)
+  spec named = @references.numbering
   @references.forget_isolated(edits.removed)
+  prove every node: K {
+    @is_live(node) == (named.id(node) is some(id) and @forest.is_live(id))
+  }
+
   report
 }
 
 // Returns the nodes that these removals would strand if they were applied as one batch.
 pub fn Tracker.preview(self, removals: [Removal<K>]) -> Set<K> {
+  claim every node: K {
+    result.has(node) == (@is_live(node) and not @is_reachable(node, removals))
+  }
+
   edges = removals.flat_map(removal => @references.edges_removed_by(removal))
-  report_of(@forest.plan_without(@references.graph, edges), @forest, @references).stranded
+  plan = @forest.plan_without(@references.graph, edges)
+  prove @references.is_same_removal(removals, edges)
+  prove every node: K { @is_supported(plan, node) == @is_reachable(node, removals) } by {
+    support_is_reachability(self, plan, removals, edges, node)
+  }
+
+  report_of(plan, @forest, @references).stranded
 }
 
 fn report_of<K: Key + Copy + Owned>(plan: Plan, before: Forest, known: References<K>) -> Report<K> {
+  proved require every id: Id {
+    if plan.strands(before, id) or plan.revives(before, id) { known.numbering.key(id) is not none }
+  }
+
+  claim every node: K {
+    result.stranded.has(node) == (known.numbering.id(node) is some(id) and plan.strands(before, id))
+  }
+
+  claim every node: K {
+    result.revived.has(node) == (known.numbering.id(node) is some(id) and plan.revives(before, id))
+  }
+
   var report = Report<K> {}
   for id, support in plan.supports {
+    invariant every node: K {
+      report.stranded.has(node)
+        == (known.numbering.id(node) is some(done)
+          and not _rest.has(done)
+          and plan.strands(before, done))
+    }
+
+    invariant every node: K {
+      report.revived.has(node)
+        == (known.numbering.id(node) is some(done)
+          and not _rest.has(done)
+          and plan.revives(before, done))
+    }
+
     is_live = support is not none
     if is_live == before.is_live(id) { continue }
     node = known.key(id)

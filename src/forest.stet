@@ -83,6 +83,14 @@ pub spec fn Plan.support(self, forest: Forest, node: Id) -> Support? {
   if @supports.get(node) is some(support) { support } else { forest.support(node) }
 }
 
+pub spec fn Plan.strands(self, forest: Forest, node: Id) -> Bool {
+  forest.is_live(node) and @support(forest, node) is none
+}
+
+pub spec fn Plan.revives(self, forest: Forest, node: Id) -> Bool {
+  not forest.is_live(node) and @support(forest, node) is not none
+}
+
 // Whether the plan makes the forest right for the graph, if that didn't have the hidden edges.
 pub spec fn Plan.settles(self, forest: Forest, graph: Graph, hidden: [Edge]) -> Bool {
   @support(forest, anchor) is not none

@@ -51,6 +51,8 @@ pub fn References.has_edge(self, source: read K, target: read K) -> Bool {
 
 // The key of a node that has an edge, or had one until the latest batch.
 pub fn References.key(self, node: Id) -> K {
+  proved require @numbering.key(node) is not none
+
   @numbering.key(node) else panic("a node has a key until it's forgotten")
 }
 
@@ -137,10 +139,10 @@ pub fn References.edges_removed_by(self, removal: Removal<K>) -> List<Edge> {
 // Forgets the keys that these removals left with no edges, so that memory follows the graph's size
 // and not its history. It's apart from `apply` because a batch's report needs those keys first.
 pub fn References.forget_isolated(edit self, removed: [Edge]) {
-  claim @follows(old self, [])
+  claim @follows(old self, []) and @forgot_only_isolated(old self)
 
   for edge in removed {
-    invariant @follows(old self, [])
+    invariant @follows(old self, []) and @forgot_only_isolated(old self)
 
     @forget_if_isolated(edge.source)
     @forget_if_isolated(edge.target)
@@ -148,7 +150,7 @@ pub fn References.forget_isolated(edit self, removed: [Edge]) {
 }
 
 fn References.forget_if_isolated(edit self, node: Id) {
-  claim @follows(old self, [])
+  claim @follows(old self, []) and @forgot_only_isolated(old self)
 
   if @graph.is_isolated(node) { @numbering.release(node) }
 }
@@ -212,6 +214,15 @@ pub spec fn References.follows(self, before: References<K>, changes: [Change<K>]
 pub spec fn References.keeps_keys_of(self, before: References<K>) -> Bool {
   every id: Id {
     if before.numbering.key(id) is some(key) { @numbering.key(id) == key }
+  }
+}
+
+pub spec fn References.forgot_only_isolated(self, before: References<K>) -> Bool {
+  every node: K {
+    @numbering.id(node) == before.numbering.id(node)
+      or (@numbering.id(node) is none
+        and before.numbering.id(node) is some(id)
+        and @graph.is_isolated(id))
   }
 }
 
