@@ -52,6 +52,9 @@ pub fn Tracker.is_live(self, node: read K) -> Bool {
 // which no report mentions. It looks at every node.
 pub fn Tracker.dead_nodes(self) -> Set<K> {
   claim every node in result { not @is_live(node) }
+  claim every node: K, other: K {
+    if @has_edge(node, other) or @has_edge(other, node) { @is_live(node) or result.has(node) }
+  }
 
   var dead = Set<K>()
   for node, id in @references.numbering.ids {
@@ -82,6 +85,8 @@ pub fn Tracker.apply(edit self, changes: [Change<K>]) -> Report<K> {
   claim every node: K {
     result.revived.has(node) == (@is_live(node) and not (old self).is_live(node))
   }
+
+  claim terminates
 
   // The roots and edges are just what the changes say.
   claim every node: K {
@@ -115,6 +120,8 @@ pub fn Tracker.preview(self, removals: [Removal<K>]) -> Set<K> {
   claim every node: K {
     result.has(node) == (@is_live(node) and not @is_reachable(node, removals))
   }
+
+  claim terminates
 
   edges = removals.flat_map(removal => @references.edges_removed_by(removal))
   plan = @forest.plan_without(@references.graph, edges)

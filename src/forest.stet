@@ -205,10 +205,14 @@ fn Repair.spread(edit self, edges: [Edge]) {
       if @leaks(edge) { revived[next..].has(edge.source) }
     }
 
+    decreases @graph.id_limit() - @live_count() + revived.size - next
+
     source = revived[next]
     next += 1
     targets = @graph.targets(source)
+    spec surplus = revived.size - @live_count()
     for target in targets {
+      invariant revived.size - @live_count() == surplus
       invariant @is_no_worse_than(old self) and @is_live(source) and next <= revived.size
       invariant every node in revived { @is_live(node) }
       invariant every edge: Edge {
@@ -226,6 +230,15 @@ fn Repair.spread(edit self, edges: [Edge]) {
 fn Repair.revive_along(edit self, edge: Edge) -> Bool {
   proved require @graph.has(edge)
   claim result == (old self).leaks(edge)
+  claim @live_count() == (old self).live_count() + Int(result) by {
+    count_differs_at(
+      range_list(0, @graph.id_limit()),
+      edge.target,
+      node => @is_live(node),
+      node => (old self).is_live(node),
+    )
+  }
+
   claim every node: Id {
     @is_live(node) == ((old self).is_live(node) or (result and node == edge.target))
   }
@@ -257,6 +270,8 @@ fn Repair.drop_unsupported(edit self, removed: [Edge]) -> List<Id> {
       @is_live(node) == ((old self).is_live(node) and not dropped.has(node))
     }
 
+    decreases (@live_count(), suspects.size - next)
+
     node = suspects[next]
     next += 1
     support = @support(node) else continue
@@ -265,22 +280,49 @@ fn Repair.drop_unsupported(edit self, removed: [Edge]) -> List<Id> {
     // Once a loss has spread far, the nodes above are likely to be lost too.
     climb = if next <= climbers_per_removal * removed.size { max_climb } else { 0 }
     if @adopt(node, support, climb) { continue }
-    @changed[node] = none
     dropped.push(node)
-    targets = @graph.targets(node)
-    for target in targets {
-      invariant next <= suspects.size
-      invariant every other: Id {
-        @is_sound(other)
-          or suspects[next..].has(other)
-          or (_rest.has(other) and @support(other)?.parent == node)
-      }
-
-      if @support(target)?.parent == node { suspects.push(target) }
-    }
+    @drop(node, edit suspects)
   }
 
   dropped
+}
+
+// Marks a live node as dead, and adds its children to the suspects.
+fn Repair.drop(edit self, node: Id, edit suspects: List<Id>) {
+  proved require @is_live(node)
+  claim every other: Id {
+    @is_live(other) == (other != node and (old self).is_live(other))
+  }
+
+  claim (old suspects).is_prefix_of(suspects) and @is_sound(node)
+  claim every other: Id {
+    if (old self).is_sound(other) { @is_sound(other) or suspects[old suspects.size..].has(other) }
+  }
+
+  claim @live_count() < (old self).live_count()
+      or (@live_count() == (old self).live_count() and suspects.size == old suspects.size) by {
+    if node < @graph.id_limit() {
+      count_differs_at(
+        range_list(0, @graph.id_limit()),
+        node,
+        other => @is_live(other),
+        other => (old self).is_live(other),
+      )
+    }
+  }
+
+  @changed[node] = none
+  targets = @graph.targets(node)
+  for target in targets {
+    invariant (old suspects).is_prefix_of(suspects)
+    invariant every other: Id {
+      if (old self).is_sound(other) and not @is_sound(other) {
+        suspects[old suspects.size..].has(other) or _rest.has(other)
+      }
+    }
+
+    if @support(target)?.parent == node { suspects.push(target) }
+  }
 }
 
 // Whether the node needs no parent, or else has an edge from one that's live and has a lower rank.
@@ -375,6 +417,12 @@ fn Repair.live_source(self, node: Id) -> Id? {
 spec fn Repair.has_edge(self, edge: Edge) -> Bool { @graph.has(edge) and not @hidden.has(edge) }
 spec fn Repair.is_live(self, node: Id) -> Bool { @support(node) is not none }
 spec fn Repair.rank(self, node: Id) -> Int { @support(node)?.rank else -1 }
+
+spec fn Repair.live_count(self) -> Int {
+  claim 0 <= result <= @graph.id_limit()
+
+  range_list(0, @graph.id_limit()).count(node => @is_live(node))
+}
 
 // Whether the edge leads from a live node to a dead one.
 spec fn Repair.leaks(self, edge: Edge) -> Bool {

@@ -23,6 +23,15 @@ pub fn Graph.new() -> Graph {
   Graph {}
 }
 
+// No edge touches a node from this one on.
+pub spec fn Graph.id_limit(self) -> Int {
+  claim every edge: Edge {
+    if @has(edge) { edge.source < result and edge.target < result }
+  }
+
+  @nodes.size
+}
+
 // The nodes that have an edge to this one.
 pub fn Graph.sources(self, node: Id) -> read Set<Id> {
   claim every source: Id { result.has(source) == @has(Edge { source, target: node }) }
