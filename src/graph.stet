@@ -80,6 +80,14 @@ pub fn Graph.remove(edit self, edge: Edge) -> Bool {
   claim every other: Edge { @has(other) == (other != edge and (old self).has(other)) }
 
   if not @has(edge) { return false }
-  @nodes[edge.target].sources.swap_remove(edge.source)
-  @nodes[edge.source].targets.swap_remove(edge.target)
+  remove_neighbor(edit @nodes[edge.target].sources, edge.source)
+  remove_neighbor(edit @nodes[edge.source].targets, edge.target)
+  true
+}
+
+// A Set keeps its memory as it empties. Ids are reused, so in time every node could otherwise be
+// holding the memory of the largest hub.
+fn remove_neighbor(edit neighbors: Set<Id>, node: Id) {
+  neighbors.swap_remove(node)
+  if neighbors.is_empty() { neighbors = Set() }
 }
