@@ -1,0 +1,321 @@
+// Works out a Plan, in three passes. The first revives what the added edges lead to. The second
+// finds new parents for the nodes that lost theirs, and drops any that finds none, whose children
+// then have to look too. It passes over a parent that might be the node's own descendant, so it may
+// drop too many, and the third pass revives those.
+
+part of forest
+
+// These two only affect speed. They limit how many ancestors are given a lower rank to make room
+// for one node, and how many nodes may ask for that after each removed edge.
+const max_climb = 64
+const climbers_per_removal = 8
+
+// A plan in the making. It reads the forest through the changes that it has made so far, and
+// treats the hidden edges as if they weren't in the graph.
+type Repair {
+  forest: read Forest,
+  graph: read Graph,
+  hidden: Set<Edge>,
+  changed: Map<Id, Support?> = Map(),
+}
+
+fn Repair.run(edit self, added: [Edge], removed: [Edge]) {
+  proved require @is_live(anchor) and @leaks_only_at(added)
+  proved require every node: Id { @is_sound(node) or removed.any(edge => edge.target == node) }
+  claim @is_settled()
+
+  // Additions go first, so that a node that loses its parent can move to one that has just arrived.
+  @spread(added)
+  dropped = @drop_unsupported(removed)
+  @spread(@ways_back(dropped))
+}
+
+fn Repair.support(self, node: Id) -> Support? {
+  if @changed.get(node) is some(support) { support } else { @forest.support(node) }
+}
+
+// The support of an edge's source, or none if that's dead or the edge is hidden.
+fn Repair.support_along(self, edge: Edge) -> Support? {
+  if @hidden.has(edge) { none } else { @support(edge.source) }
+}
+
+// Revives the targets of those edges that lead from a live node to a dead one, and then all that
+// they reach. It goes breadth first, which keeps paths short.
+fn Repair.spread(edit self, edges: [Edge]) {
+  proved require @leaks_only_at(edges)
+  claim every edge: Edge { not @leaks(edge) }
+  claim @is_no_worse_than(old self)
+
+  var revived = List<Id>(), next = 0
+  for at, edge in edges {
+    invariant @is_no_worse_than(old self)
+    invariant every node in revived { @is_live(node) }
+    invariant every node: Id {
+      if @is_live(node) { (old self).is_live(node) or revived.has(node) }
+    }
+
+    invariant every done in edges[..at] {
+      if (old self).leaks(done) { @is_live(done.target) }
+    }
+
+    if @graph.has(edge) and @revive_along(edge) { revived.push(edge.target) }
+  }
+
+  while next < revived.size {
+    invariant @is_no_worse_than(old self)
+    invariant every node in revived { @is_live(node) }
+    invariant every edge: Edge {
+      if @leaks(edge) { revived[next..].has(edge.source) }
+    }
+
+    decreases @graph.id_limit() - @live_count() + revived.size - next
+
+    source = revived[next]
+    next += 1
+    targets = @graph.targets(source)
+    spec surplus = revived.size - @live_count()
+    for target in targets {
+      invariant revived.size - @live_count() == surplus
+      invariant @is_no_worse_than(old self) and @is_live(source) and next <= revived.size
+      invariant every node in revived { @is_live(node) }
+      invariant every edge: Edge {
+        if @leaks(edge) {
+          revived[next..].has(edge.source) or (edge.source == source and _rest.has(edge.target))
+        }
+      }
+
+      if @revive_along(Edge { source, target }) { revived.push(target) }
+    }
+  }
+}
+
+// Returns false, and does nothing, unless the edge leads from a live node to a dead one.
+fn Repair.revive_along(edit self, edge: Edge) -> Bool {
+  proved require @graph.has(edge)
+  claim result == (old self).leaks(edge)
+  claim @live_count() == (old self).live_count() + Int(result) by {
+    count_differs_at(
+      range_list(0, @graph.id_limit()),
+      edge.target,
+      node => @is_live(node),
+      node => (old self).is_live(node),
+    )
+  }
+
+  claim every node: Id {
+    @is_live(node) == ((old self).is_live(node) or (result and node == edge.target))
+  }
+
+  claim @is_no_worse_than(old self)
+
+  if @support(edge.target) is not none { return false }
+  above = @support_along(edge) else return false
+  @changed[edge.target] = Support { parent: edge.source, rank: above.rank + 1 }
+  true
+}
+
+// Finds a new parent for each node that has lost its own. A node that finds none is marked as dead,
+// and its children then have to look too. Returns those nodes, some of which may still be
+// reachable.
+fn Repair.drop_unsupported(edit self, removed: [Edge]) -> List<Id> {
+  proved require @is_live(anchor) and every edge: Edge { not @leaks(edge) }
+  proved require every node: Id { @is_sound(node) or removed.any(edge => edge.target == node) }
+  claim @is_live(anchor) and every node: Id { @is_sound(node) }
+  claim every edge: Edge {
+    if @leaks(edge) { result.has(edge.target) }
+  }
+
+  var suspects = removed.map(edge => edge.target), next = 0, dropped = List<Id>()
+  while next < suspects.size {
+    invariant @is_live(anchor)
+    invariant every node: Id { @is_sound(node) or suspects[next..].has(node) }
+    invariant every node: Id {
+      @is_live(node) == ((old self).is_live(node) and not dropped.has(node))
+    }
+
+    decreases (@live_count(), suspects.size - next)
+
+    node = suspects[next]
+    next += 1
+    support = @support(node) else continue
+    if @is_sound(node) { continue }
+
+    // Once a loss has spread far, the nodes above are likely to be lost too.
+    climb = if next <= climbers_per_removal * removed.size { max_climb } else { 0 }
+    if @adopt(node, support, climb) { continue }
+    dropped.push(node)
+    @drop(node, edit suspects)
+  }
+
+  dropped
+}
+
+// Marks a live node as dead, and adds its children to the suspects.
+fn Repair.drop(edit self, node: Id, edit suspects: List<Id>) {
+  proved require @is_live(node)
+  claim every other: Id {
+    @is_live(other) == (other != node and (old self).is_live(other))
+  }
+
+  claim (old suspects).is_prefix_of(suspects) and @is_sound(node)
+  claim every other: Id {
+    if (old self).is_sound(other) { @is_sound(other) or suspects[old suspects.size..].has(other) }
+  }
+
+  claim @live_count() < (old self).live_count()
+      or (@live_count() == (old self).live_count() and suspects.size == old suspects.size) by {
+    if node < @graph.id_limit() {
+      count_differs_at(
+        range_list(0, @graph.id_limit()),
+        node,
+        other => @is_live(other),
+        other => (old self).is_live(other),
+      )
+    }
+  }
+
+  @changed[node] = none
+  targets = @graph.targets(node)
+  for target in targets {
+    invariant (old suspects).is_prefix_of(suspects)
+    invariant every other: Id {
+      if (old self).is_sound(other) and not @is_sound(other) {
+        suspects[old suspects.size..].has(other) or _rest.has(other)
+      }
+    }
+
+    if @support(target)?.parent == node { suspects.push(target) }
+  }
+}
+
+// Whether the node needs no parent, or else has an edge from one that's live and has a lower rank.
+fn Repair.is_sound(self, node: Id) -> Bool {
+  if node == anchor { return true }
+  support = @support(node) else return true
+  edge = Edge { source: support.parent, target: node }
+  @support_along(edge) is some(above) and above.rank < support.rank and @graph.has(edge)
+}
+
+// Moves a node to a live parent of a lower rank, which can't be one of its own descendants. Returns
+// false if it has no such source.
+fn Repair.adopt(edit self, node: Id, lost: Support, climb: Size) -> Bool {
+  proved require @support(node) == lost and not @is_sound(node)
+  claim if result { @is_sound(node) } else { identical(@changed, old @changed) }
+  claim @is_no_worse_than(old self) and @has_same_lives_as(old self)
+
+  sources = @graph.sources(node)
+  for step in 0..sources.size {
+    invariant identical(@changed, old @changed)
+
+    cursor = (lost.cursor + step) % sources.size
+    source = sources.key_at(cursor)
+    if @hidden.has(Edge { source, target: node }) { continue }
+    if @rank_below(source, lost.rank, climb) {
+      @changed[node] = Support { parent: source, rank: lost.rank, cursor }
+      return true
+    }
+  }
+
+  false
+}
+
+// Returns true if the node is live and its rank is now below the limit. It may lower the ranks of
+// the node and its ancestors, `climb` of them at most, but gives up if one of those has lost its
+// own parent. That lets an orphan move further from the roots without disturbing its descendants.
+fn Repair.rank_below(edit self, node: Id, limit: Rank, climb: Size) -> Bool {
+  claim if result {
+    @support(node) is some(now) and now.rank < limit
+  } else {
+    identical(@changed, old @changed)
+  }
+
+  claim @is_no_worse_than(old self) and @has_same_lives_as(old self)
+  claim every other: Id {
+    if not (old self).is_sound(other) or (old self).rank(other) > (old self).rank(node) {
+      @support(other) == (old self).support(other)
+    }
+  }
+
+  decreases climb
+
+  support = @support(node) else return false
+  if support.rank < limit { return true }
+  if climb == 0 or limit == 0 or not @is_sound(node) { return false }
+  rank = limit - 1
+
+  // allow(deep-input): `climb` is at most `max_climb`.
+  if node != anchor and not @rank_below(support.parent, rank, climb - 1) { return false }
+  @changed[node] = Support { ..support, rank }
+  true
+}
+
+// An edge from a live node, for each of these nodes that has one.
+fn Repair.ways_back(self, dropped: [Id]) -> List<Edge> {
+  claim if every edge: Edge {
+    if @leaks(edge) { dropped.has(edge.target) }
+  } {
+    @leaks_only_at(result)
+  }
+
+  dropped.filter_map(node => Edge { source: try @live_source(node), target: node })
+}
+
+fn Repair.live_source(self, node: Id) -> Id? {
+  claim match result {
+    some(source) => @has_edge(Edge { source, target: node }) and @is_live(source)
+    none => every edge: Edge {
+      if edge.target == node { not @leaks(edge) }
+    }
+  }
+
+  for source in @graph.sources(node) {
+    if @support_along(Edge { source, target: node }) is not none { return source }
+  }
+
+  none
+}
+
+// The claims above are written in these terms.
+
+spec fn Repair.has_edge(self, edge: Edge) -> Bool { @graph.has(edge) and not @hidden.has(edge) }
+spec fn Repair.is_live(self, node: Id) -> Bool { @support(node) is not none }
+spec fn Repair.rank(self, node: Id) -> Int { @support(node)?.rank else -1 }
+
+spec fn Repair.live_count(self) -> Int {
+  claim 0 <= result <= @graph.id_limit()
+
+  range_list(0, @graph.id_limit()).count(node => @is_live(node))
+}
+
+// Whether the edge leads from a live node to a dead one.
+spec fn Repair.leaks(self, edge: Edge) -> Bool {
+  @has_edge(edge) and @is_live(edge.source) and not @is_live(edge.target)
+}
+
+// Whether reviving along these edges would stop every leak that there is now.
+spec fn Repair.leaks_only_at(self, edges: [Edge]) -> Bool {
+  every leak: Edge {
+    if @leaks(leak) {
+      any edge in edges { edge.target == leak.target and @leaks(edge) }
+    }
+  }
+}
+
+spec fn Repair.is_no_worse_than(self, before: Repair) -> Bool {
+  (every node: Id {
+    if before.is_live(node) { @is_live(node) }
+  })
+    and every node: Id {
+      if before.is_sound(node) { @is_sound(node) }
+    }
+}
+
+spec fn Repair.has_same_lives_as(self, before: Repair) -> Bool {
+  every node: Id { @is_live(node) == before.is_live(node) }
+}
+
+spec fn Repair.is_settled(self) -> Bool {
+  @is_live(anchor)
+    and (every node: Id { @is_sound(node) })
+    and every edge: Edge { not @leaks(edge) }
+}
