@@ -10,6 +10,7 @@ part proofs/orphans
 
 import ./src/forest { Forest, Plan, Support }
 import ./src/graph { Edge, Id }
+import ./src/numbering { anchor }
 import ./src/references { References, is_edge_after, is_root_after, takes_edge, takes_root }
 
 // One of `:add_root(node)`, `:add_edge(source, target)` and `:remove(removal)`.
@@ -98,20 +99,16 @@ pub fn Tracker.apply(edit self, changes: [Change<K>]) -> Report<K> {
       == is_edge_after((old self).has_edge(source, target), changes, source, target)
   }
 
+  spec before = @references
   edits = @references.apply(changes)
+  proof new_keys_are_dead(before, @references, @forest)
+  prove @forest.fits(@references.graph, edits.added, edits.removed)
   plan = @forest.plan(@references.graph, edits.added, edits.removed)
   report = report_of(plan, @forest, @references)
-  prove every node: K {
-    (old self).is_live(node) == (@references.numbering.id(node) is some(id) and @forest.is_live(id))
-  }
-
   @forest.commit(plan)
-  spec named = @references.numbering
+  spec named = @references
   @references.forget_isolated(edits.removed)
-  prove every node: K {
-    @is_live(node) == (named.id(node) is some(id) and @forest.is_live(id))
-  }
-
+  proof forgotten_keys_were_dead(named, @references, @forest)
   report
 }
 
@@ -134,10 +131,6 @@ pub fn Tracker.preview(self, removals: [Removal<K>]) -> Set<K> {
 }
 
 fn report_of<K: Key + Copy + Owned>(plan: Plan, before: Forest, known: References<K>) -> Report<K> {
-  proved require every id: Id {
-    if plan.strands(before, id) or plan.revives(before, id) { known.numbering.key(id) is not none }
-  }
-
   claim every node: K {
     result.stranded.has(node) == (known.numbering.id(node) is some(id) and plan.strands(before, id))
   }

@@ -62,6 +62,42 @@ proof fn parents_are_a_path<K: Key + Copy + Owned>(
   }
 }
 
+// Giving an Id to a new key doesn't make it live, even if that Id has been used before.
+proof fn new_keys_are_dead<K: Key + Copy + Owned>(
+  before: References<K>,
+  after: References<K>,
+  forest: Forest,
+) {
+  require forest.fits(before.graph, [], []) and after.keeps_keys_of(before)
+  claim every node: K {
+    is_key_live(after, forest, node) == is_key_live(before, forest, node)
+  }
+
+  prove every id: Id {
+    if id != anchor and forest.is_live(id) { before.numbering.key(id) is not none }
+  }
+}
+
+// A live node has an edge from its parent, so its key is never forgotten.
+proof fn forgotten_keys_were_dead<K: Key + Copy + Owned>(
+  before: References<K>,
+  after: References<K>,
+  forest: Forest,
+) {
+  require forest.fits(after.graph, [], []) and after.forgot_only_isolated(before)
+  claim every node: K {
+    is_key_live(after, forest, node) == is_key_live(before, forest, node)
+  }
+
+  prove every id: Id {
+    if id != anchor and forest.is_live(id) { not after.graph.is_isolated(id) }
+  }
+}
+
+spec fn is_key_live<K: Key + Copy + Owned>(known: References<K>, forest: Forest, node: K) -> Bool {
+  known.numbering.id(node) is some(id) and forest.is_live(id)
+}
+
 spec fn Tracker.is_settled_by(self, plan: Plan, removals: [Removal<K>], hidden: [Edge]) -> Bool {
   plan.settles(@forest, @references.graph, hidden) and @references.is_same_removal(removals, hidden)
 }

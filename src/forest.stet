@@ -29,6 +29,12 @@ fn Forest.support(self, node: Id) -> Support? { try @supports.get(node) }
 
 pub fn Forest.is_live(self, node: Id) -> Bool { @support(node) is not none }
 
+// Returns none if the node is dead, or is the anchor.
+fn Forest.parent(self, node: Id) -> Id? {
+  support = try @support(node)
+  if (try @support(support.parent)).rank < support.rank { support.parent } else { none }
+}
+
 // Whether the forest is right for the graph, apart from some edges that were just added or removed.
 // Each live node hangs from a live parent of a lower rank, and no edge leads from a live node to a
 // dead one.
@@ -50,19 +56,24 @@ pub spec fn Forest.fits(self, graph: Graph, added: [Edge], removed: [Edge]) -> B
 // The nodes on a path from the anchor to a live node, without the anchor. Only the first of them
 // has an edge from the anchor, since a path that passes a root may as well start there.
 pub fn Forest.path_to(self, graph: Graph, node: Id) -> List<Id> {
-  proved require @fits(graph, [], []) and @is_live(node) and node != anchor
   claim result.last() == node and graph.has(Edge { source: anchor, target: result[0] })
-  claim every at in 1..result.size {
-    graph.has(Edge { source: result[at - 1], target: result[at] })
+  claim if @fits(graph, [], []) and node != anchor {
+    every at in 1..result.size {
+      graph.has(Edge { source: result[at - 1], target: result[at] })
+    }
   }
 
   var path: List<Id> = [node], at = node
   while not graph.has(Edge { source: anchor, target: at }) {
-    invariant @is_live(at) and at != anchor and path.first() == node and path.last() == at
-    invariant every i in 1..path.size { graph.has(Edge { source: path[i], target: path[i - 1] }) }
+    invariant path.first() == node and path.last() == at
+    invariant if @fits(graph, [], []) and node != anchor {
+      at != anchor
+        and every i in 1..path.size { graph.has(Edge { source: path[i], target: path[i - 1] }) }
+    }
+
     decreases @support(at)?.rank else 0
 
-    at = @support(at)?.parent else panic("a live node's parent is live")
+    at = @parent(at) else panic("a live node has a parent")
     path.push(at)
   }
 
@@ -109,8 +120,7 @@ pub spec fn Plan.settles(self, forest: Forest, graph: Graph, hidden: [Edge]) -> 
 
 // Works out the effect of edges that were just added to the graph, or removed from it.
 pub fn Forest.plan(self, graph: Graph, added: [Edge], removed: [Edge]) -> Plan {
-  proved require @fits(graph, added, removed)
-  claim result.settles(self, graph, [])
+  claim if @fits(graph, added, removed) { result.settles(self, graph, []) }
 
   var repair = Repair { forest: self, graph, hidden: Set() }
   repair.run(added, removed)
@@ -119,8 +129,7 @@ pub fn Forest.plan(self, graph: Graph, added: [Edge], removed: [Edge]) -> Plan {
 
 // Works out the effect of removing edges that are still in the graph.
 pub fn Forest.plan_without(self, graph: Graph, edges: [Edge]) -> Plan {
-  proved require @fits(graph, [], [])
-  claim result.settles(self, graph, edges)
+  claim if @fits(graph, [], []) { result.settles(self, graph, edges) }
 
   var repair = Repair { forest: self, graph, hidden: Set.of(edges) }
   repair.run([], edges)

@@ -51,8 +51,6 @@ pub fn References.has_edge(self, source: read K, target: read K) -> Bool {
 
 // The key of a node that has an edge, or had one until the latest batch.
 pub fn References.key(self, node: Id) -> K {
-  proved require @numbering.key(node) is not none
-
   @numbering.key(node) else panic("a node has a key until it's forgotten")
 }
 

@@ -20,9 +20,9 @@ type Repair {
 }
 
 fn Repair.run(edit self, added: [Edge], removed: [Edge]) {
-  proved require @is_live(anchor) and @leaks_only_at(added)
-  proved require every node: Id { @is_sound(node) or removed.any(edge => edge.target == node) }
-  claim @is_settled()
+  claim if (old self).leaks_only_at(added) and (old self).is_unsound_only_at(removed) {
+    @is_settled()
+  }
 
   // Additions go first, so that a node that loses its parent can move to one that has just arrived.
   @spread(added)
@@ -42,8 +42,7 @@ fn Repair.support_along(self, edge: Edge) -> Support? {
 // Revives the targets of those edges that lead from a live node to a dead one, and then all that
 // they reach. It goes breadth first, which keeps paths short.
 fn Repair.spread(edit self, edges: [Edge]) {
-  proved require @leaks_only_at(edges)
-  claim every edge: Edge { not @leaks(edge) }
+  claim if (old self).leaks_only_at(edges) { @has_no_leaks() }
   claim @is_no_worse_than(old self)
 
   var revived = List<Id>(), next = 0
@@ -65,7 +64,7 @@ fn Repair.spread(edit self, edges: [Edge]) {
     invariant @is_no_worse_than(old self)
     invariant every node in revived { @is_live(node) }
     invariant every edge: Edge {
-      if @leaks(edge) { revived[next..].has(edge.source) }
+      if (old self).leaks_only_at(edges) and @leaks(edge) { revived[next..].has(edge.source) }
     }
 
     decreases @graph.id_limit() - @live_count() + revived.size - next
@@ -79,7 +78,7 @@ fn Repair.spread(edit self, edges: [Edge]) {
       invariant @is_no_worse_than(old self) and @is_live(source) and next <= revived.size
       invariant every node in revived { @is_live(node) }
       invariant every edge: Edge {
-        if @leaks(edge) {
+        if (old self).leaks_only_at(edges) and @leaks(edge) {
           revived[next..].has(edge.source) or (edge.source == source and _rest.has(edge.target))
         }
       }
@@ -91,9 +90,11 @@ fn Repair.spread(edit self, edges: [Edge]) {
 
 // Returns false, and does nothing, unless the edge leads from a live node to a dead one.
 fn Repair.revive_along(edit self, edge: Edge) -> Bool {
-  proved require @graph.has(edge)
-  claim result == (old self).leaks(edge)
-  claim @live_count() == (old self).live_count() + Int(result) by {
+  claim if @graph.has(edge) {
+    result == (old self).leaks(edge) and @is_no_worse_than(old self)
+  }
+
+  claim if @graph.has(edge) { @live_count() == (old self).live_count() + Int(result) } by {
     count_differs_at(
       range_list(0, @graph.id_limit()),
       edge.target,
@@ -106,8 +107,6 @@ fn Repair.revive_along(edit self, edge: Edge) -> Bool {
     @is_live(node) == ((old self).is_live(node) or (result and node == edge.target))
   }
 
-  claim @is_no_worse_than(old self)
-
   if @support(edge.target) is not none { return false }
   above = @support_along(edge) else return false
   @changed[edge.target] = Support { parent: edge.source, rank: above.rank + 1 }
@@ -118,17 +117,17 @@ fn Repair.revive_along(edit self, edge: Edge) -> Bool {
 // and its children then have to look too. Returns those nodes, some of which may still be
 // reachable.
 fn Repair.drop_unsupported(edit self, removed: [Edge]) -> List<Id> {
-  proved require @is_live(anchor) and every edge: Edge { not @leaks(edge) }
-  proved require every node: Id { @is_sound(node) or removed.any(edge => edge.target == node) }
-  claim @is_live(anchor) and every node: Id { @is_sound(node) }
+  claim if (old self).is_unsound_only_at(removed) { @is_unsound_only_at([]) }
   claim every edge: Edge {
-    if @leaks(edge) { result.has(edge.target) }
+    if (old self).has_no_leaks() and @leaks(edge) { result.has(edge.target) }
   }
 
   var suspects = removed.map(edge => edge.target), next = 0, dropped = List<Id>()
   while next < suspects.size {
-    invariant @is_live(anchor)
-    invariant every node: Id { @is_sound(node) or suspects[next..].has(node) }
+    invariant if (old self).is_unsound_only_at(removed) {
+      @is_live(anchor) and every node: Id { @is_sound(node) or suspects[next..].has(node) }
+    }
+
     invariant every node: Id {
       @is_live(node) == ((old self).is_live(node) and not dropped.has(node))
     }
@@ -152,7 +151,7 @@ fn Repair.drop_unsupported(edit self, removed: [Edge]) -> List<Id> {
 
 // Marks a live node as dead, and adds its children to the suspects.
 fn Repair.drop(edit self, node: Id, edit suspects: List<Id>) {
-  proved require @is_live(node)
+  require @support(node) is not none
   claim every other: Id {
     @is_live(other) == (other != node and (old self).is_live(other))
   }
@@ -199,9 +198,10 @@ fn Repair.is_sound(self, node: Id) -> Bool {
 // Moves a node to a live parent of a lower rank, which can't be one of its own descendants. Returns
 // false if it has no such source.
 fn Repair.adopt(edit self, node: Id, lost: Support, climb: Size) -> Bool {
-  proved require @support(node) == lost and not @is_sound(node)
-  claim if result { @is_sound(node) } else { identical(@changed, old @changed) }
-  claim @is_no_worse_than(old self) and @has_same_lives_as(old self)
+  claim result or identical(@changed, old @changed)
+  claim if (old self).support(node) == lost and not (old self).is_sound(node) {
+    result == @is_sound(node) and @is_no_worse_than(old self) and @has_same_lives_as(old self)
+  }
 
   sources = @graph.sources(node)
   for step in 0..sources.size {
@@ -314,8 +314,13 @@ spec fn Repair.has_same_lives_as(self, before: Repair) -> Bool {
   every node: Id { @is_live(node) == before.is_live(node) }
 }
 
-spec fn Repair.is_settled(self) -> Bool {
-  @is_live(anchor)
-    and (every node: Id { @is_sound(node) })
-    and every edge: Edge { not @leaks(edge) }
+spec fn Repair.has_no_leaks(self) -> Bool {
+  every edge: Edge { not @leaks(edge) }
 }
+
+// Whether the anchor is live, and only the targets of these edges may have lost their parents.
+spec fn Repair.is_unsound_only_at(self, edges: [Edge]) -> Bool {
+  @is_live(anchor) and every node: Id { @is_sound(node) or edges.any(edge => edge.target == node) }
+}
+
+spec fn Repair.is_settled(self) -> Bool { @has_no_leaks() and @is_unsound_only_at([]) }
