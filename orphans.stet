@@ -10,7 +10,6 @@ part proofs/orphans
 
 import ./src/forest { Forest, Plan, Support }
 import ./src/graph { Edge, Id }
-import ./src/numbering { anchor }
 import ./src/references { References, is_edge_after, is_root_after, takes_edge, takes_root }
 
 // One of `:add_root(node)`, `:add_edge(source, target)` and `:remove(removal)`.
@@ -102,7 +101,6 @@ pub fn Tracker.apply(edit self, changes: [Change<K>]) -> Report<K> {
   spec before = @references
   edits = @references.apply(changes)
   proof new_keys_are_dead(before, @references, @forest)
-  prove @forest.fits(@references.graph, edits.added, edits.removed)
   plan = @forest.plan(@references.graph, edits.added, edits.removed)
   report = report_of(plan, @forest, @references)
   @forest.commit(plan)

@@ -32,7 +32,6 @@ pub fn preview_then_apply(
     tracker.is_path_to(node, path.nodes, []) == before.is_path_to(node, path.nodes, removals)
   }
 
-  prove every node: Text { tracker.is_live(node) == before.is_reachable(node, removals) }
   prove every node: Text {
     if before.is_reachable(node, removals) { before.is_reachable(node, []) }
   }

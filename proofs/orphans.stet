@@ -15,8 +15,6 @@ proof fn support_is_reachability<K: Key + Copy + Owned>(
 
   if tracker.is_supported(plan, node) {
     parents_are_a_path(tracker, plan, removals, hidden, node)
-    path = Path<K> { nodes: tracker.parents_to(plan, node) }
-    prove tracker.is_path_to(node, path.nodes, removals)
   } else {
     prove every path: Path<K> { not tracker.is_path_to(node, path.nodes, removals) } by {
       if tracker.is_path_to(node, path.nodes, removals) {
@@ -72,10 +70,6 @@ proof fn new_keys_are_dead<K: Key + Copy + Owned>(
   claim every node: K {
     is_key_live(after, forest, node) == is_key_live(before, forest, node)
   }
-
-  prove every id: Id {
-    if id != anchor and forest.is_live(id) { before.numbering.key(id) is not none }
-  }
 }
 
 // A live node has an edge from its parent, so its key is never forgotten.
@@ -87,10 +81,6 @@ proof fn forgotten_keys_were_dead<K: Key + Copy + Owned>(
   require forest.fits(after.graph, [], []) and after.forgot_only_isolated(before)
   claim every node: K {
     is_key_live(after, forest, node) == is_key_live(before, forest, node)
-  }
-
-  prove every id: Id {
-    if id != anchor and forest.is_live(id) { not after.graph.is_isolated(id) }
   }
 }
 

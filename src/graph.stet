@@ -49,10 +49,7 @@ pub fn Graph.has(self, edge: Edge) -> Bool { @targets(edge.source).has(edge.targ
 pub fn Graph.is_isolated(self, node: Id) -> Bool {
   claim result == every edge: Edge { not (@has(edge) and edge.touches(node)) }
 
-  prove every source in @sources(node) { @has(Edge { source, target: node }) }
   prove every target in @targets(node) { @has(Edge { source: node, target }) }
-  prove @sources(node).is_empty() or @has(Edge { source: @sources(node).key_at(0), target: node })
-  prove @targets(node).is_empty() or @has(Edge { source: node, target: @targets(node).key_at(0) })
   @sources(node).is_empty() and @targets(node).is_empty()
 }
 

@@ -140,8 +140,6 @@ pub fn References.forget_isolated(edit self, removed: [Edge]) {
   claim @follows(old self, []) and @forgot_only_isolated(old self)
 
   for edge in removed {
-    invariant @follows(old self, []) and @forgot_only_isolated(old self)
-
     @forget_if_isolated(edge.source)
     @forget_if_isolated(edge.target)
   }

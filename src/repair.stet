@@ -176,7 +176,6 @@ fn Repair.drop(edit self, node: Id, edit suspects: List<Id>) {
   @changed[node] = none
   targets = @graph.targets(node)
   for target in targets {
-    invariant (old suspects).is_prefix_of(suspects)
     invariant every other: Id {
       if (old self).is_sound(other) and not @is_sound(other) {
         suspects[old suspects.size..].has(other) or _rest.has(other)
