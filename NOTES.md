@@ -18,3 +18,9 @@
 4. Every live node has an explanation, and it's a path of current edges from a root.
 5. A preview changes nothing, and names exactly the nodes that the removal would strand.
 6. The roots and edges are the ones that I reported. The tracker never adds or drops one by itself.
+
+## Other rules
+- An explanation passes through no root but its first, so a root's explanation is just itself.
+- A live node that's removed with `:node` is reported as stranded, like any other.
+- An edge may lead from a node to itself, and gives it no support.
+- The order of the nodes in a report or a preview means nothing.

@@ -1,3 +1,94 @@
 # orphans
 Keeps track of which nodes are still reachable from a set of roots as references change, and reports
-the ones that become stranded, even when they form loops.
+the ones that become stranded, even when they form loops. Use it to clean up documents, assets or
+subscriptions that nothing important refers to.
+
+Add it to a Stet project with `stet add PATH_TO_THIS_FOLDER me/orphans`, and then:
+
+```stet
+import me/orphans { Tracker }
+
+fn main() {
+  var tracker = Tracker<Text>.new()
+  _ = tracker.apply([
+    :add_root("home"),
+    :add_edge("home", "rome"),
+    :add_edge("rome", "paris"),
+    :add_edge("paris", "rome"),
+  ])
+
+  if tracker.explain("paris") is some(path) {
+    Console.print(path.join(" -> "))  // home -> rome -> paris
+  }
+
+  at_risk = tracker.preview([:edge("home", "rome")])
+  Console.print("{at_risk.size} would be stranded")  // 2 would be stranded
+
+  report = tracker.apply([:remove(:edge("home", "rome"))])
+  for page in report.stranded { Console.print("delete {page}") }  // rome and paris
+
+  // The tracker keeps a stranded node's edges, in case it's revived, until you remove them.
+  _ = tracker.apply(report.stranded.map(page => :remove(:node(page))))
+}
+```
+
+demo/main.stet is a longer example, which `stet run demo/main.stet` runs.
+
+## The calls
+A node is any key of yours, such as an Int, a Text or a variant, and doesn't have to be declared.
+
+| Call | What it does |
+|-|-|
+| `apply(changes)` | Makes a batch of changes in order. Returns two Sets, `stranded` and `revived`, of the nodes that stopped or started being live. A new node that's live counts as revived. |
+| `preview(removals)` | Returns the nodes that those removals would strand together, and changes nothing. |
+| `explain(node)` | Returns a path of current edges from a root to the node, or none if it isn't live. It may not be the shortest. |
+| `is_live(node)` | Says whether some root reaches the node. |
+| `is_root(node)`, `has_edge(source, target)` | Read back what you've reported. |
+| `dead_nodes()` | Returns the nodes that an edge names but that aren't live. No report mentions a node that has never been live, so look here after loading existing data. |
+
+- A change is `:add_root(node)`, `:add_edge(source, target)` or `:remove(removal)`.
+- A removal is `:root(node)`, `:edge(source, target)` or `:node(node)`. The last removes every edge
+  into or out of the node, and stops it from being a root.
+- **Edges and roots are sets, and aren't counted.** If a page links to an image twice, remove the
+  edge only when the last link goes. Adding what's there, or removing what isn't, does nothing.
+- Put the two halves of a move in one batch. A report compares only the start with the end.
+
+## How it works, and what it costs
+Each live node has a supporting parent, and a rank that's higher than its parent's, so a loop can't
+support itself. Removing an edge that supports nothing takes constant time. A node that loses its
+parent looks among its other sources for a new one, and only if that fails do its children have to
+look too. At worst, a batch visits all that hung from the removed edges, even if it stays live.
+
+test/large.stet measured these on one core, with a million Int nodes:
+
+| Job | Time |
+|-|-|
+| Load three million random edges, with a peak of about 400 MB | 2 s |
+| Replace one edge of that graph | 2.5 µs on average |
+| Strand all of that graph at once | 1.5 s |
+| Strand a ring, or preview that | 0.2 s |
+| Move the root to a new version at the head of a long history | 0.4 µs |
+
+A node is forgotten when it has no edges and isn't a root, and its memory is reused.
+
+## What's proved
+These hold for every graph and every batch. They're checked for Int and Text keys.
+- A node is live exactly when a path of edges leads to it from a root.
+- A batch reports as stranded exactly the nodes that were live before it and aren't after it, and as
+  revived exactly the opposite ones. So losing and regaining support within a batch isn't reported.
+- A node that's reported as stranded isn't a root, and no live node refers to it.
+- After a batch, the roots and edges are just what its changes say.
+- A node has an explanation exactly when it's live, and that's a path of current edges from a root.
+- A preview names exactly the nodes that applying the same removals then strands. It can only read
+  the tracker, so the compiler rules out any change.
+- Batches, previews and explanations never loop forever.
+- `dead_nodes` has every dead node that an edge names, and no live one (checked for Int keys only).
+
+## What's only tested
+- That no call panics. The proofs are about calls that return. A few internal lookups, and a rank's
+  overflow, are checked at run time.
+- That nodes with no edges are forgotten, and so leave `dead_nodes`.
+- That a move doesn't visit the nodes below the one that moved, in the usual cases. The times above
+  are measured, and no limit on time or memory is proved.
+
+tests/model.tests also compares every call with a plain search from the roots, on random batches.
