@@ -65,9 +65,13 @@ pub fn Tracker.dead_nodes(self) -> Set<K> {
 }
 
 // Says why a node is live, with a path of current edges that starts at a root and ends at the node.
-// It may not be the shortest one. Returns none if the node isn't live.
+// It passes no other root, but may not be the shortest path. Returns none if the node isn't live.
 pub fn Tracker.explain(self, node: read K) -> List<K>? {
   claim if result is some(path) { @is_path_to(node, path, []) } else { not @is_live(node) }
+  claim if result is some(path) {
+    every at in 1..path.size { not @is_root(path[at]) }
+  }
+
   claim terminates
 
   id = try @references.numbering.id(node)

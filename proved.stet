@@ -99,9 +99,10 @@ pub fn stranded_nodes_are_safe_to_delete(
   )
 }
 
-// A node has an explanation exactly when it's live.
+// A node has an explanation exactly when it's live, and a root's is just itself.
 pub fn explain_any(tracker: Tracker<Text>, node: Text) -> List<Text>? {
   claim (result is not none) == tracker.is_live(node)
+  claim if tracker.is_root(node) { result is some(path) and path == [node] }
 
   tracker.explain(node)
 }

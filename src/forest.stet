@@ -57,6 +57,7 @@ pub spec fn Forest.fits(self, graph: Graph, added: [Edge], removed: [Edge]) -> B
 // has an edge from the anchor, since a path that passes a root may as well start there.
 pub fn Forest.path_to(self, graph: Graph, node: Id) -> List<Id> {
   claim result.last() == node and graph.has(Edge { source: anchor, target: result[0] })
+  claim every at in 1..result.size { not graph.has(Edge { source: anchor, target: result[at] }) }
   claim if @fits(graph, [], []) and node != anchor {
     every at in 1..result.size {
       graph.has(Edge { source: result[at - 1], target: result[at] })
@@ -66,6 +67,10 @@ pub fn Forest.path_to(self, graph: Graph, node: Id) -> List<Id> {
   var path: List<Id> = [node], at = node
   while not graph.has(Edge { source: anchor, target: at }) {
     invariant path.first() == node and path.last() == at
+    invariant every i in 0..path.size - 1 {
+      not graph.has(Edge { source: anchor, target: path[i] })
+    }
+
     invariant if @fits(graph, [], []) and node != anchor {
       at != anchor
         and every i in 1..path.size { graph.has(Edge { source: path[i], target: path[i - 1] }) }

@@ -64,7 +64,11 @@ fn Pair.apply(edit self, batch: [Change<Int>]) {
     expect @tracker.is_live(node) == after.has(node)
     expect @tracker.is_root(node) == @model.roots.has(node)
     match @tracker.explain(node) {
-      some(path) => expect @model.is_path(path) and path.last() == node
+      some(path) => {
+        expect @model.is_path(path) and path.last() == node
+        expect not path[1..].any(step => @model.roots.has(step))
+        expect Set.of(path).size == path.size
+      }
       none => expect not after.has(node)
     }
   }
