@@ -25,6 +25,8 @@ pub data Report<K: Key + Copy + Owned> { stranded: Set<K> = Set(), revived: Set<
 
 pub type Tracker<K: Key + Copy + Owned> { references: References<K>, forest: Forest }
   claim @forest.fits(@references.graph, [], [])
+  // A key is kept only while it's a root or an edge names it.
+  claim @references.is_isolated_only_at([])
 
 pub fn Tracker.new() -> Tracker<K> {
   claim every node: K { not result.is_root(node) }
@@ -51,9 +53,10 @@ pub fn Tracker.is_live(self, node: read K) -> Bool {
 // The nodes that some edge still names, but that aren't live. That includes any that never were,
 // which no report mentions. It looks at every node.
 pub fn Tracker.dead_nodes(self) -> Set<K> {
-  claim every node in result { not @is_live(node) }
-  claim every node: K, other: K {
-    if @has_edge(node, other) or @has_edge(other, node) { @is_live(node) or result.has(node) }
+  claim every node: K { result.has(node) == (@is_named(node) and not @is_live(node)) } by {
+    only_needed_keys_are_kept(self, node)
+    prove if @is_root(node) { @is_live(node) }
+    prove result.has(node) == (@references.numbering.id(node) is not none and not @is_live(node))
   }
 
   var dead = Set<K>()
@@ -169,6 +172,11 @@ fn report_of<K: Key + Copy + Owned>(plan: Plan, before: Forest, known: Reference
 // The claims above are written in these terms, which say nothing of how the tracker works.
 
 pub spec data Path<K> { nodes: List<K> }
+
+// Whether some edge leads into or out of the node.
+pub spec fn Tracker.is_named(self, node: K) -> Bool {
+  any other: K { @has_edge(node, other) or @has_edge(other, node) }
+}
 
 // Whether some root would still reach the node after the removals.
 pub spec fn Tracker.is_reachable(self, node: K, removals: [Removal<K>]) -> Bool {

@@ -90,13 +90,7 @@ pub fn stranded_nodes_are_safe_to_delete(
   claim result
 
   stranded = tracker.apply(changes).stranded
-  proof_only(
-    every node in stranded {
-      not tracker.is_root(node) and every source: Text {
-        not (tracker.is_live(source) and tracker.has_edge(source, node))
-      }
-    }
-  )
+  proof_only(every node in stranded { is_safe_to_delete(tracker, node) })
 }
 
 // A node has an explanation exactly when it's live, and a root's is just itself.
@@ -105,4 +99,25 @@ pub fn explain_any(tracker: Tracker<Text>, node: Text) -> List<Text>? {
   claim if tracker.is_root(node) { result is some(path) and path == [node] }
 
   tracker.explain(node)
+}
+
+// A new tracker has no nodes, whether live or dead.
+pub fn new_tracker_is_empty(node: Text) -> Bool {
+  claim result
+
+  tracker = Tracker<Text>.new()
+  not tracker.is_live(node) and tracker.dead_nodes().is_empty()
+}
+
+// A listed node is as safe to delete as a stranded one, and has an edge for its removal to take.
+pub fn dead_nodes_are_safe_to_delete(tracker: Tracker<Text>) -> Set<Text> {
+  claim every node in result { is_safe_to_delete(tracker, node) and tracker.is_named(node) }
+
+  tracker.dead_nodes()
+}
+
+spec fn is_safe_to_delete(tracker: Tracker<Text>, node: Text) -> Bool {
+  not tracker.is_root(node) and every source: Text {
+    not (tracker.is_live(source) and tracker.has_edge(source, node))
+  }
 }

@@ -62,11 +62,13 @@ fn References.numbered_edge(self, source: read K, target: read K) -> Edge? {
 pub fn References.apply(edit self, changes: [Change<K>]) -> Edits {
   claim @follows(old self, changes)
   claim result.lead(old @graph, @graph) and @keeps_keys_of(old self)
+  claim if (old self).is_isolated_only_at([]) { @is_isolated_only_at(result.removed) }
 
   var edits = Edits {}
   for at, change in changes {
     invariant @follows(old self, changes[..at])
     invariant edits.lead(old @graph, @graph) and @keeps_keys_of(old self)
+    invariant if (old self).is_isolated_only_at([]) { @is_isolated_only_at(edits.removed) }
 
     match change {
       :add_root(node) => @add_root(node, edit edits)
@@ -85,6 +87,8 @@ fn References.add_root(edit self, node: read K, edit edits: Edits) {
 
   claim every a: K, b: K { @has_edge(a, b) == (old self).has_edge(a, b) }
 
+  claim @is_recorded_in(edits, old self, old edits)
+
   edge = Edge { source: anchor, target: @numbering.assign(node) }
   if @graph.add(edge) { edits.added.push(edge) }
 }
@@ -94,6 +98,8 @@ fn References.add_edge(edit self, source: read K, target: read K, edit edits: Ed
   claim every a: K, b: K {
     @has_edge(a, b) == ((a == source and b == target) or (old self).has_edge(a, b))
   }
+
+  claim @is_recorded_in(edits, old self, old edits)
 
   edge = Edge { source: @numbering.assign(source), target: @numbering.assign(target) }
   if @graph.add(edge) { edits.added.push(edge) }
@@ -107,6 +113,8 @@ fn References.remove(edit self, removal: Removal<K>, edit edits: Edits) {
   claim every a: K, b: K {
     @has_edge(a, b) == ((old self).has_edge(a, b) and not takes_edge(removal, a, b))
   }
+
+  claim @is_recorded_in(edits, old self, old edits)
 
   edges = @edges_removed_by(removal)
   for at, edge in edges {
@@ -138,8 +146,11 @@ pub fn References.edges_removed_by(self, removal: Removal<K>) -> List<Edge> {
 // and not its history. It's apart from `apply` because a batch's report needs those keys first.
 pub fn References.forget_isolated(edit self, removed: [Edge]) {
   claim @follows(old self, []) and @forgot_only_isolated(old self)
+  claim if (old self).is_isolated_only_at(removed) { @is_isolated_only_at([]) }
 
-  for edge in removed {
+  for at, edge in removed {
+    invariant if (old self).is_isolated_only_at(removed) { @is_isolated_only_at(removed[at..]) }
+
     @forget_if_isolated(edge.source)
     @forget_if_isolated(edge.target)
   }
@@ -207,9 +218,32 @@ pub spec fn References.follows(self, before: References<K>, changes: [Change<K>]
     }
 }
 
+// What each change keeps true of a batch's edits so far.
+spec fn References.is_recorded_in(
+  self,
+  edits: Edits,
+  before: References<K>,
+  earlier: Edits,
+) -> Bool {
+  edits.lead(before.graph, @graph)
+    and (every edge in earlier.added { edits.added.has(edge) })
+    and (every edge in earlier.removed { edits.removed.has(edge) })
+    and @keeps_keys_of(before)
+    and (not before.is_isolated_only_at(earlier.removed) or @is_isolated_only_at(edits.removed))
+}
+
 pub spec fn References.keeps_keys_of(self, before: References<K>) -> Bool {
   every id: Id {
     if before.numbering.key(id) is some(key) { @numbering.key(id) == key }
+  }
+}
+
+// Whether each key that has no edge in the graph is at an end of one of these.
+pub spec fn References.is_isolated_only_at(self, removed: [Edge]) -> Bool {
+  every id: Id {
+    if @numbering.key(id) is not none and @graph.is_isolated(id) {
+      removed.any(edge => edge.touches(id))
+    }
   }
 }
 
