@@ -12,12 +12,19 @@ import ./numbering { anchor }
 pub type Rank = Int where it >= 0
 const first_rank = 1 << 62
 
+// Ranks can rise forever, as in a queue whose items each refer to the next. Once one passes this,
+// they're all renumbered. The room above it is more than any one batch or preview can use.
+const max_rank = first_rank + (1 << 61)
+
 // The next search of the node's sources starts at `cursor`, where the last one ended. Otherwise a
 // node whose many sources die in turn would pass over all the dead ones each time.
 pub type Support { pub readonly parent: Id, pub readonly rank: Rank, cursor: Size = 0 }
 
 // A node is live if it has a Support. The anchor always does, and is its own parent.
 pub type Forest { supports: List<Support?> }
+  claim every slot in @supports {
+    if slot is some(support) { support.rank <= max_rank }
+  }
 
 pub fn Forest.new() -> Forest {
   claim every node: Id { result.is_live(node) == (node == anchor) }
@@ -142,18 +149,55 @@ pub fn Forest.plan_without(self, graph: Graph, edges: [Edge]) -> Plan {
 }
 
 pub fn Forest.commit(edit self, plan: Plan) {
-  claim every node: Id { @support(node) == plan.support(old self, node) }
+  claim every node: Id { @is_live(node) == (plan.support(old self, node) is not none) }
   claim every graph: Graph {
     if plan.settles(old self, graph, []) { @fits(graph, [], []) }
   }
 
+  var is_too_high = false
   for node, support in plan.supports {
     invariant every other: Id {
-      @support(other)
+      support_in(@supports, other)
         == if _rest.has(other) { (old self).support(other) } else { plan.support(old self, other) }
+    }
+
+    invariant every slot in @supports {
+      if slot is some(kept) { is_too_high or kept.rank <= max_rank }
     }
 
     @supports.grow_to(node + 1, none)
     @supports[node] = support
+    if support is some(new) and new.rank > max_rank { is_too_high = true }
   }
+
+  if is_too_high { @supports = renumbered(@supports) }
+}
+
+// Brings the ranks back to the middle of their range, in the same order.
+fn renumbered(supports: [Support?]) -> List<Support?> {
+  claim every node: Id {
+    support_in(result, node)?.parent == support_in(supports, node)?.parent
+  }
+
+  claim every slot in result {
+    if slot is some(support) { support.rank <= max_rank }
+  }
+
+  claim every a: Id, b: Id {
+    if is_ranked_below(supports, a, b) { is_ranked_below(result, a, b) }
+  }
+
+  ranks = supports.filter_map(slot => slot?.rank).sorted()
+  supports.map(slot => {
+    support = try slot
+    Support { ..support, rank: first_rank + ranks.partition_point(rank => rank < support.rank) }
+  })
+}
+
+spec fn support_in(supports: [Support?], node: Id) -> Support? { try supports.get(node) }
+
+spec fn is_ranked_below(supports: [Support?], a: Id, b: Id) -> Bool {
+  support_in(supports, a) is some(low)
+    and support_in(supports, b) is some(high)
+    and low.rank < high.rank
 }

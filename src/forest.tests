@@ -93,6 +93,17 @@ test "a node still finds its new parent when ranks can't fall any further" {
   expect tracked.forest.path_to(tracked.graph, 3) == [1, 2, 3]
 }
 
+test "ranks that have risen too far are renumbered, and every node keeps its path" {
+  start = Support { parent: anchor, rank: max_rank - each(0..5) }
+  var tracked = Tracked { forest: Forest { supports: [start] } }
+  tracked.add([(anchor, 7), (7, 2), (7, 3), (3, 5), (5, 1), (1, 6), (6, 3), (4, 1)])
+  expect tracked.forest.support(anchor)?.rank == first_rank
+  expect tracked.live_nodes() == [1, 2, 3, 5, 6, 7]
+  expect tracked.forest.path_to(tracked.graph, 6) == [7, 3, 5, 1, 6]
+  tracked.remove([(7, 3)])
+  expect tracked.live_nodes() == [2, 7]
+}
+
 test "a search for a parent resumes where the last one ended, and wraps around" {
   var tracked = Tracked {}
   tracked.add([(anchor, 1), (anchor, 2), (anchor, 3), (1, 9), (2, 9), (3, 9)])
