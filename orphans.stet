@@ -31,13 +31,20 @@ pub type Tracker<K: Key + Copy + Owned> { references: References<K>, forest: For
 pub fn Tracker.new() -> Tracker<K> {
   claim every node: K { not result.is_root(node) }
   claim every source: K, target: K { not result.has_edge(source, target) }
+  claim never panics
 
   Tracker { references: References.new(), forest: Forest.new() }
 }
 
-pub fn Tracker.is_root(self, node: read K) -> Bool { @references.is_root(node) }
+pub fn Tracker.is_root(self, node: read K) -> Bool {
+  claim never panics
+
+  @references.is_root(node)
+}
 
 pub fn Tracker.has_edge(self, source: read K, target: read K) -> Bool {
+  claim never panics
+
   @references.has_edge(source, target)
 }
 
@@ -46,6 +53,8 @@ pub fn Tracker.is_live(self, node: read K) -> Bool {
   claim result == @is_reachable(node, []) by {
     support_is_reachability(self, Plan.empty(), [], [], node)
   }
+
+  claim never panics
 
   @references.numbering.id(node) is some(id) and @forest.is_live(id)
 }
@@ -58,6 +67,9 @@ pub fn Tracker.dead_nodes(self) -> Set<K> {
     prove if @is_root(node) { @is_live(node) }
     prove result.has(node) == (@references.numbering.id(node) is not none and not @is_live(node))
   }
+
+  claim terminates
+  claim never panics
 
   var dead = Set<K>()
   for node, id in @references.numbering.ids {
@@ -76,6 +88,7 @@ pub fn Tracker.explain(self, node: read K) -> List<K>? {
   }
 
   claim terminates
+  claim never panics
 
   id = try @references.numbering.id(node)
   if not @forest.is_live(id) { return none }
@@ -93,6 +106,8 @@ pub fn Tracker.apply(edit self, changes: [Change<K>]) -> Report<K> {
     result.revived.has(node) == (@is_live(node) and not (old self).is_live(node))
   }
 
+  // The one recursion, here and in a preview, is Repair.rank_below. Its type limits it to 65 calls.
+  claim never panics except ["deep recursion"]
   claim terminates
 
   // The roots and edges are just what the changes say.
@@ -124,6 +139,7 @@ pub fn Tracker.preview(self, removals: [Removal<K>]) -> Set<K> {
   }
 
   claim terminates
+  claim never panics except ["deep recursion"]
 
   edges = removals.flat_map(removal => @references.edges_removed_by(removal))
   plan = @forest.plan_without(@references.graph, edges)
@@ -136,6 +152,12 @@ pub fn Tracker.preview(self, removals: [Removal<K>]) -> Set<K> {
 }
 
 fn report_of<K: Key + Copy + Owned>(plan: Plan, before: Forest, known: References<K>) -> Report<K> {
+  // Importers don't have to prove this again, as they would if the function were `pub`.
+  proved require every id: Id {
+    if plan.strands(before, id) or plan.revives(before, id) { known.numbering.key(id) is not none }
+  }
+
+  claim never panics
   claim every node: K {
     result.stranded.has(node) == (known.numbering.id(node) is some(id) and plan.strands(before, id))
   }

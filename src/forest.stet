@@ -154,6 +154,8 @@ pub fn Forest.commit(edit self, plan: Plan) {
     if plan.settles(old self, graph, []) { @fits(graph, [], []) }
   }
 
+  claim never panics
+
   var is_too_high = false
   for node, support in plan.supports {
     invariant every other: Id {

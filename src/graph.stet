@@ -76,15 +76,15 @@ pub fn Graph.remove(edit self, edge: Edge) -> Bool {
   claim result == (old self).has(edge)
   claim every other: Edge { @has(other) == (other != edge and (old self).has(other)) }
 
-  if not @has(edge) { return false }
-  remove_neighbor(edit @nodes[edge.target].sources, edge.source)
+  if max(edge.source, edge.target) >= @nodes.size { return false }
+  _ = remove_neighbor(edit @nodes[edge.target].sources, edge.source)
   remove_neighbor(edit @nodes[edge.source].targets, edge.target)
-  true
 }
 
 // A Set keeps its memory as it empties. Ids are reused, so in time every node could otherwise be
 // holding the memory of the largest hub.
-fn remove_neighbor(edit neighbors: Set<Id>, node: Id) {
-  neighbors.swap_remove(node)
+fn remove_neighbor(edit neighbors: Set<Id>, node: Id) -> Bool {
+  was_there = neighbors.swap_remove(node)
   if neighbors.is_empty() { neighbors = Set() }
+  was_there
 }

@@ -63,6 +63,7 @@ pub fn References.apply(edit self, changes: [Change<K>]) -> Edits {
   claim @follows(old self, changes)
   claim result.lead(old @graph, @graph) and @keeps_keys_of(old self)
   claim if (old self).is_isolated_only_at([]) { @is_isolated_only_at(result.removed) }
+  claim never panics
 
   var edits = Edits {}
   for at, change in changes {

@@ -10,6 +10,11 @@ part of forest
 const max_climb = 64
 const climbers_per_removal = 8
 
+type Climb = Int where 0 <= it <= max_climb
+
+// A pass keeps the nodes that it revives in a List, which has room for this many.
+const max_revivals = 1 << 48
+
 // A plan in the making. It reads the forest through the changes that it has made so far, and
 // treats the hidden edges as if they weren't in the graph.
 type Repair {
@@ -42,11 +47,18 @@ fn Repair.support_along(self, edge: Edge) -> Support? {
 // Revives the targets of those edges that lead from a live node to a dead one, and then all that
 // they reach. It goes breadth first, which keeps paths short.
 fn Repair.spread(edit self, edges: [Edge]) {
+  claim if (old self).has_no_rank_above(max_rank) { @has_no_rank_above(max_rank + max_revivals) }
   claim if (old self).leaks_only_at(edges) { @has_no_leaks() }
   claim @is_no_worse_than(old self)
 
   var revived = List<Id>(), next = 0
+
+  // A rank can't overflow, since each revival raises the highest by one at most, and only two
+  // passes revive.
+  spec highest = if @has_no_rank_above(max_rank) { max_rank } else { max_rank + max_revivals }
+  spec is_bounded = @has_no_rank_above(highest)
   for at, edge in edges {
+    invariant if is_bounded { @has_no_rank_above(highest + revived.size) }
     invariant @is_no_worse_than(old self)
     invariant every node in revived { @is_live(node) }
     invariant every node: Id {
@@ -61,6 +73,7 @@ fn Repair.spread(edit self, edges: [Edge]) {
   }
 
   while next < revived.size {
+    invariant if is_bounded { @has_no_rank_above(highest + revived.size) }
     invariant @is_no_worse_than(old self)
     invariant every node in revived { @is_live(node) }
     invariant every edge: Edge {
@@ -74,6 +87,7 @@ fn Repair.spread(edit self, edges: [Edge]) {
     targets = @graph.targets(source)
     spec surplus = revived.size - @live_count()
     for target in targets {
+      invariant if is_bounded { @has_no_rank_above(highest + revived.size) }
       invariant revived.size - @live_count() == surplus
       invariant @is_no_worse_than(old self) and @is_live(source) and next <= revived.size
       invariant every node in revived { @is_live(node) }
@@ -117,6 +131,7 @@ fn Repair.revive_along(edit self, edge: Edge) -> Bool {
 // and its children then have to look too. Returns those nodes, some of which may still be
 // reachable.
 fn Repair.drop_unsupported(edit self, removed: [Edge]) -> List<Id> {
+  claim @raised_no_rank_of(old self)
   claim if (old self).is_unsound_only_at(removed) { @is_unsound_only_at([]) }
   claim every edge: Edge {
     if (old self).has_no_leaks() and @leaks(edge) { result.has(edge.target) }
@@ -124,6 +139,7 @@ fn Repair.drop_unsupported(edit self, removed: [Edge]) -> List<Id> {
 
   var suspects = removed.map(edge => edge.target), next = 0, dropped = List<Id>()
   while next < suspects.size {
+    invariant @raised_no_rank_of(old self)
     invariant if (old self).is_unsound_only_at(removed) {
       @is_live(anchor) and every node: Id { @is_sound(node) or suspects[next..].has(node) }
     }
@@ -151,7 +167,7 @@ fn Repair.drop_unsupported(edit self, removed: [Edge]) -> List<Id> {
 
 // Marks a live node as dead, and adds its children to the suspects.
 fn Repair.drop(edit self, node: Id, edit suspects: List<Id>) {
-  require @support(node) is not none
+  claim @raised_no_rank_of(old self)
   claim every other: Id {
     @is_live(other) == (other != node and (old self).is_live(other))
   }
@@ -161,8 +177,10 @@ fn Repair.drop(edit self, node: Id, edit suspects: List<Id>) {
     if (old self).is_sound(other) { @is_sound(other) or suspects[old suspects.size..].has(other) }
   }
 
-  claim @live_count() < (old self).live_count()
-      or (@live_count() == (old self).live_count() and suspects.size == old suspects.size) by {
+  claim if (old self).is_live(node) {
+    @live_count() < (old self).live_count()
+      or (@live_count() == (old self).live_count() and suspects.size == old suspects.size)
+  } by {
     if node < @graph.id_limit() {
       count_differs_at(
         range_list(0, @graph.id_limit()),
@@ -196,7 +214,8 @@ fn Repair.is_sound(self, node: Id) -> Bool {
 
 // Moves a node to a live parent of a lower rank, which can't be one of its own descendants. Returns
 // false if it has no such source.
-fn Repair.adopt(edit self, node: Id, lost: Support, climb: Size) -> Bool {
+fn Repair.adopt(edit self, node: Id, lost: Support, climb: Climb) -> Bool {
+  claim if (old self).support(node) == lost { @raised_no_rank_of(old self) }
   claim result or identical(@changed, old @changed)
   claim if (old self).support(node) == lost and not (old self).is_sound(node) {
     result == @is_sound(node) and @is_no_worse_than(old self) and @has_same_lives_as(old self)
@@ -221,13 +240,14 @@ fn Repair.adopt(edit self, node: Id, lost: Support, climb: Size) -> Bool {
 // Returns true if the node is live and its rank is now below the limit. It may lower the ranks of
 // the node and its ancestors, `climb` of them at most, but gives up if one of those has lost its
 // own parent. That lets an orphan move further from the roots without disturbing its descendants.
-fn Repair.rank_below(edit self, node: Id, limit: Rank, climb: Size) -> Bool {
+fn Repair.rank_below(edit self, node: Id, limit: Rank, climb: Climb) -> Bool {
   claim if result {
     @support(node) is some(now) and now.rank < limit
   } else {
     identical(@changed, old @changed)
   }
 
+  claim @raised_no_rank_of(old self)
   claim @is_no_worse_than(old self) and @has_same_lives_as(old self)
   claim every other: Id {
     if not (old self).is_sound(other) or (old self).rank(other) > (old self).rank(node) {
@@ -242,7 +262,6 @@ fn Repair.rank_below(edit self, node: Id, limit: Rank, climb: Size) -> Bool {
   if climb == 0 or limit == 0 or not @is_sound(node) { return false }
   rank = limit - 1
 
-  // allow(deep-input): `climb` is at most `max_climb`.
   if node != anchor and not @rank_below(support.parent, rank, climb - 1) { return false }
   @changed[node] = Support { ..support, rank }
   true
@@ -279,6 +298,14 @@ fn Repair.live_source(self, node: Id) -> Id? {
 spec fn Repair.has_edge(self, edge: Edge) -> Bool { @graph.has(edge) and not @hidden.has(edge) }
 spec fn Repair.is_live(self, node: Id) -> Bool { @support(node) is not none }
 spec fn Repair.rank(self, node: Id) -> Int { @support(node)?.rank else -1 }
+
+spec fn Repair.has_no_rank_above(self, limit: Int) -> Bool {
+  every node: Id { @rank(node) <= limit }
+}
+
+spec fn Repair.raised_no_rank_of(self, before: Repair) -> Bool {
+  every node: Id { @rank(node) <= before.rank(node) }
+}
 
 spec fn Repair.live_count(self) -> Int {
   claim 0 <= result <= @graph.id_limit()
