@@ -1,0 +1,41 @@
+#!/bin/sh
+# Releases the README's example from a project of its own, and checks what that importer is told.
+set -eu
+
+package=$PWD
+folder=$(mktemp -d)
+trap 'rm -rf "$folder"' EXIT
+cd "$folder"
+
+fail() {
+  cat "$folder/said"
+  echo "failed: $1"
+  exit 1
+}
+
+run() { "$@" >"$folder/said" 2>&1 || fail "$*"; }
+
+run stet new app tool empty
+cd app
+rm -f src/main.tests
+sed -n '/^```stet$/,/^```$/p' "$package/README.md" | grep -v '^```' >../example
+cp ../example src/main.stet
+
+# The README accounts for each of these. A recursion with no limit would count as another guard,
+# which matters because the claims about panics leave out running out of stack.
+run stet add "$package" me/orphans
+grep -q 'has 2 calls of `panic`, 1 unproved guard .* 2 loops ' ../said ||
+  fail "the places that an importer is warned of have changed"
+
+run stet release
+if grep -q '^Proved' ../said; then fail "an importer has to prove the package's claims again"; fi
+
+run out/main
+[ "$(LC_ALL=C sort ../said)" = "2 would be stranded
+delete paris
+delete rome
+home -> rome -> paris" ] || fail "the example doesn't print what its comments say"
+
+# An importer who asks can have those two loops proved to end.
+{ printf 'must terminate\n\n'; cat ../example; } >src/main.stet
+run stet prove
