@@ -5,7 +5,9 @@ pub data Edge { source: Id, target: Id }
 
 pub spec fn Edge.touches(self, node: Id) -> Bool { @source == node or @target == node }
 
-type Neighbors { sources: Set<Id> = Set(), targets: Set<Id> = Set() }
+// `peak` is the most that a removal has left in the two sets, since they last gave up their spare
+// room.
+type Neighbors { sources: Set<Id> = Set(), targets: Set<Id> = Set(), peak: Int = 0 }
 
 const no_nodes: Set<Id> = Set()
 
@@ -77,14 +79,23 @@ pub fn Graph.remove(edit self, edge: Edge) -> Bool {
   claim every other: Edge { @has(other) == (other != edge and (old self).has(other)) }
 
   if max(edge.source, edge.target) >= @nodes.size { return false }
-  _ = remove_neighbor(edit @nodes[edge.target].sources, edge.source)
-  remove_neighbor(edit @nodes[edge.source].targets, edge.target)
+  if not @nodes[edge.source].targets.swap_remove(edge.target) { return false }
+  @nodes[edge.target].sources.swap_remove(edge.source)
+  @nodes[edge.source].free_spare_room()
+  @nodes[edge.target].free_spare_room()
+  true
 }
 
-// A Set keeps its memory as it empties. Ids are reused, so in time every node could otherwise be
-// holding the memory of the largest hub.
-fn remove_neighbor(edit neighbors: Set<Id>, node: Id) -> Bool {
-  was_there = neighbors.swap_remove(node)
-  if neighbors.is_empty() { neighbors = Set() }
-  was_there
+// A Set keeps its memory as it empties, so in time every node could otherwise be holding the memory
+// of the largest hub. This waits until most of the edges have gone, so their removals pay for it.
+fn Neighbors.free_spare_room(edit self) {
+  claim every node: Id { @sources.has(node) == (old @sources).has(node) }
+  claim every node: Id { @targets.has(node) == (old @targets).has(node) }
+
+  size = @sources.size + @targets.size
+  @peak = max(@peak, size)
+  if size > @peak / 4 { return }
+  @sources.shrink_to_fit()
+  @targets.shrink_to_fit()
+  @peak = size
 }
