@@ -1,0 +1,126 @@
+// Checks how much work the calls do. It counts steps, so it doesn't depend on the machine's speed.
+import orphans { Change, Tracker }
+import runtime
+
+fn steps_of(work: fn()) -> Int {
+  before = steps_so_far()
+  work()
+  steps_so_far() - before
+}
+
+fn steps_so_far() -> Int {
+  runtime.read(:test_steps) else panic("a test counts its steps")
+}
+
+// Expects that a job takes about as many steps in a graph that's sixteen times the size.
+fn expect_no_growth(steps_at: fn(Size) -> Int) {
+  (small, large) = (steps_at(500), steps_at(8000))
+  expect large < small * 3 / 2
+}
+
+// The edges of a path through first, first + 1 and so on, up to last.
+fn chain(first: Int, last: Int) -> List<Change<Int>> {
+  List.filled_by(last - first, step => :add_edge(first + step, first + step + 1))
+}
+
+fn tracker_with(root: Int, edges: [Change<Int>]) -> Tracker<Int> {
+  var tracker = Tracker<Int>.new()
+  _ = tracker.apply(edges)
+  _ = tracker.apply([:add_root(root)])
+  tracker
+}
+
+test "a small change or question doesn't visit the rest of the graph" {
+  expect_no_growth(size => {
+    var tracker = tracker_with(0, chain(0, size) + [:add_edge(size, 1)])
+    steps_of(() => {
+      for _ in 0..20 {
+        expect tracker.is_live(size) and tracker.explain(2) == [0, 1, 2]
+        expect tracker.preview([:node(size)]).size == 1
+        expect tracker.apply([:remove(:edge(size, 1))]).stranded.is_empty()
+        expect tracker.apply([:remove(:node(size))]).stranded.size == 1
+        expect tracker.apply([:add_edge(size - 1, size), :add_edge(size, 1)]).revived.size == 1
+      }
+    })
+  })
+}
+
+test "moving a node deeper doesn't visit those below it" {
+  // Node 2 loses either its own edge, or its parent's.
+  cut = each(1, 0)
+  expect_no_growth(size => {
+    var tracker = tracker_with(0, chain(0, size) + [:add_edge(0, -30)] + chain(-30, -1))
+    steps_of(() => {
+      _ = tracker.apply([:remove(:edge(cut, cut + 1)), :add_edge(-1, 2)])
+      expect tracker.is_live(size)
+    })
+  })
+}
+
+test "moving a leaf to the end of a long path doesn't climb all of it" {
+  leaf = -1
+  expect_no_growth(size => {
+    var tracker = tracker_with(0, chain(0, size) + [:add_edge(0, leaf)])
+    steps_of(() => {
+      _ = tracker.apply([:remove(:edge(0, leaf)), :add_edge(size, leaf)])
+      expect tracker.is_live(leaf)
+    })
+  })
+}
+
+test "moving the root to a new version doesn't visit the history" {
+  expect_no_growth(size => {
+    var tracker = tracker_with(0, chain(0, size))
+    steps_of(() => {
+      for version in reverse -100..0 {
+        before = version + 1
+        report =
+          tracker.apply([:remove(:root(before)), :add_root(version), :add_edge(version, before)])
+        expect report.stranded.is_empty()
+      }
+    })
+  })
+}
+
+test "a shared asset doesn't pass over its dead documents again and again" {
+  asset = -1
+  expect_no_growth(size => {
+    var tracker = tracker_with(0, List.filled_by(size, document => :add_edge(document, asset)))
+    _ = tracker.apply(List.filled_by(size, document => :add_root(document)))
+    total = steps_of(() => {
+      for document in 0..size { _ = tracker.apply([:remove(:root(document))]) }
+    })
+
+    expect not tracker.is_live(asset)
+    total / size
+  })
+}
+
+test "a hub that loses its edges one by one isn't rebuilt for each" {
+  hub = -1
+  expect_no_growth(size => {
+    var tracker = tracker_with(hub, List.filled_by(size, node => :add_edge(hub, node)))
+    total = steps_of(() => {
+      for node in 0..size { _ = tracker.apply([:remove(:edge(hub, node))]) }
+    })
+
+    total / size
+  })
+}
+
+// Each node's other sources are far below it. A climb from one is long, and always fails.
+test "stranding a tangle of loops costs about as much as building it" {
+  size = 2000
+  var edges = chain(0, size), tracker = Tracker<Int>.new()
+  for node in 0..size - 60 {
+    for gap in [40, 50, 60] { edges.push(:add_edge(node + gap, node)) }
+  }
+
+  building = steps_of(() => { tracker = tracker_with(0, edges) })
+  previewing = steps_of(() => { expect tracker.preview([:root(0)]).size == size + 1 })
+  stranding = steps_of(() => {
+    expect tracker.apply([:remove(:root(0))]).stranded.size == size + 1
+  })
+
+  expect max(previewing, stranding) < 2 * building
+}
