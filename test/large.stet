@@ -1,7 +1,12 @@
-// Runs the tracker on large graphs of awkward shapes, checks its answers and prints the times. It
+// Runs the tracker on large graphs of awkward shapes, and checks its answers and its times. It
 // takes the number of nodes as an argument.
 import orphans { Change, Tracker }
 import random
+import runtime
+
+// A job fails if it takes this many times as long as usual. That leaves room for a slow machine,
+// but not for work that grows with the square of the size. tests/work.tests has closer limits.
+const max_slowdown = 10
 
 fn main() {
   size = match Env.args() {
@@ -16,11 +21,21 @@ fn main() {
   random_graph(size)
 }
 
-fn timed(label: Str, count: Int, work: fn()) {
-  start = Clock.monotonic()
+// `usual_ns` is about what each of the `count` items takes, with a million nodes.
+fn timed(label: Str, count: Int, usual_ns: Int, work: fn()) {
+  start = cpu_micros()
   work()
-  elapsed = Clock.monotonic() - start
-  Console.print("{label.pad_end(48)} {elapsed.ms()} ms, {elapsed.micros() * 1000 / count} ns each")
+  micros = cpu_micros() - start
+  each_ns = micros * 1000 / count
+  Console.print("{label.pad_end(48)} {micros / 1000} ms, {each_ns} ns each")
+
+  // A job that takes under 50 ms is too short to judge.
+  if micros > 50_000 and each_ns > max_slowdown * usual_ns { panic("too slow: {label}") }
+}
+
+// Unlike the clock, this leaves out the time that other programs take.
+fn cpu_micros() -> Int {
+  runtime.read(:cpu_micros) else panic("a native program knows its CPU time")
 }
 
 fn check(holds: Bool, what: Str) {
@@ -30,20 +45,24 @@ fn check(holds: Bool, what: Str) {
 fn ring(size: Int) {
   var tracker = Tracker<Int>.new()
   _ = tracker.apply(List.filled_by(size, node => :add_edge(node, (node + 1) % size)))
-  timed("ring: revive every node", size, () => {
+  timed("ring: revive every node", size, 200, () => {
     check(tracker.apply([:add_root(0)]).revived.size == size, "a root revives the ring")
   })
 
-  timed("ring: explain the farthest node", size, () => {
+  timed("ring: explain the farthest node", size, 10, () => {
     check(tracker.explain(size - 1)?.size == size, "the path goes all the way around")
   })
 
-  timed("ring: preview stranding every node", size, () => {
+  timed("ring: preview stranding every node", size, 250, () => {
     check(tracker.preview([:root(0)]).size == size, "the ring needs its root")
   })
 
-  timed("ring: strand every node", size, () => {
+  timed("ring: strand every node", size, 250, () => {
     check(tracker.apply([:remove(:root(0))]).stranded.size == size, "the ring is stranded")
+  })
+
+  timed("ring: list the dead nodes", size, 100, () => {
+    check(tracker.dead_nodes().size == size, "the ring keeps its edges")
   })
 }
 
@@ -51,7 +70,7 @@ fn ring(size: Int) {
 fn history(size: Int) {
   var tracker = Tracker<Int>.new()
   _ = tracker.apply([:add_root(0)])
-  timed("history: move the root to a new version", size, () => {
+  timed("history: move the root to a new version", size, 600, () => {
     for version in 1..size {
       before = version - 1
       report =
@@ -72,7 +91,7 @@ fn shared_asset(size: Int) {
     _ = tracker.apply([:add_root(document), :add_edge(document, asset)])
   }
 
-  timed("shared asset: strand its documents in turn", size, () => {
+  timed("shared asset: strand its documents in turn", size, 400, () => {
     for document in 0..size {
       stranded = tracker.apply([:remove(:root(document))]).stranded
       check(stranded.has(asset) == (document == size - 1), "the asset goes with the last document")
@@ -86,12 +105,12 @@ fn random_graph(size: Int) {
   var edges = Set<(Int, Int)>()
   while edges.size < 3 * size { edges.add((rng.below(size), rng.below(size))) }
   roots = List.filled_by(10, node => node)
-  timed("random: load the edges", edges.size, () => {
+  timed("random: load the edges", edges.size, 900, () => {
     _ = tracker.apply(edges.map(((source, target)) => :add_edge(source, target)))
     live_count = tracker.apply(roots.map(root => :add_root(root))).revived.size
   })
 
-  timed("random: replace one edge in each batch", size, () => {
+  timed("random: replace one edge in each batch", size, 3000, () => {
     for _ in 0..size {
       gone = edges.key_at(rng.below(edges.size))
       fresh = (rng.below(size), rng.below(size))
@@ -103,14 +122,14 @@ fn random_graph(size: Int) {
   })
 
   var reached = List<Bool>()
-  timed("random: one plain search, for comparison", size, () => {
+  timed("random: one plain search, for comparison", size, 550, () => {
     reached = plain_search(size, roots, edges)
   })
 
   check(live_count == reached.count(is_reached => is_reached), "the reports add up")
   for node, is_reached in reached { check(tracker.is_live(node) == is_reached, "node {node}") }
 
-  timed("random: strand every node", size, () => {
+  timed("random: strand every node", size, 2000, () => {
     report = tracker.apply(roots.map(root => :remove(:root(root))))
     check(report.stranded.size == live_count, "nothing is live without a root")
   })
