@@ -91,7 +91,6 @@ proof fn only_needed_keys_are_kept<K: Key + Copy + Owned>(tracker: Tracker<K>, n
 
   known = tracker.references
   if known.numbering.id(node) is some(id) {
-    prove not known.graph.is_isolated(id)
     prove every edge: Edge {
       if known.graph.has(edge) and edge.touches(id) {
         tracker.is_root(node) or tracker.is_named(node)

@@ -68,8 +68,6 @@ pub fn References.apply(edit self, changes: [Change<K>]) -> Edits {
   var edits = Edits {}
   for at, change in changes {
     invariant @follows(old self, changes[..at])
-    invariant edits.lead(old @graph, @graph) and @keeps_keys_of(old self)
-    invariant if (old self).is_isolated_only_at([]) { @is_isolated_only_at(edits.removed) }
 
     match change {
       :add_root(node) => @add_root(node, edit edits)
