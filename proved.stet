@@ -113,6 +113,11 @@ pub fn new_tracker_is_empty(node: Text) -> Bool {
 pub fn dead_nodes_are_safe_to_delete(tracker: Tracker<Text>) -> Set<Text> {
   claim every node in result { is_safe_to_delete(tracker, node) and tracker.is_named(node) }
 
+  // Deleting them all leaves no edge that a root doesn't reach.
+  claim every source: Text, target: Text {
+    if tracker.has_edge(source, target) { result.has(source) or tracker.is_live(source) }
+  }
+
   tracker.dead_nodes()
 }
 
