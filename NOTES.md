@@ -18,6 +18,7 @@
 4. Every live node has an explanation, and it's a path of current edges from a root.
 5. A preview changes nothing, and names exactly the nodes that the removal would strand.
 6. The roots and edges are the ones that I reported. The tracker never adds or drops one by itself.
+7. No call panics or loops forever, whatever it's given.
 
 ## Other rules
 - An explanation passes through no root but its first, so a root's explanation is just itself.

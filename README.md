@@ -41,7 +41,7 @@ A node is any key of yours, such as an Int, a Text or a variant, and doesn't hav
 |-|-|
 | `apply(changes)` | Makes a batch of changes in order. Returns two Sets, `stranded` and `revived`, of the nodes that stopped or started being live. A new node that's live counts as revived. |
 | `preview(removals)` | Returns the nodes that those removals would strand together, and changes nothing. |
-| `explain(node)` | Returns a path of current edges from a root to the node, or none if it isn't live. It may not be the shortest. |
+| `explain(node)` | Returns a path of current edges from a root to the node, or none if it isn't live. It passes no other root, but may not be the shortest. |
 | `is_live(node)` | Says whether some root reaches the node. |
 | `is_root(node)`, `has_edge(source, target)` | Read back what you've reported. |
 | `dead_nodes()` | Returns the nodes that an edge names but that aren't live. No report mentions a node that has never been live, so look here after loading existing data. |
@@ -57,7 +57,8 @@ A node is any key of yours, such as an Int, a Text or a variant, and doesn't hav
 Each live node has a supporting parent, and a rank that's higher than its parent's, so a loop can't
 support itself. Removing an edge that supports nothing takes constant time. A node that loses its
 parent looks among its other sources for a new one, and only if that fails do its children have to
-look too. At worst, a batch visits all that hung from the removed edges, even if it stays live.
+look too. At worst, a batch visits all that hung from the removed edges, even if it stays live, and
+every edge into or out of those nodes, even from a dead one.
 
 test/large.stet measured these on one core, with a million Int nodes:
 
@@ -69,26 +70,45 @@ test/large.stet measured these on one core, with a million Int nodes:
 | Strand a ring, or preview that | 0.2 s |
 | Move the root to a new version at the head of a long history | 0.4 µs |
 
-A node is forgotten when it has no edges and isn't a root, and its memory is reused.
+A node is forgotten when it has no edges and isn't a root, and its memory is reused for a later node.
+One that has lost three quarters of its edges frees the room that they took.
 
 ## What's proved
-These hold for every graph and every batch. They're checked for Int and Text keys.
+These hold for every graph and every batch.
 - A node is live exactly when a path of edges leads to it from a root.
 - A batch reports as stranded exactly the nodes that were live before it and aren't after it, and as
   revived exactly the opposite ones. So losing and regaining support within a batch isn't reported.
 - A node that's reported as stranded isn't a root, and no live node refers to it.
 - After a batch, the roots and edges are just what its changes say.
 - A node has an explanation exactly when it's live, and that's a path of current edges from a root.
+  It passes through no other root, so a root's explanation is just itself.
 - A preview names exactly the nodes that applying the same removals then strands. It can only read
   the tracker, so the compiler rules out any change.
-- Batches, previews and explanations never loop forever.
-- `dead_nodes` has every dead node that an edge names, and no live one (checked for Int keys only).
+- `dead_nodes` lists exactly the nodes that an edge names and that aren't live.
+- The tracker keeps a key only while it's a root or an edge names it.
+- No call panics.
+- Batches, previews, explanations and `dead_nodes` never loop forever.
+
+## Where the proofs stop
+- They're checked for Int and Text keys. For a key type of your own, put the claim that you need on
+  a function of yours that calls the tracker, and `stet prove` checks it for that type.
+- They don't cover running out of memory or, in `apply` and `preview`, out of stack. Those two share
+  one recursion, which is at most 65 calls deep.
+- `stet add` tells you of 2 calls of `panic`, 1 unproved guard and 2 loops that may not terminate,
+  because it counts without using the claims. The claims rule out all five. They're two lookups and
+  a rank's overflow, which are also still checked at run time, and the repair's two searches.
+- A program that says `must terminate` can use the tracker. One that says `must not panic` can't,
+  since that line doesn't use a package's claims either. Write
+  `claim never panics except ["deep recursion"]` on the function that calls the tracker instead.
 
 ## What's only tested
-- That no call panics. The proofs are about calls that return. A few internal lookups, and a rank's
-  overflow, are checked at run time.
-- That nodes with no edges are forgotten, and so leave `dead_nodes`.
-- That a move doesn't visit the nodes below the one that moved, in the usual cases. The times above
-  are measured, and no limit on time or memory is proved.
-
-tests/model.tests also compares every call with a plain search from the roots, on random batches.
+No limit on time or memory is proved.
+- tests/work.tests counts steps. In the usual cases, a small change, a move or a question takes no
+  more work in a larger graph, and stranding a tangle of loops costs about as much as building it.
+- test/large.stet runs the jobs in the table with 100,000 nodes, and fails if one takes ten times as
+  long as usual.
+- test/memory.stet checks that memory holds steady as hubs and keys come and go.
+- test/importer.sh runs the example above from another project. It checks the counts that `stet add`
+  gives, and that a plain importer's release has nothing to prove.
+- tests/model.tests compares every call with a plain search from the roots, on random batches. It
+  also checks that no explanation repeats a node.
