@@ -13,8 +13,10 @@ fn steps_so_far() -> Int {
 }
 
 // Expects that a job takes about as many steps in a graph that's sixteen times the size.
-fn expect_no_growth(steps_at: fn(Size) -> Int) {
-  (small, large) = (steps_at(500), steps_at(8000))
+fn expect_no_growth(steps_at: fn(Size) -> Int) { expect_no_growth_from(500, steps_at) }
+
+fn expect_no_growth_from(size: Size, steps_at: fn(Size) -> Int) {
+  (small, large) = (steps_at(size), steps_at(16 * size))
   expect large < small * 3 / 2
 }
 
@@ -89,6 +91,22 @@ test "a shared asset doesn't pass over its dead documents again and again" {
     _ = tracker.apply(List.filled_by(size, document => :add_root(document)))
     total = steps_of(() => {
       for document in 0..size { _ = tracker.apply([:remove(:root(document))]) }
+    })
+
+    expect not tracker.is_live(asset)
+    total / size
+  })
+}
+
+test "a queue whose items share an asset doesn't search all of them for each one that leaves" {
+  asset = -1
+  expect_no_growth_from(100, size => {
+    var tracker = tracker_with(0, List.filled_by(size, item => :add_edge(item, asset)))
+    _ = tracker.apply(chain(0, size))
+    total = steps_of(() => {
+      for item in 0..size {
+        _ = tracker.apply([:add_root(item + 1), :remove(:root(item))])
+      }
     })
 
     expect not tracker.is_live(asset)
