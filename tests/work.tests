@@ -1,24 +1,6 @@
 // Checks how much work the calls do. It counts steps, so it doesn't depend on the machine's speed.
 import orphans { Change, Tracker }
-import runtime
-
-fn steps_of(work: fn()) -> Int {
-  before = steps_so_far()
-  work()
-  steps_so_far() - before
-}
-
-fn steps_so_far() -> Int {
-  runtime.read(:test_steps) else panic("a test counts its steps")
-}
-
-// Expects that a job takes about as many steps in a graph that's sixteen times the size.
-fn expect_no_growth(steps_at: fn(Size) -> Int) { expect_no_growth_from(500, steps_at) }
-
-fn expect_no_growth_from(size: Size, steps_at: fn(Size) -> Int) {
-  (small, large) = (steps_at(size), steps_at(16 * size))
-  expect large < small * 3 / 2
-}
+import ./steps { expect_no_growth, expect_no_growth_from, steps_of }
 
 // The edges of a path through first, first + 1 and so on, up to last.
 fn chain(first: Int, last: Int) -> List<Change<Int>> {
