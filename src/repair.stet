@@ -10,6 +10,9 @@ part of forest
 const max_climb = 64
 const climbers_per_removal = 8
 
+// A node tries at least this many live sources before it gives up. This too only affects speed.
+const min_tries = 4
+
 type Climb = Int where 0 <= it <= max_climb
 
 // A pass keeps the nodes that it revives in a List, which has room for this many.
@@ -69,7 +72,7 @@ fn Repair.spread(edit self, edges: [Edge]) {
       if (old self).leaks(done) { @is_live(done.target) }
     }
 
-    if @graph.has(edge) and @revive_along(edge) { revived.push(edge.target) }
+    if @revive_along(edge) { revived.push(edge.target) }
   }
 
   while next < revived.size {
@@ -104,17 +107,16 @@ fn Repair.spread(edit self, edges: [Edge]) {
 
 // Returns false, and does nothing, unless the edge leads from a live node to a dead one.
 fn Repair.revive_along(edit self, edge: Edge) -> Bool {
-  claim if @graph.has(edge) {
-    result == (old self).leaks(edge) and @is_no_worse_than(old self)
-  }
-
-  claim if @graph.has(edge) { @live_count() == (old self).live_count() + Int(result) } by {
-    count_differs_at(
-      range_list(0, @graph.id_limit()),
-      edge.target,
-      node => @is_live(node),
-      node => (old self).is_live(node),
-    )
+  claim result == (old self).leaks(edge) and @is_no_worse_than(old self)
+  claim @live_count() == (old self).live_count() + Int(result) by {
+    if result {
+      count_differs_at(
+        range_list(0, @graph.id_limit()),
+        edge.target,
+        node => @is_live(node),
+        node => (old self).is_live(node),
+      )
+    }
   }
 
   claim every node: Id {
@@ -123,7 +125,8 @@ fn Repair.revive_along(edit self, edge: Edge) -> Bool {
 
   if @support(edge.target) is not none { return false }
   above = @support_along(edge) else return false
-  @changed[edge.target] = Support { parent: edge.source, rank: above.rank + 1 }
+  cursor = @graph.sources(edge.target).position(edge.source) else return false
+  @changed[edge.target] = Support { parent: edge.source, rank: above.rank + 1, cursor }
   true
 }
 
@@ -213,7 +216,7 @@ fn Repair.is_sound(self, node: Id) -> Bool {
 }
 
 // Moves a node to a live parent of a lower rank, which can't be one of its own descendants. Returns
-// false if it has no such source.
+// false if it has no such source, or if the search has cost more than dropping the node would.
 fn Repair.adopt(edit self, node: Id, lost: Support, climb: Climb) -> Bool {
   claim if (old self).support(node) == lost { @raised_no_rank_of(old self) }
   claim result or identical(@changed, old @changed)
@@ -222,19 +225,43 @@ fn Repair.adopt(edit self, node: Id, lost: Support, climb: Climb) -> Bool {
   }
 
   sources = @graph.sources(node)
+  var tries = 0
   for step in 0..sources.size {
     invariant identical(@changed, old @changed)
 
     cursor = (lost.cursor + step) % sources.size
     source = sources.key_at(cursor)
-    if @hidden.has(Edge { source, target: node }) { continue }
+    if @support_along(Edge { source, target: node }) is none { continue }
     if @rank_below(source, lost.rank, climb) {
       @changed[node] = Support { parent: source, rank: lost.rank, cursor }
       return true
     }
+
+    // The search is only there to save a visit to the node's descendants, since the third pass can
+    // revive it from any live source. Asking only as the tries double keeps the asking cheap.
+    tries += 1
+    if tries >= min_tries and tries.is_power_of_two() and @has_few_edges_below(node, tries) {
+      return false
+    }
   }
 
   false
+}
+
+// Whether at most this many edges lead out of the node and its descendants. It visits no more.
+fn Repair.has_few_edges_below(self, node: Id, limit: Size) -> Bool {
+  var family: List<Id> = [node], left = limit
+  for at in 0..=limit {
+    parent = family.get(at) else break
+    targets = @graph.targets(parent)
+    if targets.size > left { return false }
+    left -= targets.size
+    for target in targets {
+      if @support(target)?.parent == parent { family.push(target) }
+    }
+  }
+
+  true
 }
 
 // Returns true if the node is live and its rank is now below the limit. It may lower the ranks of
@@ -278,6 +305,7 @@ fn Repair.ways_back(self, dropped: [Id]) -> List<Edge> {
   dropped.filter_map(node => Edge { source: try @live_source(node), target: node })
 }
 
+// Like `adopt`, it starts at the node's cursor, and then wraps around.
 fn Repair.live_source(self, node: Id) -> Id? {
   claim match result {
     some(source) => @has_edge(Edge { source, target: node }) and @is_live(source)
@@ -286,7 +314,15 @@ fn Repair.live_source(self, node: Id) -> Id? {
     }
   }
 
-  for source in @graph.sources(node) {
+  sources = @graph.sources(node)
+  start = min(@forest.support(node)?.cursor else 0, sources.size)
+  for at in start..sources.size {
+    source = sources.key_at(at)
+    if @support_along(Edge { source, target: node }) is not none { return source }
+  }
+
+  for at in 0..start {
+    source = sources.key_at(at)
     if @support_along(Edge { source, target: node }) is not none { return source }
   }
 

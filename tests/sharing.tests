@@ -69,5 +69,8 @@ fn Shape.steps_to_drain(self, size: Size) -> Int {
 }
 
 test "a document costs no more to let go of when more of them share its assets" (shape: Shape) {
-  expect_no_growth_from(100, size => shape.steps_to_drain(size) / size)
+  set_time_limit(120s)
+
+  // In a much shorter queue, climbs would end early at the head, and make it seem cheaper.
+  expect_no_growth_from(300, size => shape.steps_to_drain(size) / size)
 }

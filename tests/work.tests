@@ -41,6 +41,17 @@ test "moving a node deeper doesn't visit those below it" {
   })
 }
 
+test "moving a node that many link back to doesn't visit all those below it" {
+  expect_no_growth(size => {
+    links_back = List.filled_by(40, step => Change<Int>.add_edge(2 + step, 1))
+    var tracker = tracker_with(0, chain(0, size) + links_back + [:add_edge(0, -1)])
+    steps_of(() => {
+      _ = tracker.apply([:remove(:edge(0, 1)), :add_edge(-1, 1)])
+      expect tracker.is_live(size)
+    })
+  })
+}
+
 test "moving a leaf to the end of a long path doesn't climb all of it" {
   leaf = -1
   expect_no_growth(size => {
