@@ -1,5 +1,5 @@
 // Checks how much work the calls do. It counts steps, so it doesn't depend on the machine's speed.
-import orphans { Change, Tracker }
+import orphans { Change, Removal, Tracker }
 import ./steps { expect_no_growth, expect_no_growth_from, steps_of }
 
 // The edges of a path through first, first + 1 and so on, up to last.
@@ -116,6 +116,15 @@ test "a hub that loses its edges one by one isn't rebuilt for each" {
     })
 
     total / size
+  })
+}
+
+test "a preview that names a shared asset once for each document lists its edges only once" {
+  asset = -1
+  expect_no_growth_from(50, size => {
+    var tracker = tracker_with(0, List.filled_by(size, document => :add_edge(document, asset)))
+    removals = List.filled(size, Removal<Int>.node(asset))
+    steps_of(() => { expect tracker.preview(removals) == Set.of([asset]) }) / size
   })
 }
 
