@@ -144,3 +144,35 @@ test "stranding a tangle of loops costs about as much as building it" {
 
   expect max(previewing, stranding) < 2 * building
 }
+
+type Hub = Int where 0 <= it < 4
+type Copies = Int where 1 <= it <= 100
+
+fn widened(removal: Removal<Hub>) -> Removal<Int> {
+  match removal {
+    :root(node) => :root(node)
+    :edge(source, target) => :edge(source, target)
+    :node(node) => :node(node)
+  }
+}
+
+// Besides the edges among them, the hubs each have one from and one to a hundred other nodes.
+test "previewing any removals costs about as much as applying them" (
+  edges: List<(Hub, Hub)>,
+  drawn: List<Removal<Hub>>,
+  copies: Copies,
+) {
+  var changes: List<Change<Int>> = edges.map(((source, target)) => :add_edge(source, target))
+  for hub in 0..4 {
+    for other in 100..200 {
+      changes += [:add_edge(other, hub), :add_edge(hub, other + 100)]
+    }
+  }
+
+  var tracker = tracker_with(0, changes)
+  removals = List.filled(copies, drawn.map(widened)).flat_map(list => list)
+  batch = removals.map(removal => Change<Int>.remove(removal))
+  previewing = steps_of(() => { _ = tracker.preview(removals) })
+  applying = steps_of(() => { _ = tracker.apply(batch) })
+  expect previewing < 3 * applying
+}
