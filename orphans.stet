@@ -141,9 +141,8 @@ pub fn Tracker.preview(self, removals: [Removal<K>]) -> Set<K> {
   claim terminates
   claim never panics except ["deep recursion"]
 
-  edges = removals.flat_map(removal => @references.edges_removed_by(removal))
+  edges = @references.edges_removed_by_all(removals)
   plan = @forest.plan_without(@references.graph, edges)
-  prove @references.is_same_removal(removals, edges)
   prove every node: K { @is_supported(plan, node) == @is_reachable(node, removals) } by {
     support_is_reachability(self, plan, removals, edges, node)
   }

@@ -131,7 +131,7 @@ fn References.remove(edit self, removal: Removal<K>, edit edits: Edits) {
 }
 
 // The edges that mustn't be in the graph after a removal. They may not be there now.
-pub fn References.edges_removed_by(self, removal: Removal<K>) -> List<Edge> {
+fn References.edges_removed_by(self, removal: Removal<K>) -> List<Edge> {
   claim @is_same_removal([removal], result)
 
   match removal {
@@ -139,6 +139,17 @@ pub fn References.edges_removed_by(self, removal: Removal<K>) -> List<Edge> {
     :edge(source, target) => [@numbered_edge(source, target) else return []]
     :node(node) => @graph.edges_at(@numbering.id(node) else return [])
   }
+}
+
+// The same for several removals. It skips repeats, or a hub's edges would be listed for each one.
+pub fn References.edges_removed_by_all(self, removals: [Removal<K>]) -> List<Edge> {
+  claim @is_same_removal(removals, result)
+
+  different = Set.of(removals).keys()
+  prove every removal: Removal<K> { different.has(removal) == removals.has(removal) }
+  edges = different.flat_map(removal => @edges_removed_by(removal))
+  prove @is_same_removal(different, edges)
+  edges
 }
 
 // Forgets the keys that these removals left with no edges, so that memory follows the graph's size
