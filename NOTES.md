@@ -9,6 +9,15 @@
   removal only when the last link goes.
 - **What can be previewed?** The spec says "a removal". Here that's any number of roots, edges and
   nodes, removed together. Additions can't be previewed.
+- **Should a node that was never live be reported when its last edge goes?** Here it isn't. If an
+  unpublished draft refers to an image, and the draft is removed, the image is in no report and is
+  no longer in `dead_nodes`. The same goes for a node that's linked and unlinked in one batch. A
+  caller that only deletes what it's told about keeps those forever. A report could have a third
+  set, of the nodes that the batch forgot.
+- **How fast must a change be when it strands little?** The spec doesn't say. Here the four kinds
+  that README.md lists can revisit much of the graph each time. Moving a root 8,000 steps along a
+  list that links both ways takes 6 s, and that grows with the square of the length. Dynamic trees
+  in place of ranks would make deep moves cheap, but need a new repair and new proofs.
 
 ## Rules that must always hold
 1. Nothing that a root still reaches is ever called dead, or reported as stranded.

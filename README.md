@@ -44,7 +44,7 @@ A node is any key of yours, such as an Int, a Text or a variant, and doesn't hav
 | `explain(node)` | Returns a path of current edges from a root to the node, or none if it isn't live. It passes no other root, but may not be the shortest. |
 | `is_live(node)` | Says whether some root reaches the node. |
 | `is_root(node)`, `has_edge(source, target)` | Read back what you've reported. |
-| `dead_nodes()` | Returns the nodes that an edge names but that aren't live. No report mentions a node that has never been live, so look here after loading existing data. |
+| `dead_nodes()` | Returns the nodes that an edge names but that aren't live. That includes any that have never been live, which no report mentions. |
 
 - A change is `:add_root(node)`, `:add_edge(source, target)` or `:remove(removal)`.
 - A removal is `:root(node)`, `:edge(source, target)` or `:node(node)`. The last removes every edge
@@ -52,13 +52,25 @@ A node is any key of yours, such as an Int, a Text or a variant, and doesn't hav
 - **Edges and roots are sets, and aren't counted.** If a page links to an image twice, remove the
   edge only when the last link goes. Adding what's there, or removing what isn't, does nothing.
 - Put the two halves of a move in one batch. A report compares only the start with the end.
+- **The tracker can't list a node that has no edges and isn't a root.** If that node has never been
+  live at the end of a batch, no report mentions it either. So after loading existing data, find the
+  orphans by asking `is_live` about each of your own nodes.
 
 ## How it works, and what it costs
 Each live node has a supporting parent, and a rank that's higher than its parent's, so a loop can't
 support itself. Removing an edge that supports nothing takes constant time. A node that loses its
-parent looks among its other sources for a new one, and only if that fails do its children have to
-look too. At worst, a batch visits all that hung from the removed edges, even if it stays live, and
-every edge into or out of those nodes, even from a dead one.
+parent looks among its other sources for a new one. If it finds none, or has tried more live ones
+than there are edges below it, its children have to look too.
+
+At worst, a batch visits all that hung from the removed edges, even if it stays live, and every edge
+into or out of those nodes, even from a dead one. These ordinary changes can cost that much each
+time, so a long run of them is slow:
+- Moving a root along a list whose items link both ways.
+- Moving a node deeper, to a parent that's more than about 60 edges from a root. One example is a
+  history that gains that many versions before its root moves.
+- Letting go of documents in turn, if they form a chain and share an asset that has many nodes below
+  it. Each one costs in proportion to those nodes.
+- Stranding a node again and again, if many dead nodes refer to it. Remove those to avoid this.
 
 test/large.stet measured these on one core, with a million Int nodes:
 
@@ -105,6 +117,9 @@ These hold for every graph and every batch.
 No limit on time or memory is proved.
 - tests/work.tests counts steps. In the usual cases, a small change, a move or a question takes no
   more work in a larger graph, and stranding a tangle of loops costs about as much as building it.
+  Previewing removals costs about as much as applying them, even if they're repeated.
+- tests/sharing.tests drains queues of many shapes. A document costs no more to let go of when more
+  of them share its assets, each of which has up to ten parts.
 - test/large.stet runs the jobs in the table with 100,000 nodes, and fails if one takes ten times as
   long as usual.
 - test/memory.stet checks that memory holds steady as hubs and keys come and go.
