@@ -39,22 +39,24 @@ A node is any key of yours, such as an Int, a Text or a variant, and doesn't hav
 
 | Call | What it does |
 |-|-|
-| `apply(changes)` | Makes a batch of changes in order. Returns two Sets, `stranded` and `revived`, of the nodes that stopped or started being live. A new node that's live counts as revived. |
+| `apply(changes)` | Makes a batch of changes in order. Returns three Sets. `stranded` and `revived` have the nodes that stopped or started being live, and a new node that's live counts as revived. `forgotten` has those that the tracker let go of. |
 | `preview(removals)` | Returns the nodes that those removals would strand together, and changes nothing. |
 | `explain(node)` | Returns a path of current edges from a root to the node, or none if it isn't live. It passes no other root, but may not be the shortest. |
 | `is_live(node)` | Says whether some root reaches the node. |
 | `is_root(node)`, `has_edge(source, target)` | Read back what you've reported. |
-| `dead_nodes()` | Returns the nodes that an edge names but that aren't live. That includes any that have never been live, which no report mentions. |
+| `dead_nodes()` | Returns the nodes that an edge names but that aren't live. That includes any that have never been live, which no report mentions until they're forgotten. |
 
 - A change is `:add_root(node)`, `:add_edge(source, target)` or `:remove(removal)`.
 - A removal is `:root(node)`, `:edge(source, target)` or `:node(node)`. The last removes every edge
   into or out of the node, and stops it from being a root.
 - **Edges and roots are sets, and aren't counted.** If a page links to an image twice, remove the
   edge only when the last link goes. Adding what's there, or removing what isn't, does nothing.
-- Put the two halves of a move in one batch. A report compares only the start with the end.
-- **The tracker can't list a node that has no edges and isn't a root.** If that node has never been
-  live at the end of a batch, no report mentions it either. So after loading existing data, find the
-  orphans by asking `is_live` about each of your own nodes.
+- Put the two halves of a move in one batch. Only its start and end decide what's stranded.
+- A node is *known* while it's a root or an edge names it. `forgotten` has the nodes that aren't
+  known at the end of the batch, but were at its start or are named by one of its additions. They
+  needn't ever have been live, and a node can be both stranded and forgotten.
+- **The tracker can't list a node that you've never added,** as a root or in an edge. So after
+  loading existing data, find the orphans by asking `is_live` about each of your own nodes.
 
 ## How it works, and what it costs
 Each live node has a supporting parent, and a rank that's higher than its parent's, so a loop can't
@@ -82,8 +84,8 @@ test/large.stet measured these on one core, with a million Int nodes:
 | Strand a ring, or preview that | 0.2 s |
 | Move the root to a new version at the head of a long history | 0.4 µs |
 
-A node is forgotten when it has no edges and isn't a root, and its memory is reused for a later node.
-One that has lost three quarters of its edges frees the room that they took.
+A forgotten node's memory is reused for a later node. A node that has lost three quarters of its
+edges frees the room that they took.
 
 ## What's proved
 These hold for every graph and every batch.

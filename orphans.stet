@@ -19,9 +19,16 @@ pub type Change<K> = references.Change<K>
 // or out of the node, and stops it from being a root.
 pub type Removal<K> = references.Removal<K>
 
-// What a batch did. `stranded` has the nodes that were live before it and aren't now. `revived` has
-// those that are live now and weren't before, including any that are new.
-pub data Report<K: Key + Copy + Owned> { stranded: Set<K> = Set(), revived: Set<K> = Set() }
+// What a batch did. A node can be both stranded and forgotten.
+pub data Report<K: Key + Copy + Owned> {
+  // The nodes that were live before it and aren't now.
+  stranded: Set<K> = Set(),
+  // Those that are live now and weren't before, including any that are new.
+  revived: Set<K> = Set(),
+  // Those that aren't known now, but were before it or are named by one of its additions. A node is
+  // known while it's a root or an edge names it.
+  forgotten: Set<K> = Set(),
+}
 
 pub type Tracker<K: Key + Copy + Owned> { references: References<K>, forest: Forest }
   claim @forest.fits(@references.graph, [], [])
@@ -60,7 +67,7 @@ pub fn Tracker.is_live(self, node: read K) -> Bool {
 }
 
 // The nodes that some edge still names, but that aren't live. That includes any that never were,
-// which no report mentions. It looks at every node.
+// which no report mentions until they're forgotten. It looks at every node.
 pub fn Tracker.dead_nodes(self) -> Set<K> {
   claim every node: K { result.has(node) == (@is_named(node) and not @is_live(node)) } by {
     only_needed_keys_are_kept(self, node)
@@ -124,10 +131,10 @@ pub fn Tracker.apply(edit self, changes: [Change<K>]) -> Report<K> {
   edits = @references.apply(changes)
   proof new_keys_are_dead(before, @references, @forest)
   plan = @forest.plan(@references.graph, edits.added, edits.removed)
-  report = report_of(plan, @forest, @references)
+  var report = report_of(plan, @forest, @references)
   @forest.commit(plan)
   spec named = @references
-  @references.forget_isolated(edits.removed)
+  report.forgotten = @references.forget_isolated(edits.removed)
   proof forgotten_keys_were_dead(named, @references, @forest)
   report
 }

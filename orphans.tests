@@ -43,7 +43,8 @@ test "a new node is reported when it first becomes live" {
 
 test "a live node that's removed is reported with those that needed it" {
   var tracker = tracker_with(["home"], [("home", "a"), ("a", "b")])
-  expect tracker.apply([:remove(:node("a"))]) == Report { stranded: nodes(["a", "b"]) }
+  report = tracker.apply([:remove(:node("a"))])
+  expect report == Report { stranded: nodes(["a", "b"]), forgotten: nodes(["a", "b"]) }
   expect tracker.apply([:add_root("a")]) == Report { revived: nodes(["a"]) }
 }
 
@@ -93,6 +94,52 @@ test "a dead node is listed until its last edge is removed" {
   expect tracker.dead_nodes() == nodes(["draft"])
   _ = tracker.apply([:remove(:edge("home", "a"))])
   expect tracker.dead_nodes() == nodes(["draft", "a", "b"])
-  expect tracker.apply(tracker.dead_nodes().map(node => :remove(:node(node)))) == Report {}
+  report = tracker.apply(tracker.dead_nodes().map(node => :remove(:node(node))))
+  expect report == Report { forgotten: nodes(["draft", "a", "b"]) }
   expect tracker.dead_nodes().is_empty()
+}
+
+test "nodes that were never live are forgotten with their last edge" {
+  var tracker = tracker_with(["home"], [("draft", "photo")])
+  expect tracker.apply([:remove(:node("draft"))]) == Report { forgotten: nodes(["draft", "photo"]) }
+  expect tracker.apply([:add_edge("note", "scan")]) == Report {}
+  report = tracker.apply([:remove(:node("note")), :add_edge("memo", "clip")])
+  expect report == Report { forgotten: nodes(["note", "scan"]) }
+}
+
+test "a node that comes and goes within a batch is forgotten" {
+  var tracker = tracker_with(["home"], [])
+  unlinked = tracker.apply([:add_edge("home", "upload"), :remove(:edge("home", "upload"))])
+  expect unlinked == Report { forgotten: nodes(["upload"]) }
+  unpinned = tracker.apply([:add_root("pin"), :remove(:root("pin"))])
+  expect unpinned == Report { forgotten: nodes(["pin"]) }
+}
+
+test "a stranded node is forgotten once, in the batch that takes its last edge" {
+  var tracker = tracker_with(["home"], [("home", "a"), ("a", "b"), ("b", "a"), ("home", "c")])
+  unlinked = tracker.apply([:remove(:edge("home", "a")), :remove(:edge("home", "c"))])
+  expect unlinked == Report { stranded: nodes(["a", "b", "c"]), forgotten: nodes(["c"]) }
+  removed = tracker.apply([:remove(:node("a")), :remove(:node("b")), :remove(:node("c"))])
+  expect removed == Report { forgotten: nodes(["a", "b"]) }
+}
+
+test "a node isn't forgotten if it's put back, or was never known" {
+  var tracker = tracker_with(["home"], [("home", "a")])
+  expect tracker.apply([:remove(:node("a")), :add_edge("home", "a")]) == Report {}
+  report =
+    tracker.apply([:remove(:node("ghost")), :remove(:root("ghost")), :remove(:edge("ghost", "a"))])
+  expect report == Report {}
+}
+
+test "an edge from a dead node stops a node from being forgotten" {
+  var tracker = tracker_with([], [("d1", "photo"), ("d2", "photo")])
+  expect tracker.apply([:remove(:node("d1"))]) == Report { forgotten: nodes(["d1"]) }
+  expect tracker.apply([:remove(:node("d2"))]) == Report { forgotten: nodes(["d2", "photo"]) }
+}
+
+test "an edge to itself stops a node from being forgotten" {
+  var tracker = tracker_with(["x"], [("x", "x")])
+  expect tracker.apply([:remove(:root("x"))]) == Report { stranded: nodes(["x"]) }
+  expect tracker.apply([:remove(:edge("x", "x"))]) == Report { forgotten: nodes(["x"]) }
+  expect tracker.apply([:remove(:edge("x", "x"))]) == Report {}
 }

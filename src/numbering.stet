@@ -48,8 +48,9 @@ pub fn Numbering.assign(edit self, key: read K) -> Id {
   id
 }
 
-// Forgets the key that has this Id, if there is one, so that another key can have it.
-pub fn Numbering.release(edit self, id: Id) {
+// Forgets and returns the key that has this Id, if there is one, so that another key can have it.
+pub fn Numbering.release(edit self, id: Id) -> K? {
+  claim result == (old self).key(id)
   claim every other: Id {
     @key(other) == if other == id { none } else { (old self).key(other) }
   }
@@ -58,7 +59,9 @@ pub fn Numbering.release(edit self, id: Id) {
     @id(key) == if (old self).id(key) == id { none } else { (old self).id(key) }
   }
 
-  if @key(id) is none { return }
-  if @keys[id].take() is some(key) { @ids.swap_remove(key) }
+  if id >= @keys.size { return none }
+  key = try @keys[id].take()
+  @ids.swap_remove(key)
   @vacant.push(id)
+  key
 }

@@ -12,7 +12,7 @@ test "a key keeps its own Id until that's released" (steps: List<Step>) {
       }
       :release(pick) => {
         id = pick.floor_mod(5)
-        numbering.release(id)
+        expect numbering.release(id) == Color.all.first_where(color => model.get(color) == id)
         model.retain((_, other_id) => other_id != id)
       }
     }
@@ -24,6 +24,6 @@ test "a key keeps its own Id until that's released" (steps: List<Step>) {
 
 test "a steady turnover of keys needs no more Ids" {
   var numbering = Numbering<Int>.new()
-  for key in 0..1000 { numbering.release(numbering.assign(key)) }
+  for key in 0..1000 { expect numbering.release(numbering.assign(key)) == key }
   expect numbering.keys.size == 2 and numbering.ids.is_empty()
 }

@@ -152,24 +152,28 @@ pub fn References.edges_removed_by_all(self, removals: [Removal<K>]) -> List<Edg
   edges
 }
 
-// Forgets the keys that these removals left with no edges, so that memory follows the graph's size
-// and not its history. It's apart from `apply` because a batch's report needs those keys first.
-pub fn References.forget_isolated(edit self, removed: [Edge]) {
+// Forgets and returns the keys that these removals left with no edges, so that memory follows the
+// graph's size and not its history. It's apart from `apply` because a batch's report needs those
+// keys first.
+pub fn References.forget_isolated(edit self, removed: [Edge]) -> Set<K> {
   claim @follows(old self, []) and @forgot_only_isolated(old self)
   claim if (old self).is_isolated_only_at(removed) { @is_isolated_only_at([]) }
 
+  var forgotten = Set<K>()
   for at, edge in removed {
     invariant if (old self).is_isolated_only_at(removed) { @is_isolated_only_at(removed[at..]) }
 
-    @forget_if_isolated(edge.source)
-    @forget_if_isolated(edge.target)
+    @forget_if_isolated(edge.source, edit forgotten)
+    @forget_if_isolated(edge.target, edit forgotten)
   }
+
+  forgotten
 }
 
-fn References.forget_if_isolated(edit self, node: Id) {
+fn References.forget_if_isolated(edit self, node: Id, edit forgotten: Set<K>) {
   claim @follows(old self, []) and @forgot_only_isolated(old self)
 
-  if @graph.is_isolated(node) { @numbering.release(node) }
+  if @graph.is_isolated(node) and @numbering.release(node) is some(key) { forgotten.add(key) }
 }
 
 // The claims above are written in these terms.

@@ -1,7 +1,7 @@
 fn references_after(changes: [Change<Text>]) -> References<Text> {
   var references = References<Text>.new()
   edits = references.apply(changes)
-  references.forget_isolated(edits.removed)
+  _ = references.forget_isolated(edits.removed)
   references
 }
 

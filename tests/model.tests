@@ -33,6 +33,16 @@ fn Model.edge_ends(self) -> Set<Int> {
   Set.of(@edges.keys().flat_map(((source, target)) => [source, target]))
 }
 
+fn Model.known(self) -> Set<Int> { @roots.union(@edge_ends()) }
+
+fn added_by(change: Change<Int>) -> List<Int> {
+  match change {
+    :add_root(node) => [node]
+    :add_edge(source, target) => [source, target]
+    :remove(_) => []
+  }
+}
+
 fn Model.is_path(self, path: [Int]) -> Bool {
   for at in 1..path.size {
     if not @edges.has((path[at - 1], path[at])) { return false }
@@ -54,9 +64,15 @@ fn Pair.apply(edit self, batch: [Change<Int>]) {
   @preview(batch.filter_map(change => if change is :remove(removal) { removal } else { none }))
 
   before = @model.live()
+  known_or_added = @model.known().union(Set.of(batch.flat_map(added_by)))
   for change in batch { @model.change(change) }
   after = @model.live()
-  expected = Report { stranded: before.difference(after), revived: after.difference(before) }
+  expected = Report {
+    stranded: before.difference(after),
+    revived: after.difference(before),
+    forgotten: known_or_added.difference(@model.known()),
+  }
+
   expect @tracker.apply(batch) == expected
   expect @tracker.dead_nodes() == @model.edge_ends().difference(after)
 
