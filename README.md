@@ -93,6 +93,11 @@ These hold for every graph and every batch.
 - A batch reports as stranded exactly the nodes that were live before it and aren't after it, and as
   revived exactly the opposite ones. So losing and regaining support within a batch isn't reported.
 - A node that's reported as stranded isn't a root, and no live node refers to it.
+- A batch reports as forgotten exactly the nodes that aren't known after it, but were known before it
+  or are named by one of its additions.
+- After any run of batches, every node that you've added is still known, or has been reported as
+  forgotten since you last added it.
+- A node that's reported as forgotten isn't live or a root, and no edge names it, even a dead node's.
 - After a batch, the roots and edges are just what its changes say.
 - A node has an explanation exactly when it's live, and that's a path of current edges from a root.
   It passes through no other root, so a root's explanation is just itself.

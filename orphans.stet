@@ -10,7 +10,7 @@ part proofs/orphans
 
 import ./src/forest { Forest, Plan, Support }
 import ./src/graph { Edge, Id }
-import ./src/references { References, is_edge_after, is_root_after, takes_edge, takes_root }
+import ./src/references { References, adds, is_edge_after, is_root_after, takes_edge, takes_root }
 
 // One of `:add_root(node)`, `:add_edge(source, target)` and `:remove(removal)`.
 pub type Change<K> = references.Change<K>
@@ -113,6 +113,15 @@ pub fn Tracker.apply(edit self, changes: [Change<K>]) -> Report<K> {
     result.revived.has(node) == (@is_live(node) and not (old self).is_live(node))
   }
 
+  claim every node: K {
+    result.forgotten.has(node)
+      == (not @is_known(node)
+        and ((old self).is_known(node) or changes.any(change => adds(change, node))))
+  } by {
+    only_needed_keys_are_kept(old self, node)
+    only_needed_keys_are_kept(self, node)
+  }
+
   // The one recursion, here and in a preview, is Repair.rank_below. Its type limits it to 65 calls.
   claim never panics except ["deep recursion"]
   claim terminates
@@ -205,6 +214,8 @@ pub spec data Path<K> { nodes: List<K> }
 pub spec fn Tracker.is_named(self, node: K) -> Bool {
   any other: K { @has_edge(node, other) or @has_edge(other, node) }
 }
+
+pub spec fn Tracker.is_known(self, node: K) -> Bool { @is_root(node) or @is_named(node) }
 
 // Whether some root would still reach the node after the removals.
 pub spec fn Tracker.is_reachable(self, node: K, removals: [Removal<K>]) -> Bool {

@@ -1,7 +1,7 @@
 // Laws about several calls. They use Text keys, so that the package's claims are proved for those
 // as well as for Ints. Users can't import this file.
 import ./orphans { Change, Path, Removal, Tracker }
-import ./src/references { is_edge_after, is_root_after, takes_edge, takes_root }
+import ./src/references { adds, is_edge_after, is_root_after, takes_edge, takes_root }
 
 // Applying a removal strands just the nodes that its preview named, and revives none.
 pub fn preview_then_apply(
@@ -91,6 +91,38 @@ pub fn stranded_nodes_are_safe_to_delete(
 
   stranded = tracker.apply(changes).stranded
   proof_only(every node in stranded { is_safe_to_delete(tracker, node) })
+}
+
+// The tracker never lets go of a node without saying so. After any run of batches, a node that was
+// added is still known, unless it has been reported as forgotten since it was last added.
+pub fn no_node_vanishes(batches: [List<Change<Text>>], node: Text) -> ProofOnly<Bool> {
+  claim result
+
+  var tracker = Tracker<Text>.new()
+  spec var is_owed = false
+  for batch in batches {
+    invariant if is_owed { tracker.is_known(node) }
+
+    report = tracker.apply(batch)
+    spec is_owed =
+      (is_owed or batch.any(change => adds(change, node))) and not report.forgotten.has(node)
+  }
+
+  proof_only(not is_owed or tracker.is_known(node))
+}
+
+// Deleting the forgotten nodes takes no root and no live node, and leaves no edge dangling, even
+// one from a dead node.
+pub fn forgotten_nodes_are_safe_to_delete(
+  edit tracker: Tracker<Text>,
+  changes: [Change<Text>],
+) -> Set<Text> {
+  claim every node in result { not tracker.is_root(node) and not tracker.is_live(node) }
+  claim every source: Text, target: Text {
+    if tracker.has_edge(source, target) { not result.has(source) and not result.has(target) }
+  }
+
+  tracker.apply(changes).forgotten
 }
 
 // A node has an explanation exactly when it's live, and a root's is just itself.

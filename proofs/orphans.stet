@@ -86,15 +86,12 @@ proof fn forgotten_keys_were_dead<K: Key + Copy + Owned>(
 
 // A key that's kept has a numbered edge, whose other end is the anchor or another key.
 proof fn only_needed_keys_are_kept<K: Key + Copy + Owned>(tracker: Tracker<K>, node: K) {
-  claim (tracker.references.numbering.id(node) is not none)
-    == (tracker.is_root(node) or tracker.is_named(node))
+  claim (tracker.references.numbering.id(node) is not none) == tracker.is_known(node)
 
   known = tracker.references
   if known.numbering.id(node) is some(id) {
     prove every edge: Edge {
-      if known.graph.has(edge) and edge.touches(id) {
-        tracker.is_root(node) or tracker.is_named(node)
-      }
+      if known.graph.has(edge) and edge.touches(id) { tracker.is_known(node) }
     } by {
       if known.numbering.key(edge.source) is some(source)
           and known.numbering.key(edge.target) is some(target) {

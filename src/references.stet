@@ -63,11 +63,13 @@ pub fn References.apply(edit self, changes: [Change<K>]) -> Edits {
   claim @follows(old self, changes)
   claim result.lead(old @graph, @graph) and @keeps_keys_of(old self)
   claim if (old self).is_isolated_only_at([]) { @is_isolated_only_at(result.removed) }
+  claim @gained_keys_by(old self, changes)
   claim never panics
 
   var edits = Edits {}
   for at, change in changes {
     invariant @follows(old self, changes[..at])
+    invariant @gained_keys_by(old self, changes[..at])
 
     match change {
       :add_root(node) => @add_root(node, edit edits)
@@ -158,6 +160,9 @@ pub fn References.edges_removed_by_all(self, removals: [Removal<K>]) -> List<Edg
 pub fn References.forget_isolated(edit self, removed: [Edge]) -> Set<K> {
   claim @follows(old self, []) and @forgot_only_isolated(old self)
   claim if (old self).is_isolated_only_at(removed) { @is_isolated_only_at([]) }
+  claim every node: K {
+    result.has(node) == ((old self).has_key(node) and not @has_key(node))
+  }
 
   var forgotten = Set<K>()
   for at, edge in removed {
@@ -172,11 +177,24 @@ pub fn References.forget_isolated(edit self, removed: [Edge]) -> Set<K> {
 
 fn References.forget_if_isolated(edit self, node: Id, edit forgotten: Set<K>) {
   claim @follows(old self, []) and @forgot_only_isolated(old self)
+  claim every key: K {
+    forgotten.has(key)
+      == ((old forgotten).has(key) or ((old self).has_key(key) and not @has_key(key)))
+  }
 
   if @graph.is_isolated(node) and @numbering.release(node) is some(key) { forgotten.add(key) }
 }
 
 // The claims above are written in these terms.
+
+// Whether the change is an addition that names the node.
+pub spec fn adds<K: Key + Copy + Owned>(change: Change<K>, node: K) -> Bool {
+  match change {
+    :add_root(root) => root == node
+    :add_edge(source, target) => source == node or target == node
+    :remove(_) => false
+  }
+}
 
 pub spec fn takes_root<K: Key + Copy + Owned>(removal: Removal<K>, node: K) -> Bool {
   match removal {
@@ -249,6 +267,15 @@ spec fn References.is_recorded_in(
 pub spec fn References.keeps_keys_of(self, before: References<K>) -> Bool {
   every id: Id {
     if before.numbering.key(id) is some(key) { @numbering.key(id) == key }
+  }
+}
+
+pub spec fn References.has_key(self, node: K) -> Bool { @numbering.id(node) is not none }
+
+// Whether the keys are just those from before, and those that the changes add.
+pub spec fn References.gained_keys_by(self, before: References<K>, changes: [Change<K>]) -> Bool {
+  every node: K {
+    @has_key(node) == (before.has_key(node) or changes.any(change => adds(change, node)))
   }
 }
 
