@@ -6,7 +6,7 @@ subscriptions that nothing important refers to.
 Add it to a Stet project with `stet add PATH_TO_THIS_FOLDER me/orphans`, and then:
 
 ```stet
-import me/orphans { Tracker }
+import me/orphans { Change, Tracker }
 
 fn main() {
   var tracker = Tracker<Text>.new()
@@ -24,13 +24,30 @@ fn main() {
   at_risk = tracker.preview([:edge("home", "rome")])
   Console.print("{at_risk.size} would be stranded")  // 2 would be stranded
 
-  report = tracker.apply([:remove(:edge("home", "rome"))])
-  for page in report.stranded { Console.print("delete {page}") }  // rome and paris
+  apply_and_clean_up(edit tracker, [:remove(:edge("home", "rome"))])  // deletes rome and paris
 
-  // The tracker keeps a stranded node's edges, in case it's revived, until you remove them.
-  _ = tracker.apply(report.stranded.map(page => :remove(:node(page))))
+  // These nodes are never live, so they're never stranded, but they are forgotten.
+  apply_and_clean_up(edit tracker, [:add_edge("draft", "photo")])
+  apply_and_clean_up(edit tracker, [:remove(:node("draft"))])  // deletes draft and photo
+  apply_and_clean_up(edit tracker, [
+    :add_edge("home", "upload"),
+    :remove(:edge("home", "upload")),
+  ])  // deletes upload
+}
+
+fn apply_and_clean_up(edit tracker: Tracker<Text>, changes: [Change<Text>]) {
+  report = tracker.apply(changes)
+
+  // The tracker keeps a stranded node's edges, in case it's revived, until you remove them. That
+  // can let go of other nodes too, so both reports count.
+  swept = tracker.apply(report.stranded.map(node => :remove(:node(node))))
+  for node in report.forgotten.union(swept.forgotten) { Console.print("delete {node}") }
 }
 ```
+
+This cleanup deletes each node once, when the tracker lets go of it. That includes a draft whose only
+link was to a stranded page, so make a draft a root if you mean to keep it. Nodes that were never
+live and still have edges, such as a loop that only a draft led to, stay in `dead_nodes()`.
 
 demo/main.stet is a longer example, which `stet run demo/main.stet` runs.
 

@@ -32,8 +32,11 @@ if grep -q '^Proved' ../said; then fail "an importer has to prove the package's 
 
 run out/main
 [ "$(LC_ALL=C sort ../said)" = "2 would be stranded
+delete draft
 delete paris
+delete photo
 delete rome
+delete upload
 home -> rome -> paris" ] || fail "the example doesn't print what its comments say"
 
 # An importer who asks can have those two loops proved to end.
