@@ -1,5 +1,5 @@
 // Checks how much work the calls do. It counts steps, so it doesn't depend on the machine's speed.
-import orphans { Change, Removal, Tracker }
+import orphans { Change, Removal, Report, Tracker }
 import ./steps { expect_no_growth, expect_no_growth_from, steps_of }
 
 // The edges of a path through first, first + 1 and so on, up to last.
@@ -105,6 +105,25 @@ test "a queue whose items share an asset doesn't search all of them for each one
     expect not tracker.is_live(asset)
     total / size
   })
+}
+
+test "a queue whose asset has many parts drains quickly, in either order" {
+  (size, asset) = (8000, -1)
+  parts = List.filled_by(1000, part => -2 - part)
+  uses = List.filled_by(size, item => Change<Int>.add_edge(item, asset))
+    + parts.map(part => Change<Int>.add_edge(asset, part))
+  edges = if each(true, false) { chain(0, size) + uses } else { uses + chain(0, size) }
+  var tracker = Tracker<Int>.new(), draining = 0
+  loading = steps_of(() => { _ = tracker.apply([Change<Int>.add_root(0)] + edges) })
+  for item in 0..size {
+    var stranded = Set.of([item])
+    if item == size - 1 { stranded.extend(parts + [asset]) }
+    draining += steps_of(() => {
+      expect tracker.apply([:remove(:root(item)), :add_root(item + 1)]) == Report { stranded }
+    })
+
+    expect draining < 5 * loading
+  }
 }
 
 test "a hub that loses its edges one by one isn't rebuilt for each" {
