@@ -1,5 +1,7 @@
-// Checks that a document costs no more to let go of when many others share its assets.
+// Checks that a document costs no more to let go of when many others share its assets, or when
+// those have many parts.
 import orphans { Change, Tracker }
+import random
 import ./steps { expect_no_growth_from, steps_of }
 
 type Few = Int where 1 <= it <= 10
@@ -7,21 +9,30 @@ type Few = Int where 1 <= it <= 10
 // The documents form a queue, in which each refers to the next, and every one to all the assets.
 data Shape {
   assets: Few,
-  parts_per_asset: Few?,
+  // Otherwise they all hang from the asset itself.
+  parts_form_a_chain: Bool,
   parts_link_back: Bool,
-  // Whether the assets' edges are reported before those that link the queue.
-  assets_come_first: Bool,
+  // A document's attachments are its own, and go when it does.
+  attachments: Few?,
+  attachments_link_back: Bool,
+  order: Order,
   // Otherwise the holder has an edge to the head.
   head_is_root: Bool,
+  // Otherwise the batch that lets go of the old head also holds the new one.
+  head_is_held_early: Bool,
   leaving_per_batch: Few,
   cleanup: Cleanup,
 }
+
+// The order in which the edges are reported. The links are those from one document to the next.
+type Order = links_first | links_last | backward | shuffled(u8)
 
 type Cleanup = not_at_all | in_same_batch | in_next_batch
 
 const holder = -1
 
-fn asset(number: Int) -> Int { -100 * (number + 1) }
+fn asset(number: Int) -> Int { -1_000_000 * (number + 1) }
+fn attachment(document: Int, number: Int) -> Int { 1_000_000 * (number + 1) + document }
 
 fn Shape.hold(self, document: Int) -> Change<Int> {
   if @head_is_root { :add_root(document) } else { :add_edge(holder, document) }
@@ -32,45 +43,96 @@ fn Shape.let_go(self, document: Int) -> Change<Int> {
   :remove(if @head_is_root { :root(document) } else { :edge(holder, document) })
 }
 
-fn Shape.queue(self, size: Size) -> Tracker<Int> {
-  var links = List<Change<Int>>(), uses = List<Change<Int>>(), tracker = Tracker<Int>.new()
+fn Shape.edges(self, size: Size, parts: Size) -> List<Change<Int>> {
+  var links = List<Change<Int>>(), uses = List<Change<Int>>()
   for document in 0..size {
     links.push(:add_edge(document, document + 1))
+    for number in 0..(@attachments else 0) {
+      uses.push(:add_edge(document, attachment(document, number)))
+      if @attachments_link_back { uses.push(:add_edge(attachment(document, number), document)) }
+    }
+
     for number in 0..@assets { uses.push(:add_edge(document, asset(number))) }
   }
 
   for number in 0..@assets {
-    for part in 1..=(@parts_per_asset else 0) {
-      uses.push(:add_edge(asset(number), asset(number) - part))
-      if @parts_link_back { uses.push(:add_edge(asset(number) - part, asset(number))) }
+    for part in reverse asset(number) - parts..asset(number) {
+      owner = if @parts_form_a_chain { part + 1 } else { asset(number) }
+      uses.push(:add_edge(owner, part))
+      if @parts_link_back { uses.push(:add_edge(part, owner)) }
     }
   }
 
-  _ = tracker.apply([:add_root(holder), @hold(0)])
-  _ = tracker.apply(if @assets_come_first { uses + links } else { links + uses })
-  tracker
+  match @order {
+    :links_first => links + uses
+    :links_last => uses + links
+    :backward => (links + uses).reversed()
+    :shuffled(seed) => {
+      var edges = links + uses, rng = random.new(seed)
+      rng.shuffle(edit edges)
+      edges
+    }
+  }
 }
 
-fn Shape.steps_to_drain(self, size: Size) -> Int {
-  var tracker = @queue(size), head = 0
-  steps_of(() => {
-    while head < size {
-      next = min(head + @leaving_per_batch, size)
+// The steps that each batch takes, with its cleanup. The last one strands the assets.
+fn Shape.steps_to_drain(self, size: Size, parts: Size) -> List<Int> {
+  var tracker = Tracker<Int>.new(), head = 0, steps = List<Int>()
+  _ = tracker.apply([:add_root(holder), @hold(0)])
+  _ = tracker.apply(@edges(size, parts))
+  while head < size {
+    next = min(head + @leaving_per_batch, size)
+    steps.push(steps_of(() => {
+      if @head_is_held_early { _ = tracker.apply([@hold(next)]) }
       stranded = tracker.apply([@hold(next), @let_go(head)]).stranded
-      expect stranded.count(node => node >= 0) == next - head
+      expect stranded.count(node => 0 <= node <= size) == next - head
       expect tracker.is_live(asset(0)) == (next < size)
       if @cleanup is :in_next_batch {
         _ = tracker.apply(stranded.map(node => :remove(:node(node))))
       }
+    }))
 
-      head = next
-    }
-  })
+    head = next
+  }
+
+  steps
 }
 
-test "a document costs no more to let go of when more of them share its assets" (shape: Shape) {
+test "a document costs no more to let go of when more of them share its assets" (
+  shape: Shape,
+  parts: Few?,
+) {
   set_time_limit(120s)
 
   // In a much shorter queue, climbs would end early at the head, and make it seem cheaper.
-  expect_no_growth_from(300, size => shape.steps_to_drain(size) / size)
+  expect_no_growth_from(300, size => shape.steps_to_drain(size, parts else 0).sum() / size)
+}
+
+// README.md says that it's slow for several documents to leave at once, if they're in loops.
+fn Shape.is_known_to_be_slow(self) -> Bool {
+  @attachments is not none and @attachments_link_back and @leaving_per_batch > 1
+}
+
+fn most_before_last(steps: [Int]) -> Int {
+  steps[..steps.size - 1].max() else panic("it takes more than one batch")
+}
+
+test "only the batch that strands the assets pays for their parts" (shape: Shape) {
+  set_time_limit(120s)
+  if shape.is_known_to_be_slow() { return }
+
+  expect_no_growth_from(100, parts => most_before_last(shape.steps_to_drain(100, parts)))
+}
+
+test "a batch costs no more in a longer queue, however large the assets are" (shape: Shape) {
+  set_time_limit(120s)
+  if shape.is_known_to_be_slow() { return }
+
+  expect_no_growth_from(100, size => {
+    steps = shape.steps_to_drain(size, size)
+    if shape.cleanup is :not_at_all { return most_before_last(steps) }
+
+    // Now and then, a cleanup frees the room of all the edges that an asset has lost so far.
+    steps[..steps.size - 1].sum() / (steps.size - 1)
+  })
 }
