@@ -24,6 +24,9 @@ None.
 - A new node that's live counts as revived.
 - Edges and roots are sets, and aren't counted.
 - `preview` takes removals only.
+- Letting go of one item of a queue whose items each refer to an asset costs no more when the queue
+  is longer or the asset has more parts, in whatever order the edges were reported. Only the batch
+  that strands the asset pays for its parts. README.md has to say which other queues are slow.
 - Three slow changes are accepted, and README.md has to list them: moving a root along a list that
   links both ways, moving a node to a deep parent, and stranding a node that many dead ones refer
   to. So is its limit on `must not panic`.

@@ -78,8 +78,13 @@ A node is any key of yours, such as an Int, a Text or a variant, and doesn't hav
 ## How it works, and what it costs
 Each live node has a supporting parent, and a rank that's higher than its parent's, so a loop can't
 support itself. Removing an edge that supports nothing takes constant time. A node that loses its
-parent looks among its other sources for a new one. If it finds none, or has tried more live ones
-than there are edges below it, its children have to look too.
+parent looks among its other sources for a new one. If a glance settles nothing, it waits for the
+other nodes that lost theirs, and then also tries those that found one. If it still finds none, or
+has tried more live sources than there are edges below it, its children have to look too.
+
+In a queue whose items each refer to the next and to shared assets, letting go of one item costs no
+more when the queue is longer or the assets have more parts, in whatever order you reported the
+edges. Only the batch that strands an asset pays for its parts.
 
 At worst, a batch visits all that hung from the removed edges, even if it stays live, and every edge
 into or out of those nodes, even from a dead one. These ordinary changes can cost that much each
@@ -87,9 +92,16 @@ time, so a long run of them is slow:
 - Moving a root along a list whose items link both ways.
 - Moving a node deeper, to a parent that's more than about 60 edges from a root. One example is a
   history that gains that many versions before its root moves.
-- Letting go of documents in turn, if they form a chain and share an asset that has many nodes below
-  it. Each one costs in proportion to those nodes.
 - Stranding a node again and again, if many dead nodes refer to it. Remove those to avoid this.
+
+These other queues can still be slow, depending on the order of their edges. A batch can cost in
+proportion to the queue's length and the asset's parts:
+- The items are in loops, as when an attachment links back to its item, and a batch lets go of
+  several.
+- More than eight nodes, even dead ones, refer to each item. That's still quick if a batch lets go
+  of one item, and adds the root or edge that holds the next.
+- The node that takes hold of the next item is further from a root than the one that let go.
+- Only some of the items refer to the asset, or they reach it through nodes of their own.
 
 test/large.stet measured these on one core, with a million Int nodes:
 
@@ -99,10 +111,11 @@ test/large.stet measured these on one core, with a million Int nodes:
 | Replace one edge of that graph | 2.5 µs on average |
 | Strand all of that graph at once | 1.5 s |
 | Strand a ring, or preview that | 0.2 s |
-| Move the root to a new version at the head of a long history | 0.4 µs |
+| Move the root to a new version at the head of a long history | 0.5 µs |
+| Let go of one item of a queue, whose shared asset has a million parts | 1 µs |
 
 A forgotten node's memory is reused for a later node. A node that has lost three quarters of its
-edges frees the room that they took.
+edges frees the room that they took, and that one batch pays to copy the rest.
 
 ## What's proved
 These hold for every graph and every batch.
@@ -143,7 +156,8 @@ No limit on time or memory is proved.
   more work in a larger graph, and stranding a tangle of loops costs about as much as building it.
   Previewing removals costs about as much as applying them, even if they're repeated.
 - tests/sharing.tests drains queues of many shapes. A document costs no more to let go of when more
-  of them share its assets, each of which has up to ten parts.
+  of them share its assets. Only the last batch costs more when those have more parts, unless
+  documents that are in loops leave together.
 - test/large.stet runs the jobs in the table with 100,000 nodes, and fails if one takes ten times as
   long as usual.
 - test/memory.stet checks that memory holds steady as hubs and keys come and go.

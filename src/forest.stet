@@ -7,6 +7,7 @@ part repair
 
 import ./graph { Edge, Graph, Id }
 import ./numbering { anchor }
+import ./suspects { Climb, Search, Suspects }
 
 // Ranks start in the middle of their range, so that they have room to fall as well as rise.
 pub type Rank = Int where it >= 0

@@ -1,3 +1,5 @@
+import ./suspects { max_climb }
+
 // A graph, and a forest that follows it. Node 0 is the anchor.
 type Tracked { graph: Graph = Graph.new(), forest: Forest = Forest.new() }
 

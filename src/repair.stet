@@ -5,15 +5,10 @@
 
 part of forest
 
-// These two only affect speed. They limit how many ancestors are given a lower rank to make room
-// for one node, and how many nodes may ask for that after each removed edge.
-const max_climb = 64
-const climbers_per_removal = 8
-
-// A node tries at least this many live sources before it gives up. This too only affects speed.
+// These two only affect speed. A node tries at least `min_tries` live sources before it gives up,
+// and a glance stops `glance_size` sources past the cursor, whether they're live or dead.
 const min_tries = 4
-
-type Climb = Int where 0 <= it <= max_climb
+const glance_size = 8
 
 // A pass keeps the nodes that it revives in a List, which has room for this many.
 const max_revivals = 1 << 48
@@ -140,49 +135,57 @@ fn Repair.drop_unsupported(edit self, removed: [Edge]) -> List<Id> {
     if (old self).has_no_leaks() and @leaks(edge) { result.has(edge.target) }
   }
 
-  var suspects = removed.map(edge => edge.target), next = 0, dropped = List<Id>()
-  while next < suspects.size {
+  var suspects = Suspects.new(removed.map(edge => edge.target))
+  var rescued = List<Id>(), dropped = List<Id>()
+  loop {
     invariant @raised_no_rank_of(old self)
     invariant if (old self).is_unsound_only_at(removed) {
-      @is_live(anchor) and every node: Id { @is_sound(node) or suspects[next..].has(node) }
+      @is_live(anchor) and every node: Id { @is_sound(node) or suspects.has(node) }
     }
 
     invariant every node: Id {
       @is_live(node) == ((old self).is_live(node) and not dropped.has(node))
     }
 
-    decreases (@live_count(), suspects.size - next)
+    decreases (@live_count(), suspects.turns_left())
 
-    node = suspects[next]
-    next += 1
+    (node, search) = suspects.next_turn() else break
     support = @support(node) else continue
     if @is_sound(node) { continue }
 
-    // Once a loss has spread far, the nodes above are likely to be lost too.
-    climb = if next <= climbers_per_removal * removed.size { max_climb } else { 0 }
-    if @adopt(node, support, climb) { continue }
-    dropped.push(node)
-    @drop(node, edit suspects)
+    match @adopt(node, support, search, rescued) {
+      :adopted => rescued.push(node)
+      :in_doubt if search is :glance => suspects.put_off(node)
+      :in_doubt | :no_live_source => {
+        dropped.push(node)
+        @drop(node, edit suspects)
+      }
+    }
   }
 
   dropped
 }
 
 // Marks a live node as dead, and adds its children to the suspects.
-fn Repair.drop(edit self, node: Id, edit suspects: List<Id>) {
+fn Repair.drop(edit self, node: Id, edit suspects: Suspects) {
   claim @raised_no_rank_of(old self)
   claim every other: Id {
     @is_live(other) == (other != node and (old self).is_live(other))
   }
 
-  claim (old suspects).is_prefix_of(suspects) and @is_sound(node)
+  claim @is_sound(node)
   claim every other: Id {
-    if (old self).is_sound(other) { @is_sound(other) or suspects[old suspects.size..].has(other) }
+    if (old suspects).has(other) { suspects.has(other) }
+  }
+
+  claim every other: Id {
+    if (old self).is_sound(other) { @is_sound(other) or suspects.has(other) }
   }
 
   claim if (old self).is_live(node) {
     @live_count() < (old self).live_count()
-      or (@live_count() == (old self).live_count() and suspects.size == old suspects.size)
+      or (@live_count() == (old self).live_count()
+        and suspects.turns_left() == (old suspects).turns_left())
   } by {
     if node < @graph.id_limit() {
       count_differs_at(
@@ -199,11 +202,11 @@ fn Repair.drop(edit self, node: Id, edit suspects: List<Id>) {
   for target in targets {
     invariant every other: Id {
       if (old self).is_sound(other) and not @is_sound(other) {
-        suspects[old suspects.size..].has(other) or _rest.has(other)
+        suspects.has(other) or _rest.has(other)
       }
     }
 
-    if @support(target)?.parent == node { suspects.push(target) }
+    if @support(target)?.parent == node { suspects.add(target) }
   }
 }
 
@@ -215,13 +218,19 @@ fn Repair.is_sound(self, node: Id) -> Bool {
   @support_along(edge) is some(above) and above.rank < support.rank and @graph.has(edge)
 }
 
-// Moves a node to a live parent of a lower rank, which can't be one of its own descendants. Returns
-// false if it has no such source, or if the search has cost more than dropping the node would.
-fn Repair.adopt(edit self, node: Id, lost: Support, climb: Climb) -> Bool {
+// How a search for a parent ended. A node that's in doubt found none, but may have a live source.
+type Outcome = adopted | in_doubt | no_live_source
+
+// Moves a node to a live parent of a lower rank, which can't be one of its own descendants. It
+// gives up if it has no such source, or if the search has cost more than dropping the node would.
+// `rescued` has the nodes that have already been moved.
+fn Repair.adopt(edit self, node: Id, lost: Support, search: Search, rescued: [Id]) -> Outcome {
   claim if (old self).support(node) == lost { @raised_no_rank_of(old self) }
-  claim result or identical(@changed, old @changed)
+  claim result is :adopted or identical(@changed, old @changed)
   claim if (old self).support(node) == lost and not (old self).is_sound(node) {
-    result == @is_sound(node) and @is_no_worse_than(old self) and @has_same_lives_as(old self)
+    (result is :adopted) == @is_sound(node)
+      and @is_no_worse_than(old self)
+      and @has_same_lives_as(old self)
   }
 
   sources = @graph.sources(node)
@@ -230,22 +239,46 @@ fn Repair.adopt(edit self, node: Id, lost: Support, climb: Climb) -> Bool {
     invariant identical(@changed, old @changed)
 
     cursor = (lost.cursor + step) % sources.size
+
+    // A glance ends with the newest source, the likely parent of a node that's being moved.
+    if search is :glance and step == glance_size {
+      newest = Support { parent: sources.key_at(sources.size - 1), rank: lost.rank, cursor }
+      return if @move_to(node, newest, search.climb) { :adopted } else { :in_doubt }
+    }
+
+    // A rescued node is near the loss, so it's a likely parent too. It could be anywhere among the
+    // sources, so each step tries one. The cursor doesn't jump to it, or to the newest source,
+    // since it would then have to wrap around, past all the dead ones.
+    if search.climb > 0
+        and rescued.get(step) is some(parent)
+        and sources.has(parent)
+        and @move_to(node, Support { parent, rank: lost.rank, cursor: cursor + 1 }, search.climb) {
+      return :adopted
+    }
+
     source = sources.key_at(cursor)
     if @support_along(Edge { source, target: node }) is none { continue }
-    if @rank_below(source, lost.rank, climb) {
-      @changed[node] = Support { parent: source, rank: lost.rank, cursor }
-      return true
+    if @move_to(node, Support { parent: source, rank: lost.rank, cursor }, search.climb) {
+      return :adopted
     }
 
     // The search is only there to save a visit to the node's descendants, since the third pass can
     // revive it from any live source. Asking only as the tries double keeps the asking cheap.
     tries += 1
     if tries >= min_tries and tries.is_power_of_two() and @has_few_edges_below(node, tries) {
-      return false
+      break
     }
   }
 
-  false
+  if tries == 0 { :no_live_source } else { :in_doubt }
+}
+
+// Gives the node this support, if its parent is live and can be given a lower rank.
+inline fn Repair.move_to(edit self, node: Id, support: Support, climb: Climb) -> Bool {
+  if @hidden.has(Edge { source: support.parent, target: node }) { return false }
+  if not @rank_below(support.parent, support.rank, climb) { return false }
+  @changed[node] = support
+  true
 }
 
 // Whether at most this many edges lead out of the node and its descendants. It visits no more.

@@ -18,6 +18,7 @@ fn main() {
   ring(size)
   history(size)
   shared_asset(size)
+  queue(size)
   random_graph(size)
 }
 
@@ -97,6 +98,25 @@ fn shared_asset(size: Int) {
       check(stranded.has(asset) == (document == size - 1), "the asset goes with the last document")
     }
   })
+}
+
+// Each item refers to the next, and to an asset that has as many parts as there are items.
+fn queue(size: Int) {
+  asset = -1
+  links = List.filled_by(size, item => Change<Int>.add_edge(item, item + 1))
+  uses = List.filled_by(size, item => Change<Int>.add_edge(item, asset))
+    + List.filled_by(size, part => Change<Int>.add_edge(asset, -2 - part))
+  for (order, edges) in [("first", links + uses), ("last", uses + links)] {
+    var tracker = Tracker<Int>.new()
+    _ = tracker.apply([Change<Int>.add_root(0)] + edges)
+    timed("queue: drain it, with its links loaded {order}", size, 1000, () => {
+      for item in 0..size {
+        stranded = tracker.apply([:remove(:root(item)), :add_root(item + 1)]).stranded
+        expected = if item == size - 1 { size + 2 } else { 1 }
+        check(stranded.size == expected, "the asset and its parts go with the last item")
+      }
+    })
+  }
 }
 
 // Three edges for each node, and ten roots.

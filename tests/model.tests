@@ -138,7 +138,7 @@ fn Pair.random_change(self, edit rng: random.Rng, edge_count: Int, span: Int) ->
 }
 
 test "a long run on a larger graph gives the model's answers" {
-  (edge_count, span) = each((60, 15), (120, 15), (150, 2))
+  (edge_count, span) = each((60, 15), (120, 15), (150, 2), (400, 15))
   var rng = random.new(each(1, 2)), pair = Pair { node_count: 30 }
   for _ in 0..600 {
     pair.apply(

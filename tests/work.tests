@@ -91,6 +91,27 @@ test "a shared asset doesn't pass over its dead documents again and again" {
   })
 }
 
+// An asset moves to each visitor, and then has to resume its search where it left off. There are
+// two, since one that's alone searches on without trying the visitor.
+test "a shared asset doesn't pass over its dead documents again after a visitor has held it" {
+  (asset, other_asset, gap) = (-1, -2, 20)
+  expect_no_growth(size => {
+    var tracker = tracker_with(0, List.filled_by(size, document => :add_edge(document, asset)))
+    _ = tracker.apply(List.filled_by(size, document => :add_edge(document, other_asset)))
+    _ = tracker.apply(List.filled_by(size / gap, kept => :add_root(kept * gap)))
+    total = steps_of(() => {
+      for document in 0..size by gap {
+        visitor = size + document
+        _ = tracker.apply([:add_root(visitor), :add_edge(visitor, asset), :remove(:root(document))])
+        _ = tracker.apply([:remove(:root(visitor))])
+      }
+    })
+
+    expect not tracker.is_live(asset)
+    total / size
+  })
+}
+
 test "a queue whose items share an asset doesn't search all of them for each one that leaves" {
   asset = -1
   expect_no_growth_from(100, size => {
