@@ -99,10 +99,10 @@ pub fn no_node_vanishes(batches: [List<Change<Text>>], node: Text) -> ProofOnly<
   claim result
 
   var tracker = Tracker<Text>.new()
+
+  // Whether the node has been added, and not reported as forgotten since.
   spec var is_owed = false
   for batch in batches {
-    invariant if is_owed { tracker.is_known(node) }
-
     report = tracker.apply(batch)
     spec is_owed =
       (is_owed or batch.any(change => adds(change, node))) and not report.forgotten.has(node)

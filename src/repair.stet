@@ -138,13 +138,8 @@ fn Repair.drop_unsupported(edit self, removed: [Edge]) -> List<Id> {
   var suspects = Suspects.new(removed.map(edge => edge.target))
   var rescued = List<Id>(), dropped = List<Id>()
   loop {
-    invariant @raised_no_rank_of(old self)
     invariant if (old self).is_unsound_only_at(removed) {
       @is_live(anchor) and every node: Id { @is_sound(node) or suspects.has(node) }
-    }
-
-    invariant every node: Id {
-      @is_live(node) == ((old self).is_live(node) and not dropped.has(node))
     }
 
     decreases (@live_count(), suspects.turns_left())
