@@ -9,17 +9,41 @@ None.
 3. A batch reports exactly the nodes that it stranded or revived. One that loses and regains support
    within the batch is neither.
 4. Every live node has an explanation, and it's a path of current edges from a root.
-5. A preview changes nothing, and names exactly the nodes that the removal would strand.
-6. The roots and edges are the ones that I reported. The tracker never adds or drops one by itself.
+5. A preview changes nothing. That of a removal names exactly the nodes that it would strand, and
+   that of a sweep exactly the nodes that the sweep would return.
+6. The roots, edges and declarations are the ones that I reported, less what my sweeps took. The
+   tracker never adds or drops one by itself.
 7. No call panics or loops forever, whatever it's given.
-8. The tracker never lets go of a node without telling me. A node is *known* while it's a root or an
-   edge names it. Every node that I've added is still known, or has been reported as forgotten since
-   I last added it.
-9. A node that's reported as forgotten isn't a root, and no edge names it, even one from a dead node.
+8. The tracker never lets go of a node without telling me. A node is *known* while it's a root, an
+   edge names it or it's declared. Every node that I've added is still known, or has been reported as
+   forgotten, by a batch or a sweep, since I last added it.
+9. A node that's reported as forgotten isn't a root or declared, and no edge names it, even one from
+   a dead node.
+10. Unless I remove it by name, a declared node is never forgotten until it has been dead for the
+    whole grace period of the sweep that takes it.
+11. A sweep leaves no broken link: if a node is still known afterward, it has every outgoing edge
+    that it had before. No node stops or starts being live.
 
 ## Other rules
 - `forgotten` has exactly the nodes that aren't known at the end of a batch, but that were known at
   its start or are named by one of its additions. Naming an unknown node in a removal doesn't count.
+- Declaring is an addition, and never makes a node live. *Dead* means known but not live. A
+  declaration isn't counted, and ends only when `:node` removes the node or a sweep takes it.
+- The clock starts at 0, and only I set it. Setting it to an earlier time does nothing.
+- Just the dead nodes have a *wait*. It begins at the clock's time in the latest batch that made the
+  node known, stranded it, declared it (even again), or took away an edge into it. Declaring aside,
+  only a batch's start and end count. A sweep restarts no wait.
+- So a declaration restarts a wait even if the same batch then removes the node and links it again.
+- A dead node is *young* if the clock, less the start of its wait, is below the grace period. It's
+  *due* unless it's young, or a path of edges leads to it from a young node. A negative grace period
+  counts as 0.
+- A sweep removes every due node with its edges, and returns the nodes that this forgets. Those
+  include an undeclared node that's left with no edge, even a young one. README.md has to say that
+  only declared nodes are sure of their grace.
+- A sweep or its preview may look at all the dead nodes and their edges, but costs no more when there
+  are more live nodes. A small batch costs no more in a larger graph.
+- README.md has to show the usual cleanup: set the clock before each batch and sweep, declare what I
+  store, and delete what's forgotten.
 - A node can be both stranded and forgotten. One that was never live is never reported as stranded.
 - A new node that's live counts as revived.
 - Edges and roots are sets, and aren't counted.
@@ -33,4 +57,4 @@ None.
 - An explanation passes through no root but its first, so a root's explanation is just itself.
 - A live node that's removed with `:node` is reported as stranded, like any other.
 - An edge may lead from a node to itself, and gives it no support.
-- The order of the nodes in a report or a preview means nothing.
+- The order of the nodes in a report, a sweep or a preview means nothing.
