@@ -10,13 +10,16 @@ part proofs/orphans
 
 import ./src/forest { Forest, Plan, Support }
 import ./src/graph { Edge, Id }
-import ./src/references { References, adds, is_edge_after, is_root_after, takes_edge, takes_root }
+import ./src/references {
+  References, adds, is_declared_after, is_edge_after, is_root_after, takes_edge, takes_root,
+}
 
-// One of `:add_root(node)`, `:add_edge(source, target)` and `:remove(removal)`.
+// One of `:add_root(node)`, `:add_edge(source, target)`, `:declare(node)` and `:remove(removal)`.
+// Declaring a node keeps it known even if it has no edges, but never makes it live.
 pub type Change<K> = references.Change<K>
 
 // One of `:root(node)`, `:edge(source, target)` and `:node(node)`. The last removes every edge into
-// or out of the node, and stops it from being a root.
+// or out of the node, and stops it from being a root or declared.
 pub type Removal<K> = references.Removal<K>
 
 // What a batch did. A node can be both stranded and forgotten.
@@ -26,17 +29,17 @@ pub data Report<K: Key + Copy + Owned> {
   // Those that are live now and weren't before, including any that are new.
   revived: Set<K> = Set(),
   // Those that aren't known now, but were before it or are named by one of its additions. A node is
-  // known while it's a root or an edge names it.
+  // known while it's a root, an edge names it or it's declared.
   forgotten: Set<K> = Set(),
 }
 
 pub type Tracker<K: Key + Copy + Owned> { references: References<K>, forest: Forest }
   claim @forest.fits(@references.graph, [], [])
-  // A key is kept only while it's a root or an edge names it.
+  // A key is kept only while it's known.
   claim @references.is_isolated_only_at([])
 
 pub fn Tracker.new() -> Tracker<K> {
-  claim every node: K { not result.is_root(node) }
+  claim every node: K { not result.is_root(node) and not result.is_declared(node) }
   claim every source: K, target: K { not result.has_edge(source, target) }
   claim never panics
 
@@ -47,6 +50,12 @@ pub fn Tracker.is_root(self, node: read K) -> Bool {
   claim never panics
 
   @references.is_root(node)
+}
+
+pub fn Tracker.is_declared(self, node: read K) -> Bool {
+  claim never panics
+
+  @references.is_declared(node)
 }
 
 pub fn Tracker.has_edge(self, source: read K, target: read K) -> Bool {
@@ -66,10 +75,10 @@ pub fn Tracker.is_live(self, node: read K) -> Bool {
   @references.numbering.id(node) is some(id) and @forest.is_live(id)
 }
 
-// The nodes that some edge still names, but that aren't live. That includes any that never were,
-// which no report mentions until they're forgotten. It looks at every node.
+// The nodes that are declared or that some edge names, but that aren't live. That includes any that
+// never were, which no report mentions until they're forgotten. It looks at every node.
 pub fn Tracker.dead_nodes(self) -> Set<K> {
-  claim every node: K { result.has(node) == (@is_named(node) and not @is_live(node)) } by {
+  claim every node: K { result.has(node) == @is_dead(node) } by {
     only_needed_keys_are_kept(self, node)
     prove if @is_root(node) { @is_live(node) }
     prove result.has(node) == (@references.numbering.id(node) is not none and not @is_live(node))
@@ -102,8 +111,8 @@ pub fn Tracker.explain(self, node: read K) -> List<K>? {
   @forest.path_to(@references.graph, id).map(step => @references.key(step))
 }
 
-// Makes the changes in order, and reports how the end differs from the start. Roots and edges are
-// sets, so adding one that's there, or removing one that isn't, does nothing.
+// Makes the changes in order, and reports how the end differs from the start. Roots, edges and
+// declarations are sets, so adding one that's there, or removing one that isn't, does nothing.
 pub fn Tracker.apply(edit self, changes: [Change<K>]) -> Report<K> {
   claim every node: K {
     result.stranded.has(node) == ((old self).is_live(node) and not @is_live(node))
@@ -126,7 +135,7 @@ pub fn Tracker.apply(edit self, changes: [Change<K>]) -> Report<K> {
   claim never panics except ["deep recursion"]
   claim terminates
 
-  // The roots and edges are just what the changes say.
+  // The roots, edges and declarations are just what the changes say.
   claim every node: K {
     @is_root(node) == is_root_after((old self).is_root(node), changes, node)
   }
@@ -134,6 +143,10 @@ pub fn Tracker.apply(edit self, changes: [Change<K>]) -> Report<K> {
   claim every source: K, target: K {
     @has_edge(source, target)
       == is_edge_after((old self).has_edge(source, target), changes, source, target)
+  }
+
+  claim every node: K {
+    @is_declared(node) == is_declared_after((old self).is_declared(node), changes, node)
   }
 
   spec before = @references
@@ -215,7 +228,11 @@ pub spec fn Tracker.is_named(self, node: K) -> Bool {
   any other: K { @has_edge(node, other) or @has_edge(other, node) }
 }
 
-pub spec fn Tracker.is_known(self, node: K) -> Bool { @is_root(node) or @is_named(node) }
+pub spec fn Tracker.is_known(self, node: K) -> Bool {
+  @is_root(node) or @is_named(node) or @is_declared(node)
+}
+
+pub spec fn Tracker.is_dead(self, node: K) -> Bool { @is_known(node) and not @is_live(node) }
 
 // Whether some root would still reach the node after the removals.
 pub spec fn Tracker.is_reachable(self, node: K, removals: [Removal<K>]) -> Bool {

@@ -143,3 +143,22 @@ test "an edge to itself stops a node from being forgotten" {
   expect tracker.apply([:remove(:edge("x", "x"))]) == Report { forgotten: nodes(["x"]) }
   expect tracker.apply([:remove(:edge("x", "x"))]) == Report {}
 }
+
+test "a declared node is dead until it's linked, and known until it's removed by name" {
+  var tracker = tracker_with(["home"], [])
+  expect tracker.apply([:declare("pic"), :declare("pic")]) == Report {}
+  expect tracker.is_declared("pic") and not tracker.is_declared(each("home", "unknown"))
+  expect tracker.dead_nodes() == nodes(["pic"]) and tracker.explain("pic") is none
+  expect tracker.apply([:add_edge("home", "pic")]) == Report { revived: nodes(["pic"]) }
+  expect tracker.apply([:remove(:edge("home", "pic"))]) == Report { stranded: nodes(["pic"]) }
+  expect tracker.apply([:remove(:root("pic"))]) == Report {}
+  expect tracker.apply([:remove(:node("pic"))]) == Report { forgotten: nodes(["pic"]) }
+  expect not tracker.is_declared("pic") and tracker.dead_nodes().is_empty()
+}
+
+test "a declared root isn't forgotten when it stops being one" {
+  var tracker = tracker_with(["home"], [])
+  expect tracker.apply([:declare("home")]) == Report {}
+  expect tracker.preview([:root("home")]) == nodes(["home"])
+  expect tracker.apply([:remove(:root("home"))]) == Report { stranded: nodes(["home"]) }
+}

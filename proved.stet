@@ -111,13 +111,14 @@ pub fn no_node_vanishes(batches: [List<Change<Text>>], node: Text) -> ProofOnly<
   proof_only(not is_owed or tracker.is_known(node))
 }
 
-// Deleting the forgotten nodes takes no root and no live node, and leaves no edge dangling, even
-// one from a dead node.
+// Deleting the forgotten nodes takes no root and no live or declared node, and leaves no edge
+// dangling, even one from a dead node.
 pub fn forgotten_nodes_are_safe_to_delete(
   edit tracker: Tracker<Text>,
   changes: [Change<Text>],
 ) -> Set<Text> {
   claim every node in result { not tracker.is_root(node) and not tracker.is_live(node) }
+  claim every node in result { not tracker.is_declared(node) }
   claim every source: Text, target: Text {
     if tracker.has_edge(source, target) { not result.has(source) and not result.has(target) }
   }
@@ -141,9 +142,12 @@ pub fn new_tracker_is_empty(node: Text) -> Bool {
   not tracker.is_live(node) and tracker.dead_nodes().is_empty()
 }
 
-// A listed node is as safe to delete as a stranded one, and has an edge for its removal to take.
+// A listed node is as safe to delete as a stranded one, and has an edge or a declaration for its
+// removal to take.
 pub fn dead_nodes_are_safe_to_delete(tracker: Tracker<Text>) -> Set<Text> {
-  claim every node in result { is_safe_to_delete(tracker, node) and tracker.is_named(node) }
+  claim every node in result {
+    is_safe_to_delete(tracker, node) and (tracker.is_named(node) or tracker.is_declared(node))
+  }
 
   // Deleting them all leaves no edge that a root doesn't reach.
   claim every source: Text, target: Text {

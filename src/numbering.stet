@@ -2,8 +2,9 @@
 
 import ./graph { Id }
 
-// The one Id that no key gets. It stands for a hidden node that has an edge to each root, so roots
-// come and go just as edges do.
+// The one Id that no key gets. It stands for a hidden node that has an edge to each root, and one
+// from each declared node, so both come and go just as edges do. The anchor is always live, so an
+// edge into it gives no support.
 pub const anchor: Id = 0
 
 pub type Numbering<K: Key + Copy + Owned> {

@@ -1,12 +1,12 @@
-// The roots and edges that the user has reported, kept as a graph of numbered nodes.
+// The roots, edges and declarations that the user has reported, kept as a graph of numbered nodes.
 
 import ./graph { Edge, Graph, Id }
 import ./numbering { Numbering, anchor }
 
 // An edge leads from its first node to its second. Removing a node removes every edge into or out
-// of it, and stops it from being a root.
+// of it, and stops it from being a root or declared.
 pub type Removal<K> = root(K) | edge(K, K) | node(K)
-pub type Change<K> = add_root(K) | add_edge(K, K) | remove(Removal<K>)
+pub type Change<K> = add_root(K) | add_edge(K, K) | declare(K) | remove(Removal<K>)
 
 // The edges that a batch added and removed. One that came and went is in both lists.
 pub data Edits { added: List<Edge> = [], removed: List<Edge> = [] }
@@ -26,11 +26,12 @@ pub type References<K: Key + Copy + Owned> {
   pub readonly numbering: Numbering<K>,
   pub readonly graph: Graph,
 }
-  // Each end of an edge has a key, unless it's the anchor that the edge comes from.
+  // Each end of an edge has a key, but one of the two may be the anchor instead.
   claim every edge: Edge {
     if @graph.has(edge) {
-      @numbering.key(edge.target) is not none
-        and (edge.source == anchor or @numbering.key(edge.source) is not none)
+      (edge.source == anchor or @numbering.key(edge.source) is not none)
+        and (edge.target == anchor or @numbering.key(edge.target) is not none)
+        and (edge.source != anchor or edge.target != anchor)
     }
   }
 
@@ -43,6 +44,11 @@ pub fn References.new() -> References<K> {
 pub fn References.is_root(self, node: read K) -> Bool {
   target = @numbering.id(node) else return false
   @graph.has(Edge { source: anchor, target })
+}
+
+pub fn References.is_declared(self, node: read K) -> Bool {
+  source = @numbering.id(node) else return false
+  @graph.has(Edge { source, target: anchor })
 }
 
 pub fn References.has_edge(self, source: read K, target: read K) -> Bool {
@@ -74,6 +80,7 @@ pub fn References.apply(edit self, changes: [Change<K>]) -> Edits {
     match change {
       :add_root(node) => @add_root(node, edit edits)
       :add_edge(source, target) => @add_edge(source, target, edit edits)
+      :declare(node) => @declare(node, edit edits)
       :remove(removal) => @remove(removal, edit edits)
     }
   }
@@ -87,6 +94,7 @@ fn References.add_root(edit self, node: read K, edit edits: Edits) {
   }
 
   claim every a: K, b: K { @has_edge(a, b) == (old self).has_edge(a, b) }
+  claim every other: K { @is_declared(other) == (old self).is_declared(other) }
 
   claim @is_recorded_in(edits, old self, old edits)
 
@@ -100,9 +108,24 @@ fn References.add_edge(edit self, source: read K, target: read K, edit edits: Ed
     @has_edge(a, b) == ((a == source and b == target) or (old self).has_edge(a, b))
   }
 
+  claim every other: K { @is_declared(other) == (old self).is_declared(other) }
+
   claim @is_recorded_in(edits, old self, old edits)
 
   edge = Edge { source: @numbering.assign(source), target: @numbering.assign(target) }
+  if @graph.add(edge) { edits.added.push(edge) }
+}
+
+fn References.declare(edit self, node: read K, edit edits: Edits) {
+  claim every other: K { @is_root(other) == (old self).is_root(other) }
+  claim every a: K, b: K { @has_edge(a, b) == (old self).has_edge(a, b) }
+  claim every other: K {
+    @is_declared(other) == (other == node or (old self).is_declared(other))
+  }
+
+  claim @is_recorded_in(edits, old self, old edits)
+
+  edge = Edge { source: @numbering.assign(node), target: anchor }
   if @graph.add(edge) { edits.added.push(edge) }
 }
 
@@ -113,6 +136,10 @@ fn References.remove(edit self, removal: Removal<K>, edit edits: Edits) {
 
   claim every a: K, b: K {
     @has_edge(a, b) == ((old self).has_edge(a, b) and not takes_edge(removal, a, b))
+  }
+
+  claim every node: K {
+    @is_declared(node) == ((old self).is_declared(node) and not takes_declaration(removal, node))
   }
 
   claim @is_recorded_in(edits, old self, old edits)
@@ -190,7 +217,7 @@ fn References.forget_if_isolated(edit self, node: Id, edit forgotten: Set<K>) {
 // Whether the change is an addition that names the node.
 pub spec fn adds<K: Key + Copy + Owned>(change: Change<K>, node: K) -> Bool {
   match change {
-    :add_root(root) => root == node
+    :add_root(added) | :declare(added) => added == node
     :add_edge(source, target) => source == node or target == node
     :remove(_) => false
   }
@@ -209,6 +236,10 @@ pub spec fn takes_edge<K: Key + Copy + Owned>(removal: Removal<K>, source: K, ta
     :edge(a, b) => a == source and b == target
     :node(gone) => gone == source or gone == target
   }
+}
+
+pub spec fn takes_declaration<K: Key + Copy + Owned>(removal: Removal<K>, node: K) -> Bool {
+  removal is :node(gone) and gone == node
 }
 
 // The last change that adds or removes a root decides. If there's none, it stays as it was.
@@ -240,11 +271,28 @@ pub spec fn is_edge_after<K: Key + Copy + Owned>(
   }
 }
 
-// Whether the roots and edges are just what the changes make of those before.
+// And for a declaration.
+pub spec fn is_declared_after<K: Key + Copy + Owned>(
+  was_declared: Bool,
+  changes: [Change<K>],
+  node: K,
+) -> Bool {
+  last = changes.last() else return was_declared
+  match last {
+    :declare(added) if added == node => true
+    :remove(removal) if takes_declaration(removal, node) => false
+    else => is_declared_after(was_declared, changes[..changes.size - 1], node)
+  }
+}
+
+// Whether the roots, edges and declarations are just what the changes make of those before.
 pub spec fn References.follows(self, before: References<K>, changes: [Change<K>]) -> Bool {
   (every node: K {
     @is_root(node) == is_root_after(before.is_root(node), changes, node)
   })
+    and (every node: K {
+      @is_declared(node) == is_declared_after(before.is_declared(node), changes, node)
+    })
     and every a: K, b: K {
       @has_edge(a, b) == is_edge_after(before.has_edge(a, b), changes, a, b)
     }
@@ -297,14 +345,21 @@ pub spec fn References.forgot_only_isolated(self, before: References<K>) -> Bool
   }
 }
 
-// Whether the removals take just those roots and edges that are among the numbered edges.
+// Whether the removals take just those roots, edges and declarations that are among the numbered
+// edges.
 pub spec fn References.is_same_removal(self, removals: [Removal<K>], edges: [Edge]) -> Bool {
   every edge: Edge {
-    if @graph.has(edge) and @numbering.key(edge.target) is some(target) {
-      edges.has(edge) == match @numbering.key(edge.source) {
-        some(source) => removals.any(removal => takes_edge(removal, source, target))
-        none => removals.any(removal => takes_root(removal, target))
-      }
+    if @graph.has(edge) {
+      edges.has(edge) == removals.any(removal => @takes(removal, edge))
     }
+  }
+}
+
+spec fn References.takes(self, removal: Removal<K>, edge: Edge) -> Bool {
+  match (@numbering.key(edge.source), @numbering.key(edge.target)) {
+    (some(source), some(target)) => takes_edge(removal, source, target)
+    (none, some(target)) => takes_root(removal, target)
+    (some(source), none) => takes_declaration(removal, source)
+    (none, none) => false
   }
 }

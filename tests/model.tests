@@ -2,16 +2,18 @@
 import orphans { Change, Removal, Report, Tracker }
 import random
 
-type Model { roots: Set<Int> = Set(), edges: Set<(Int, Int)> = Set() }
+type Model { roots: Set<Int> = Set(), edges: Set<(Int, Int)> = Set(), declared: Set<Int> = Set() }
 
 fn Model.change(edit self, change: Change<Int>) {
   match change {
     :add_root(node) => @roots.add(node)
     :add_edge(source, target) => @edges.add((source, target))
+    :declare(node) => @declared.add(node)
     :remove(:root(node)) => @roots.swap_remove(node)
     :remove(:edge(source, target)) => @edges.swap_remove((source, target))
     :remove(:node(node)) => {
       @roots.swap_remove(node)
+      @declared.swap_remove(node)
       @edges.retain(((source, target)) => source != node and target != node)
     }
   }
@@ -33,11 +35,13 @@ fn Model.edge_ends(self) -> Set<Int> {
   Set.of(@edges.keys().flat_map(((source, target)) => [source, target]))
 }
 
-fn Model.known(self) -> Set<Int> { @roots.union(@edge_ends()) }
+fn Model.known(self) -> Set<Int> { @roots.union(@edge_ends()).union(@declared) }
+
+fn Model.dead(self) -> Set<Int> { @known().difference(@live()) }
 
 fn added_by(change: Change<Int>) -> List<Int> {
   match change {
-    :add_root(node) => [node]
+    :add_root(node) | :declare(node) => [node]
     :add_edge(source, target) => [source, target]
     :remove(_) => []
   }
@@ -74,11 +78,12 @@ fn Pair.apply(edit self, batch: [Change<Int>]) {
   }
 
   expect @tracker.apply(batch) == expected
-  expect @tracker.dead_nodes() == @model.edge_ends().difference(after)
+  expect @tracker.dead_nodes() == @model.dead()
 
   for node in 0..@node_count {
     expect @tracker.is_live(node) == after.has(node)
     expect @tracker.is_root(node) == @model.roots.has(node)
+    expect @tracker.is_declared(node) == @model.declared.has(node)
     match @tracker.explain(node) {
       some(path) => {
         expect @model.is_path(path) and path.last() == node
@@ -105,6 +110,7 @@ fn widened(change: Change<Few>) -> Change<Int> {
   match change {
     :add_root(node) => :add_root(node)
     :add_edge(source, target) => :add_edge(source, target)
+    :declare(node) => :declare(node)
     :remove(:root(node)) => :remove(:root(node))
     :remove(:edge(source, target)) => :remove(:edge(source, target))
     :remove(:node(node)) => :remove(:node(node))
@@ -125,10 +131,11 @@ fn Pair.random_change(self, edit rng: random.Rng, edge_count: Int, span: Int) ->
   node = rng.below(@node_count)
   roots = @model.roots
   edges = @model.edges
-  match rng.below(20) {
+  match rng.below(21) {
     0 => :remove(:node(node))
     1 if roots.size >= 2 => :remove(:root(roots.key_at(rng.below(roots.size))))
     1 => :add_root(node)
+    2 => :declare(node)
     _ if rng.below(2 * edge_count) < edges.size => {
       (source, target) = edges.key_at(rng.below(edges.size))
       :remove(:edge(source, target))

@@ -22,6 +22,7 @@ data Shape {
   head_is_held_early: Bool,
   leaving_per_batch: Few,
   cleanup: Cleanup,
+  nodes_are_declared: Bool,
 }
 
 // The order in which the edges are reported. The links are those from one document to the next.
@@ -75,11 +76,17 @@ fn Shape.edges(self, size: Size, parts: Size) -> List<Change<Int>> {
   }
 }
 
+fn declarations_for(change: Change<Int>) -> List<Change<Int>> {
+  if change is :add_edge(source, target) { [:declare(source), :declare(target)] } else { [] }
+}
+
 // The steps that each batch takes, with its cleanup. The last one strands the assets.
 fn Shape.steps_to_drain(self, size: Size, parts: Size) -> List<Int> {
   var tracker = Tracker<Int>.new(), head = 0, steps = List<Int>()
   _ = tracker.apply([:add_root(holder), @hold(0)])
-  _ = tracker.apply(@edges(size, parts))
+  edges = @edges(size, parts)
+  _ = tracker.apply(edges)
+  if @nodes_are_declared { _ = tracker.apply(edges.flat_map(declarations_for)) }
   while head < size {
     next = min(head + @leaving_per_batch, size)
     steps.push(steps_of(() => {
