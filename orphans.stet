@@ -9,10 +9,12 @@ pub module
 part proofs/orphans
 
 import ./src/forest { Forest, Plan, Support }
+import ./src/grace { update_waits }
 import ./src/graph { Edge, Id }
 import ./src/references {
   References, adds, is_declared_after, is_edge_after, is_root_after, takes_edge, takes_root,
 }
+import ./src/waits { Waits }
 
 // One of `:add_root(node)`, `:add_edge(source, target)`, `:declare(node)` and `:remove(removal)`.
 // Declaring a node keeps it known even if it has no edges, but never makes it live.
@@ -33,7 +35,7 @@ pub data Report<K: Key + Copy + Owned> {
   forgotten: Set<K> = Set(),
 }
 
-pub type Tracker<K: Key + Copy + Owned> { references: References<K>, forest: Forest }
+pub type Tracker<K: Key + Copy + Owned> { references: References<K>, forest: Forest, waits: Waits }
   claim @forest.fits(@references.graph, [], [])
   // A key is kept only while it's known.
   claim @references.is_isolated_only_at([])
@@ -43,7 +45,7 @@ pub fn Tracker.new() -> Tracker<K> {
   claim every source: K, target: K { not result.has_edge(source, target) }
   claim never panics
 
-  Tracker { references: References.new(), forest: Forest.new() }
+  Tracker { references: References.new(), forest: Forest.new(), waits: Waits.new() }
 }
 
 pub fn Tracker.is_root(self, node: read K) -> Bool {
@@ -155,6 +157,7 @@ pub fn Tracker.apply(edit self, changes: [Change<K>]) -> Report<K> {
   plan = @forest.plan(@references.graph, edits.added, edits.removed)
   var report = report_of(plan, @forest, @references)
   @forest.commit(plan)
+  update_waits(edit @waits, @references.graph, @forest, plan, edits)
   spec named = @references
   report.forgotten = @references.forget_isolated(edits.removed)
   proof forgotten_keys_were_dead(named, @references, @forest)
@@ -177,6 +180,18 @@ pub fn Tracker.preview(self, removals: [Removal<K>]) -> Set<K> {
   }
 
   report_of(plan, @forest, @references).stranded
+}
+
+// The time, in units of your choice. It starts at 0, and only `set_clock` moves it.
+pub fn Tracker.clock(self) -> Int { @waits.clock }
+
+// Does nothing if the time is earlier than the clock's.
+pub fn Tracker.set_clock(edit self, time: Int) { @waits.set_clock(time) }
+
+// When a dead node's wait began, which is the clock's time in the latest batch that made it known,
+// stranded it, declared it or took away an edge into it. Returns none for any other node.
+pub fn Tracker.wait_start(self, node: read K) -> Int? {
+  try @waits.start(try @references.numbering.id(node))
 }
 
 fn report_of<K: Key + Copy + Owned>(plan: Plan, before: Forest, known: References<K>) -> Report<K> {

@@ -8,8 +8,9 @@ import ./numbering { Numbering, anchor }
 pub type Removal<K> = root(K) | edge(K, K) | node(K)
 pub type Change<K> = add_root(K) | add_edge(K, K) | declare(K) | remove(Removal<K>)
 
-// The edges that a batch added and removed. One that came and went is in both lists.
-pub data Edits { added: List<Edge> = [], removed: List<Edge> = [] }
+// The edges that a batch added and removed. One that came and went is in both lists, as many times
+// as it did so. `declared` has each node that it declared, even one that already was.
+pub data Edits { added: List<Edge> = [], removed: List<Edge> = [], declared: List<Id> = [] }
 
 // Whether these edits include every difference between two graphs.
 pub spec fn Edits.lead(self, before: Graph, after: Graph) -> Bool {
@@ -127,6 +128,7 @@ fn References.declare(edit self, node: read K, edit edits: Edits) {
 
   edge = Edge { source: @numbering.assign(node), target: anchor }
   if @graph.add(edge) { edits.added.push(edge) }
+  edits.declared.push(edge.source)
 }
 
 fn References.remove(edit self, removal: Removal<K>, edit edits: Edits) {

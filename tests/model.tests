@@ -2,7 +2,14 @@
 import orphans { Change, Removal, Report, Tracker }
 import random
 
-type Model { roots: Set<Int> = Set(), edges: Set<(Int, Int)> = Set(), declared: Set<Int> = Set() }
+type Model {
+  roots: Set<Int> = Set(),
+  edges: Set<(Int, Int)> = Set(),
+  declared: Set<Int> = Set(),
+  clock: Int = 0,
+  // The latest time at which each node's wait began, even if it has since ended.
+  starts: Map<Int, Int> = Map(),
+}
 
 fn Model.change(edit self, change: Change<Int>) {
   match change {
@@ -39,6 +46,20 @@ fn Model.known(self) -> Set<Int> { @roots.union(@edge_ends()).union(@declared) }
 
 fn Model.dead(self) -> Set<Int> { @known().difference(@live()) }
 
+fn Model.waits(self) -> Map<Int, Int> { Map.of(@dead().keys(), node => (node, @starts[node])) }
+
+fn Model.apply(edit self, batch: [Change<Int>]) {
+  before = copy self
+  for change in batch {
+    @change(change)
+    if change is :declare(node) { @starts[node] = @clock }
+  }
+
+  for node in @known().difference(before.known()) { @starts[node] = @clock }
+  for node in before.live().difference(@live()) { @starts[node] = @clock }
+  for (_, target) in before.edges.difference(@edges) { @starts[target] = @clock }
+}
+
 fn added_by(change: Change<Int>) -> List<Int> {
   match change {
     :add_root(node) | :declare(node) => [node]
@@ -58,6 +79,12 @@ fn Model.is_path(self, path: [Int]) -> Bool {
 // A tracker and a model that get the same batches, about the nodes in 0..node_count.
 type Pair { node_count: Size, tracker: Tracker<Int> = Tracker.new(), model: Model = Model {} }
 
+fn Pair.set_clock(edit self, time: Int) {
+  @tracker.set_clock(time)
+  if time > @model.clock { @model.clock = time }
+  expect @tracker.clock() == @model.clock
+}
+
 fn Pair.preview(self, removals: [Removal<Int>]) {
   var after = copy @model
   for removal in removals { after.change(:remove(removal)) }
@@ -69,7 +96,7 @@ fn Pair.apply(edit self, batch: [Change<Int>]) {
 
   before = @model.live()
   known_or_added = @model.known().union(Set.of(batch.flat_map(added_by)))
-  for change in batch { @model.change(change) }
+  @model.apply(batch)
   after = @model.live()
   expected = Report {
     stranded: before.difference(after),
@@ -78,10 +105,16 @@ fn Pair.apply(edit self, batch: [Change<Int>]) {
   }
 
   expect @tracker.apply(batch) == expected
+  @expect_same_nodes()
+}
+
+fn Pair.expect_same_nodes(self) {
+  (live, waits) = (@model.live(), @model.waits())
   expect @tracker.dead_nodes() == @model.dead()
 
   for node in 0..@node_count {
-    expect @tracker.is_live(node) == after.has(node)
+    expect @tracker.is_live(node) == live.has(node)
+    expect @tracker.wait_start(node) == waits.get(node)
     expect @tracker.is_root(node) == @model.roots.has(node)
     expect @tracker.is_declared(node) == @model.declared.has(node)
     match @tracker.explain(node) {
@@ -90,7 +123,7 @@ fn Pair.apply(edit self, batch: [Change<Int>]) {
         expect not path[1..].any(step => @model.roots.has(step))
         expect Set.of(path).size == path.size
       }
-      none => expect not after.has(node)
+      none => expect not live.has(node)
     }
   }
 }
@@ -117,10 +150,14 @@ fn widened(change: Change<Few>) -> Change<Int> {
   }
 }
 
-test "any batches give the model's answers" (batches: List<List<Change<Few>>>) {
+// With no pause, the clock is set back.
+data Round { pause: Few, batch: List<Change<Few>> }
+
+test "any batches give the model's answers" (rounds: List<Round>) {
   var pair = Pair { node_count: 5 }
-  for batch in batches {
-    pair.apply(batch.map(widened))
+  for round in rounds {
+    pair.set_clock(pair.model.clock + round.pause - 1)
+    pair.apply(round.batch.map(widened))
     pair.expect_same_edges()
   }
 }
@@ -147,7 +184,8 @@ fn Pair.random_change(self, edit rng: random.Rng, edge_count: Int, span: Int) ->
 test "a long run on a larger graph gives the model's answers" {
   (edge_count, span) = each((60, 15), (120, 15), (150, 2), (400, 15))
   var rng = random.new(each(1, 2)), pair = Pair { node_count: 30 }
-  for _ in 0..600 {
+  for time in 0..600 {
+    pair.set_clock(time)
     pair.apply(
       List.filled_by(1 + rng.below(6), _ => pair.random_change(edit rng, edge_count, span))
     )
