@@ -9,7 +9,7 @@ pub module
 part proofs/orphans
 
 import ./src/forest { Forest, Plan, Support }
-import ./src/grace { update_waits }
+import ./src/grace { due_nodes, end_isolated_waits, update_waits }
 import ./src/graph { Edge, Id }
 import ./src/references {
   References, adds, is_declared_after, is_edge_after, is_root_after, takes_edge, takes_root,
@@ -192,6 +192,18 @@ pub fn Tracker.set_clock(edit self, time: Int) { @waits.set_clock(time) }
 // stranded it, declared it or took away an edge into it. Returns none for any other node.
 pub fn Tracker.wait_start(self, node: read K) -> Int? {
   try @waits.start(try @references.numbering.id(node))
+}
+
+// Removes every due node with its edges, and returns the nodes that this forgets. A dead node is
+// young if it has waited for less than the grace period, and is due unless it's young or a path
+// leads to it from a young node. A negative grace period counts as 0.
+//
+// A young node is forgotten too if it's left with no edge, unless it's declared.
+pub fn Tracker.sweep(edit self, grace: Int) -> Set<K> {
+  // No live node hangs from a due one, so the forest needs no repair.
+  removed = @references.isolate(due_nodes(@waits, @references.graph, grace))
+  end_isolated_waits(edit @waits, @references.graph, removed)
+  @references.forget_isolated(removed)
 }
 
 fn report_of<K: Key + Copy + Owned>(plan: Plan, before: Forest, known: References<K>) -> Report<K> {

@@ -1,7 +1,7 @@
-// The rules for when a dead node's wait begins and ends.
+// The rules for when a dead node's wait begins and ends, and for when the node is due to be swept.
 
 import ./forest { Forest, Plan }
-import ./graph { Edge, Graph }
+import ./graph { Edge, Graph, Id }
 import ./references { Edits }
 import ./waits { Waits }
 
@@ -24,7 +24,7 @@ pub fn update_waits(edit waits: Waits, graph: Graph, forest: Forest, plan: Plan,
 }
 
 // Ends the waits of the nodes that these removals left with no edges, which are no longer known.
-fn end_isolated_waits(edit waits: Waits, graph: Graph, removed: [Edge]) {
+pub fn end_isolated_waits(edit waits: Waits, graph: Graph, removed: [Edge]) {
   for edge in removed {
     if graph.is_isolated(edge.source) { waits.end(edge.source) }
     if graph.is_isolated(edge.target) { waits.end(edge.target) }
@@ -44,4 +44,23 @@ fn net_losses(waits: Waits, edits: Edits) -> Map<Edge, Int> {
   }
 
   losses
+}
+
+// The waiting nodes that aren't young, and that no path leads to from one that is. A path that
+// leaves the dead nodes can't come back to them, so this never follows a live node's edges.
+pub fn due_nodes(waits: Waits, graph: Graph, grace: Int) -> Set<Id> {
+  var due = Set<Id>(), spared = List<Id>()
+  for wait in waits.all {
+    if waits.clock - wait.start < grace { spared.push(wait.node) } else { due.add(wait.node) }
+  }
+
+  while spared.pop() is some(node) {
+    decreases due.size + spared.size
+
+    for target in graph.targets(node) {
+      if due.swap_remove(target) { spared.push(target) }
+    }
+  }
+
+  due
 }

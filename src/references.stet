@@ -161,6 +161,18 @@ fn References.remove(edit self, removal: Removal<K>, edit edits: Edits) {
   }
 }
 
+// Removes every edge into or out of these nodes, and returns those edges.
+pub fn References.isolate(edit self, nodes: Set<Id>) -> List<Edge> {
+  var removed = List<Edge>()
+  for node in nodes {
+    for edge in @graph.edges_at(node) {
+      if @graph.remove(edge) { removed.push(edge) }
+    }
+  }
+
+  removed
+}
+
 // The edges that mustn't be in the graph after a removal. They may not be there now.
 fn References.edges_removed_by(self, removal: Removal<K>) -> List<Edge> {
   claim @is_same_removal([removal], result)

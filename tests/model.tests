@@ -26,17 +26,19 @@ fn Model.change(edit self, change: Change<Int>) {
   }
 }
 
-fn Model.live(self) -> Set<Int> {
-  var live = copy @roots
+fn Model.reached_from(self, starts: Set<Int>) -> Set<Int> {
+  var reached = copy starts
   loop {
-    size_before = live.size
+    size_before = reached.size
     for (source, target) in @edges {
-      if live.has(source) { live.add(target) }
+      if reached.has(source) { reached.add(target) }
     }
 
-    if live.size == size_before { return live }
+    if reached.size == size_before { return reached }
   }
 }
+
+fn Model.live(self) -> Set<Int> { @reached_from(@roots) }
 
 fn Model.edge_ends(self) -> Set<Int> {
   Set.of(@edges.keys().flat_map(((source, target)) => [source, target]))
@@ -58,6 +60,13 @@ fn Model.apply(edit self, batch: [Change<Int>]) {
   for node in @known().difference(before.known()) { @starts[node] = @clock }
   for node in before.live().difference(@live()) { @starts[node] = @clock }
   for (_, target) in before.edges.difference(@edges) { @starts[target] = @clock }
+}
+
+fn Model.sweep(edit self, grace: Int) -> Set<Int> {
+  (known, dead) = (@known(), @dead())
+  young = dead.filter(node => @clock - @starts[node] < max(grace, 0))
+  for node in dead.difference(@reached_from(young)) { @change(:remove(:node(node))) }
+  known.difference(@known())
 }
 
 fn added_by(change: Change<Int>) -> List<Int> {
@@ -108,6 +117,11 @@ fn Pair.apply(edit self, batch: [Change<Int>]) {
   @expect_same_nodes()
 }
 
+fn Pair.sweep(edit self, grace: Int) {
+  expect @tracker.sweep(grace) == @model.sweep(grace)
+  @expect_same_nodes()
+}
+
 fn Pair.expect_same_nodes(self) {
   (live, waits) = (@model.live(), @model.waits())
   expect @tracker.dead_nodes() == @model.dead()
@@ -151,13 +165,14 @@ fn widened(change: Change<Few>) -> Change<Int> {
 }
 
 // With no pause, the clock is set back.
-data Round { pause: Few, batch: List<Change<Few>> }
+data Round { pause: Few, batch: List<Change<Few>>, grace: Few? }
 
-test "any batches give the model's answers" (rounds: List<Round>) {
+test "any batches and sweeps give the model's answers" (rounds: List<Round>) {
   var pair = Pair { node_count: 5 }
   for round in rounds {
     pair.set_clock(pair.model.clock + round.pause - 1)
     pair.apply(round.batch.map(widened))
+    if round.grace is some(grace) { pair.sweep(grace) }
     pair.expect_same_edges()
   }
 }
@@ -189,6 +204,22 @@ test "a long run on a larger graph gives the model's answers" {
     pair.apply(
       List.filled_by(1 + rng.below(6), _ => pair.random_change(edit rng, edge_count, span))
     )
+  }
+
+  pair.expect_same_edges()
+}
+
+// It has few edges, so that many nodes are dead.
+test "a long run with sweeps gives the model's answers" {
+  (edge_count, span) = each((25, 15), (40, 2), (60, 4))
+  var rng = random.new(each(1, 2)), pair = Pair { node_count: 30 }
+  for time in 0..600 {
+    pair.set_clock(time)
+    pair.apply(
+      List.filled_by(1 + rng.below(6), _ => pair.random_change(edit rng, edge_count, span))
+    )
+
+    if rng.below(5) == 0 { pair.sweep(rng.below(40)) }
   }
 
   pair.expect_same_edges()
