@@ -9,7 +9,7 @@ pub module
 part proofs/orphans
 
 import ./src/forest { Forest, Plan, Support }
-import ./src/grace { due_nodes, end_isolated_waits, update_waits }
+import ./src/grace { due_nodes, end_isolated_waits, is_left_isolated, update_waits }
 import ./src/graph { Edge, Id }
 import ./src/references {
   References, adds, is_declared_after, is_edge_after, is_root_after, takes_edge, takes_root,
@@ -204,6 +204,19 @@ pub fn Tracker.sweep(edit self, grace: Int) -> Set<K> {
   removed = @references.isolate(due_nodes(@waits, @references.graph, grace))
   end_isolated_waits(edit @waits, @references.graph, removed)
   @references.forget_isolated(removed)
+}
+
+// Returns just what `sweep` would, and changes nothing.
+pub fn Tracker.preview_sweep(self, grace: Int) -> Set<K> {
+  due = due_nodes(@waits, @references.graph, grace)
+  var forgotten = Set<K>()
+  for wait in @waits.all {
+    if is_left_isolated(@references.graph, due, wait.node) {
+      forgotten.add(@references.key(wait.node))
+    }
+  }
+
+  forgotten
 }
 
 fn report_of<K: Key + Copy + Owned>(plan: Plan, before: Forest, known: References<K>) -> Report<K> {

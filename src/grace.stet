@@ -64,3 +64,9 @@ pub fn due_nodes(waits: Waits, graph: Graph, grace: Int) -> Set<Id> {
 
   due
 }
+
+// Whether removing the due nodes would leave this dead one with no edges. Nothing that isn't due
+// has an edge to a node that is.
+pub fn is_left_isolated(graph: Graph, due: Set<Id>, node: Id) -> Bool {
+  due.has(node) or (graph.targets(node).is_empty() and due.has_all(graph.sources(node)))
+}

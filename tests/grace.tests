@@ -12,9 +12,15 @@ fn apply_at(edit tracker: Tracker<Text>, time: Int, changes: [Change<Text>]) -> 
   tracker.apply(changes)
 }
 
+// It also checks the sweep's preview.
 fn sweep_at(edit tracker: Tracker<Text>, time: Int, grace: Int = 30) -> Set<Text> {
   tracker.set_clock(time)
-  tracker.sweep(grace)
+  before = copy tracker
+  preview = tracker.preview_sweep(grace)
+  expect tracker == before
+  forgotten = tracker.sweep(grace)
+  expect forgotten == preview
+  forgotten
 }
 
 fn nodes(names: [Text]) -> Set<Text> { Set.of(names) }

@@ -118,7 +118,9 @@ fn Pair.apply(edit self, batch: [Change<Int>]) {
 }
 
 fn Pair.sweep(edit self, grace: Int) {
-  expect @tracker.sweep(grace) == @model.sweep(grace)
+  expected = @model.sweep(grace)
+  expect @tracker.preview_sweep(grace) == expected
+  expect @tracker.sweep(grace) == expected
   @expect_same_nodes()
 }
 
