@@ -1,5 +1,5 @@
 // Runs the tracker on large graphs of awkward shapes, and checks its answers and its times. It
-// takes the number of nodes as an argument.
+// takes the number of nodes as an argument, but the uploads always have at least a million.
 import orphans { Change, Tracker }
 import random
 import runtime
@@ -19,6 +19,7 @@ fn main() {
   history(size)
   shared_asset(size)
   queue(size)
+  uploads(max(size, 1_000_000))
   random_graph(size)
 }
 
@@ -64,6 +65,20 @@ fn ring(size: Int) {
 
   timed("ring: list the dead nodes", size, 100, () => {
     check(tracker.dead_nodes().size == size, "the ring keeps its edges")
+  })
+
+  tracker.set_clock(10)
+  _ = tracker.apply([:declare(0)])
+  timed("ring: spare every node from a sweep", size, 150, () => {
+    check(tracker.sweep(10).is_empty(), "one young node spares the ring")
+  })
+
+  timed("ring: preview sweeping every node", size, 200, () => {
+    check(tracker.preview_sweep(0).size == size, "the ring is due")
+  })
+
+  timed("ring: sweep every node", size, 500, () => {
+    check(tracker.sweep(0).size == size, "the ring goes as a whole")
   })
 }
 
@@ -117,6 +132,26 @@ fn queue(size: Int) {
       }
     })
   }
+}
+
+// A root has edges to many declared nodes. An upload that's never linked comes at each tick.
+fn uploads(size: Int) {
+  (root, rounds, grace) = (0, 10_000, 30)
+  var tracker = Tracker<Int>.new()
+  _ = tracker.apply([:add_root(root)])
+  timed("uploads: link and declare the live nodes", size, 600, () => {
+    _ = tracker.apply(List.filled_by(size, node => :add_edge(root, node + 1)))
+    _ = tracker.apply(List.filled_by(size, node => :declare(node + 1)))
+  })
+
+  timed("uploads: declare one, and sweep", rounds, 1500, () => {
+    for time in 1..=rounds {
+      tracker.set_clock(time)
+      _ = tracker.apply([:declare(-time)])
+      expected = if time > grace { Set.of([grace - time]) } else { Set() }
+      check(tracker.sweep(grace) == expected, "an upload goes when its grace period is over")
+    }
+  })
 }
 
 // Three edges for each node, and ten roots.

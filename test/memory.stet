@@ -28,6 +28,7 @@ fn main() {
   })
 
   holds_steady("keys that are never seen again", passing_keys)
+  holds_steady("uploads that are swept", passing_uploads)
 }
 
 // A new hub gains many edges, and then loses all but some. One more edge, which leads the other
@@ -49,6 +50,12 @@ fn passing_keys(edit tracker: Tracker<Int>, round: Int) {
   nodes = List.filled_by(round_size, node => round * round_size + node)
   _ = tracker.apply(nodes.map(node => :add_root(node)))
   _ = tracker.apply(nodes.map(node => :remove(:root(node))))
+}
+
+fn passing_uploads(edit tracker: Tracker<Int>, round: Int) {
+  tracker.set_clock(round)
+  _ = tracker.apply(List.filled_by(round_size, node => :declare(round * round_size + node)))
+  _ = tracker.sweep(2)
 }
 
 fn holds_steady(label: Str, play_round: fn(edit Tracker<Int>, Int)) {

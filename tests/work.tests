@@ -185,6 +185,61 @@ test "stranding a tangle of loops costs about as much as building it" {
   expect max(previewing, stranding) < 2 * building
 }
 
+// Each draft uses the root, which has an edge to and from every live node, and a photo of its own.
+test "a sweep and its preview cost no more when there are more live nodes" {
+  // The live nodes may have been dead once.
+  is_root_first = each(true, false)
+  expect_no_growth(size => {
+    var changes = List<Change<Int>>(), tracker = Tracker<Int>.new()
+    for node in 1..size {
+      changes += [:add_edge(0, node), :add_edge(node, 0), :declare(node)]
+    }
+
+    if is_root_first { _ = tracker.apply([:add_root(0)]) }
+    _ = tracker.apply(changes)
+    _ = tracker.apply([:add_root(0)])
+    steps_of(() => {
+      for time in 1..20 {
+        (draft, photo) = (-time, -100 - time)
+        tracker.set_clock(time)
+        _ = tracker.apply([:declare(draft), :add_edge(draft, 0), :add_edge(draft, photo)])
+        expected = if time > 5 { Set.of([draft + 5, photo + 5]) } else { Set() }
+        expect tracker.preview_sweep(5) == expected and tracker.sweep(5) == expected
+      }
+    })
+  })
+}
+
+test "a small batch costs no more when more nodes are waiting" {
+  expect_no_growth(size => {
+    var tracker = tracker_with(-1, chain(0, size) + List.filled_by(size, node => :declare(node)))
+    steps_of(() => {
+      for time in 1..20 {
+        tracker.set_clock(time)
+        _ = tracker.apply([:declare(0), :remove(:edge(1, 2)), :add_edge(-1, size)])
+        _ = tracker.apply([:add_edge(1, 2), :remove(:edge(-1, size))])
+        expect [0, 2, size].all(node => tracker.wait_start(node) == time)
+      }
+    })
+  })
+}
+
+// A chain of drafts shares a photo. The middle one is young, and spares the second half.
+test "a sweep and its preview cost in proportion to the dead nodes and their edges" {
+  photo = -2
+  expect_no_growth(size => {
+    var tracker = tracker_with(-1, chain(0, size))
+    _ = tracker.apply(List.filled_by(size, draft => :add_edge(draft, photo)))
+    tracker.set_clock(10)
+    _ = tracker.apply([:declare(size / 2)])
+    total = steps_of(() => {
+      expect tracker.preview_sweep(5).size == size / 2 and tracker.sweep(5).size == size / 2
+    })
+
+    total / size
+  })
+}
+
 type Hub = Int where 0 <= it < 4
 type Copies = Int where 1 <= it <= 100
 
