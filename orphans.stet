@@ -9,10 +9,13 @@ pub module
 part proofs/orphans
 
 import ./src/forest { Forest, Plan, Support }
-import ./src/grace { due_nodes, end_isolated_waits, is_left_isolated, update_waits }
+import ./src/grace {
+  carries_on, is_restarted, due_nodes, end_isolated_waits, is_left_isolated, just_dead_nodes_wait,
+  update_waits,
+}
 import ./src/graph { Edge, Id }
 import ./src/references {
-  References, adds, is_declared_after, is_edge_after, is_root_after, takes_edge, takes_root,
+  Edits, References, adds, is_declared_after, is_edge_after, is_root_after, takes_edge, takes_root,
 }
 import ./src/waits { Waits }
 
@@ -39,10 +42,12 @@ pub type Tracker<K: Key + Copy + Owned> { references: References<K>, forest: For
   claim @forest.fits(@references.graph, [], [])
   // A key is kept only while it's known.
   claim @references.is_isolated_only_at([])
+  claim just_dead_nodes_wait(@waits, @references.graph, @forest)
 
 pub fn Tracker.new() -> Tracker<K> {
   claim every node: K { not result.is_root(node) and not result.is_declared(node) }
   claim every source: K, target: K { not result.has_edge(source, target) }
+  claim result.clock() == 0
   claim never panics
 
   Tracker { references: References.new(), forest: Forest.new(), waits: Waits.new() }
@@ -151,6 +156,14 @@ pub fn Tracker.apply(edit self, changes: [Change<K>]) -> Report<K> {
     @is_declared(node) == is_declared_after((old self).is_declared(node), changes, node)
   }
 
+  claim @clock() == (old self).clock()
+  claim every node: K {
+    if @is_dead(node) {
+      is_new = @begins_wait(node, old self, changes)
+      @wait_start(node) == if is_new { @clock() } else { (old self).wait_start(node) }
+    }
+  }
+
   spec before = @references
   edits = @references.apply(changes)
   proof new_keys_are_dead(before, @references, @forest)
@@ -161,6 +174,7 @@ pub fn Tracker.apply(edit self, changes: [Change<K>]) -> Report<K> {
   spec named = @references
   report.forgotten = @references.forget_isolated(edits.removed)
   proof forgotten_keys_were_dead(named, @references, @forest)
+  proof waits_are_as_stated(old self, named, self, edits, changes)
   report
 }
 
@@ -183,14 +197,38 @@ pub fn Tracker.preview(self, removals: [Removal<K>]) -> Set<K> {
 }
 
 // The time, in units of your choice. It starts at 0, and only `set_clock` moves it.
-pub fn Tracker.clock(self) -> Int { @waits.clock }
+pub fn Tracker.clock(self) -> Int {
+  claim never panics
+
+  @waits.clock
+}
 
 // Does nothing if the time is earlier than the clock's.
-pub fn Tracker.set_clock(edit self, time: Int) { @waits.set_clock(time) }
+pub fn Tracker.set_clock(edit self, time: Int) {
+  claim @clock() == max((old self).clock(), time)
+  claim every node: K {
+    @is_root(node) == (old self).is_root(node)
+      and @is_declared(node) == (old self).is_declared(node)
+      and @is_live(node) == (old self).is_live(node)
+      and @wait_start(node) == (old self).wait_start(node)
+  }
+
+  claim every source: K, target: K {
+    @has_edge(source, target) == (old self).has_edge(source, target)
+  }
+
+  claim never panics
+
+  @waits.set_clock(time)
+}
 
 // When a dead node's wait began, which is the clock's time in the latest batch that made it known,
 // stranded it, declared it or took away an edge into it. Returns none for any other node.
 pub fn Tracker.wait_start(self, node: read K) -> Int? {
+  claim (result is not none) == @is_dead(node) by { only_needed_keys_are_kept(self, node) }
+  claim if result is some(start) { 0 <= start <= @clock() }
+  claim never panics
+
   try @waits.start(try @references.numbering.id(node))
 }
 
@@ -273,6 +311,16 @@ pub spec fn Tracker.is_known(self, node: K) -> Bool {
 }
 
 pub spec fn Tracker.is_dead(self, node: K) -> Bool { @is_known(node) and not @is_live(node) }
+
+// Whether a batch made the node known, stranded it, declared it or took away an edge into it.
+pub spec fn Tracker.begins_wait(self, node: K, before: Tracker<K>, changes: [Change<K>]) -> Bool {
+  not before.is_known(node)
+    or before.is_live(node)
+    or changes.has(:declare(node))
+    or any source: K {
+      before.has_edge(source, node) and not @has_edge(source, node)
+    }
+}
 
 // Whether some root would still reach the node after the removals.
 pub spec fn Tracker.is_reachable(self, node: K, removals: [Removal<K>]) -> Bool {

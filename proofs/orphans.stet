@@ -84,6 +84,92 @@ proof fn forgotten_keys_were_dead<K: Key + Copy + Owned>(
   }
 }
 
+// The waits of the numbered nodes follow the rule that's stated of their keys. `named` is what the
+// batch made of the references, before it forgot any keys.
+proof fn waits_are_as_stated<K: Key + Copy + Owned>(
+  before: Tracker<K>,
+  named: References<K>,
+  after: Tracker<K>,
+  edits: Edits,
+  changes: [Change<K>],
+) {
+  require named.keeps_keys_of(before.references) and named.are_declared_by(edits.declared, changes)
+  require edits.add_up(Edits {}, before.references.graph, named.graph)
+  require after.references.follows(named, []) and after.references.forgot_only_isolated(named)
+  require carries_on(after.waits, before.waits, edits)
+  claim every node: K {
+    if after.is_dead(node) {
+      is_new = after.begins_wait(node, before, changes)
+      after.wait_start(node) == if is_new { after.clock() } else { before.wait_start(node) }
+    }
+  } by {
+    only_needed_keys_are_kept(before, node)
+    only_needed_keys_are_kept(after, node)
+    restarts_are_as_stated(before.references, named, edits, changes)
+    prove if before.is_root(node) { before.is_live(node) }
+    prove lost_edge_into(node, before.references, named)
+      == lost_edge_into(node, before.references, after.references)
+    if after.references.numbering.id(node) is some(id) {
+      prove named.numbering.id(node) == id
+      prove after.waits.has(id)
+      prove before.wait_start(node) == before.waits.start(id)
+      prove before.waits.has(id) == before.is_dead(node)
+      prove if before.is_dead(node) {
+        is_restarted(edits, id) == after.begins_wait(node, before, changes)
+      }
+    }
+  }
+}
+
+// The numbered edits restart a dead node's wait just if the batch declared it, or took away an edge
+// into it. Losing the edge from the anchor doesn't matter, since then the node was live.
+proof fn restarts_are_as_stated<K: Key + Copy + Owned>(
+  before: References<K>,
+  after: References<K>,
+  edits: Edits,
+  changes: [Change<K>],
+) {
+  require after.keeps_keys_of(before) and after.are_declared_by(edits.declared, changes)
+  require edits.add_up(Edits {}, before.graph, after.graph)
+  claim every node: K {
+    if before.numbering.id(node) is some(id) and not before.is_root(node) {
+      is_restarted(edits, id)
+        == (changes.has(:declare(node)) or lost_edge_into(node, before, after))
+    }
+  } by {
+    if before.numbering.id(node) is some(id) {
+      prove after.numbering.id(node) == id
+      prove every edge: Edge {
+        if edge.target == id and edits.net_loss(edge) > 0 { lost_edge_into(node, before, after) }
+      } by {
+        if before.numbering.key(edge.source) is some(source) {
+          prove before.has_edge(source, node) and not after.has_edge(source, node)
+        }
+      }
+
+      prove every source: K {
+        if before.has_edge(source, node) and not after.has_edge(source, node) {
+          is_restarted(edits, id)
+        }
+      } by {
+        if before.numbering.id(source) is some(from) {
+          prove edits.net_loss(Edge { source: from, target: id }) > 0
+        }
+      }
+    }
+  }
+}
+
+spec fn lost_edge_into<K: Key + Copy + Owned>(
+  node: K,
+  before: References<K>,
+  after: References<K>,
+) -> Bool {
+  any source: K {
+    before.has_edge(source, node) and not after.has_edge(source, node)
+  }
+}
+
 // A key that's kept has a numbered edge, whose other end is the anchor or another key.
 proof fn only_needed_keys_are_kept<K: Key + Copy + Owned>(tracker: Tracker<K>, node: K) {
   claim (tracker.references.numbering.id(node) is not none) == tracker.is_known(node)

@@ -134,6 +134,7 @@ pub spec fn Plan.settles(self, forest: Forest, graph: Graph, hidden: [Edge]) -> 
 // Works out the effect of edges that were just added to the graph, or removed from it.
 pub fn Forest.plan(self, graph: Graph, added: [Edge], removed: [Edge]) -> Plan {
   claim if @fits(graph, added, removed) { result.settles(self, graph, []) }
+  claim never panics except ["deep recursion"]
 
   var repair = Repair { forest: self, graph, hidden: Set() }
   repair.run(added, removed)

@@ -7,43 +7,145 @@ import ./waits { Waits }
 
 // Brings the waits up to date after a batch. The graph and the forest are as it left them.
 pub fn update_waits(edit waits: Waits, graph: Graph, forest: Forest, plan: Plan, edits: Edits) {
-  for edge in edits.added {
+  claim every before: Graph, earlier: Forest {
+    if just_dead_nodes_wait(old waits, before, earlier)
+        and edits.lead(before, graph)
+        and edits.add_up(Edits {}, before, graph)
+        and every node: Id {
+          forest.is_live(node) == (plan.support(earlier, node) is not none)
+        } {
+      just_dead_nodes_wait(waits, graph, forest)
+    }
+  }
+
+  claim carries_on(waits, old waits, edits)
+
+  begin_linked_waits(edit waits, forest, edits.added)
+  follow_plan(edit waits, graph, plan)
+  end_isolated_waits(edit waits, graph, edits.removed)
+  restart_waits(edit waits, edits)
+}
+
+// Gives a wait to each dead node that these new edges name.
+fn begin_linked_waits(edit waits: Waits, forest: Forest, added: [Edge]) {
+  claim waits.clock == old waits.clock
+  claim every node: Id {
+    waits.start(node)
+      == if not forest.is_live(node) and added.any(edge => edge.touches(node)) {
+        (old waits).start(node) else waits.clock
+      } else {
+        (old waits).start(node)
+      }
+  }
+
+  for edge in added {
     if not forest.is_live(edge.source) { waits.begin(edge.source) }
     if not forest.is_live(edge.target) { waits.begin(edge.target) }
   }
+}
 
-  for node, support in plan.supports {
-    if support is none { waits.begin(node) } else { waits.end(node) }
+// Gives a wait to each node that was stranded and is still known, and none to one that was revived.
+fn follow_plan(edit waits: Waits, graph: Graph, plan: Plan) {
+  claim waits.clock == old waits.clock
+  claim every node: Id {
+    waits.start(node) == match plan.supports.get(node) {
+      some(none) if not graph.is_isolated(node) => (old waits).start(node) else waits.clock
+      some(_) => none
+      none => (old waits).start(node)
+    }
   }
 
-  end_isolated_waits(edit waits, graph, edits.removed)
-  for node in edits.declared { waits.restart(node) }
-  for edge, losses in net_losses(waits, edits) {
-    if losses > 0 { waits.restart(edge.target) }
+  for node, support in plan.supports {
+    if support is none and not graph.is_isolated(node) {
+      waits.begin(node)
+    } else {
+      waits.end(node)
+    }
   }
 }
 
 // Ends the waits of the nodes that these removals left with no edges, which are no longer known.
 pub fn end_isolated_waits(edit waits: Waits, graph: Graph, removed: [Edge]) {
+  claim waits.clock == old waits.clock
+  claim every node: Id {
+    waits.start(node)
+      == if graph.is_isolated(node) and removed.any(edge => edge.touches(node)) {
+        none
+      } else {
+        (old waits).start(node)
+      }
+  }
+
   for edge in removed {
     if graph.is_isolated(edge.source) { waits.end(edge.source) }
     if graph.is_isolated(edge.target) { waits.end(edge.target) }
   }
 }
 
+// Restarts the wait of each node that was declared, or that lost an edge into it.
+fn restart_waits(edit waits: Waits, edits: Edits) {
+  claim waits.clock == old waits.clock
+  claim every node: Id {
+    waits.start(node)
+      == if (old waits).has(node) and is_restarted(edits, node) {
+        waits.clock
+      } else {
+        (old waits).start(node)
+      }
+  }
+
+  for edge, losses in net_losses(waits, edits) {
+    if losses > 0 { waits.restart(edge.target) }
+  }
+
+  for node in edits.declared { waits.restart(node) }
+}
+
 // How many more times each edge was removed than added, which is 1 if the batch took it away. It
 // only counts the removed edges that lead to a wait which a restart would change.
 fn net_losses(waits: Waits, edits: Edits) -> Map<Edge, Int> {
-  var losses = Map<Edge, Int>()
-  for edge in edits.removed {
-    if waits.start(edge.target) is some(start) and start < waits.clock { losses.increment(edge) }
+  claim every edge: Edge {
+    result.get(edge)
+      == if edits.removed.has(edge) and has_waited(waits, edge.target) {
+        edits.net_loss(edge)
+      } else {
+        none
+      }
   }
 
-  for edge in edits.added {
+  var losses = Map<Edge, Int>()
+  for at, edge in edits.removed {
+    invariant every other: Edge {
+      losses.get(other)
+        == if edits.removed[..at].has(other) and has_waited(waits, other.target) {
+          edits.removed[..at].count(done => done == other)
+        } else {
+          none
+        }
+    }
+
+    if has_waited(waits, edge.target) { losses.increment(edge) }
+  }
+
+  spec removals = losses
+  for at, edge in edits.added {
+    invariant every other: Edge {
+      losses.get(other)
+        == if removals.get(other) is some(count) {
+          count - edits.added[..at].count(done => done == other)
+        } else {
+          none
+        }
+    }
+
     if edit losses.get(edge) is some(count) { count -= 1 }
   }
 
   losses
+}
+
+fn has_waited(waits: Waits, node: Id) -> Bool {
+  waits.start(node) is some(start) and start < waits.clock
 }
 
 // The waiting nodes that aren't young, and that no path leads to from one that is. A path that
@@ -69,4 +171,26 @@ pub fn due_nodes(waits: Waits, graph: Graph, grace: Int) -> Set<Id> {
 // has an edge to a node that is.
 pub fn is_left_isolated(graph: Graph, due: Set<Id>, node: Id) -> Bool {
   due.has(node) or (graph.targets(node).is_empty() and due.has_all(graph.sources(node)))
+}
+
+// The claims above are written in these terms.
+
+pub spec fn just_dead_nodes_wait(waits: Waits, graph: Graph, forest: Forest) -> Bool {
+  every node: Id {
+    waits.has(node) == (not forest.is_live(node) and not graph.is_isolated(node))
+  }
+}
+
+// Whether each wait is the one from before, unless it's new or the edits restart it.
+pub spec fn carries_on(waits: Waits, before: Waits, edits: Edits) -> Bool {
+  waits.clock == before.clock and every node: Id {
+    if waits.start(node) is some(start) {
+      start
+        == if is_restarted(edits, node) { waits.clock } else { before.start(node) else waits.clock }
+    }
+  }
+}
+
+pub spec fn is_restarted(edits: Edits, node: Id) -> Bool {
+  edits.declared.has(node) or any edge: Edge { edge.target == node and edits.net_loss(edge) > 0 }
 }

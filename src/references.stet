@@ -23,6 +23,18 @@ pub spec fn Edits.lead(self, before: Graph, after: Graph) -> Bool {
   }
 }
 
+// How many more times the edge was removed than added.
+pub spec fn Edits.net_loss(self, edge: Edge) -> Int {
+  @removed.count(other => other == edge) - @added.count(other => other == edge)
+}
+
+// Whether the edits since the earlier ones add up to the difference between two graphs.
+pub spec fn Edits.add_up(self, earlier: Edits, before: Graph, after: Graph) -> Bool {
+  every edge: Edge {
+    @net_loss(edge) - earlier.net_loss(edge) == Int(before.has(edge)) - Int(after.has(edge))
+  }
+}
+
 pub type References<K: Key + Copy + Owned> {
   pub readonly numbering: Numbering<K>,
   pub readonly graph: Graph,
@@ -71,12 +83,15 @@ pub fn References.apply(edit self, changes: [Change<K>]) -> Edits {
   claim result.lead(old @graph, @graph) and @keeps_keys_of(old self)
   claim if (old self).is_isolated_only_at([]) { @is_isolated_only_at(result.removed) }
   claim @gained_keys_by(old self, changes)
+  claim result.add_up(Edits {}, old @graph, @graph) and @are_declared_by(result.declared, changes)
   claim never panics
 
   var edits = Edits {}
   for at, change in changes {
     invariant @follows(old self, changes[..at])
     invariant @gained_keys_by(old self, changes[..at])
+    invariant edits.add_up(Edits {}, old @graph, @graph)
+    invariant @are_declared_by(edits.declared, changes[..at])
 
     match change {
       :add_root(node) => @add_root(node, edit edits)
@@ -156,6 +171,8 @@ fn References.remove(edit self, removal: Removal<K>, edit edits: Edits) {
       edits.removed.has(other)
         == ((old edits).removed.has(other) or ((old @graph).has(other) and not @graph.has(other)))
     }
+
+    invariant edits.add_up(old edits, old @graph, @graph)
 
     if @graph.remove(edge) { edits.removed.push(edge) }
   }
@@ -320,6 +337,7 @@ spec fn References.is_recorded_in(
   earlier: Edits,
 ) -> Bool {
   edits.lead(before.graph, @graph)
+    and edits.add_up(earlier, before.graph, @graph)
     and (every edge in earlier.added { edits.added.has(edge) })
     and (every edge in earlier.removed { edits.removed.has(edge) })
     and @keeps_keys_of(before)
@@ -338,6 +356,13 @@ pub spec fn References.has_key(self, node: K) -> Bool { @numbering.id(node) is n
 pub spec fn References.gained_keys_by(self, before: References<K>, changes: [Change<K>]) -> Bool {
   every node: K {
     @has_key(node) == (before.has_key(node) or changes.any(change => adds(change, node)))
+  }
+}
+
+// Whether these are just the nodes that the changes declare.
+pub spec fn References.are_declared_by(self, nodes: [Id], changes: [Change<K>]) -> Bool {
+  (every id in nodes { @numbering.key(id) is not none }) and every node: K {
+    changes.has(:declare(node)) == (@numbering.id(node) is some(id) and nodes.has(id))
   }
 }
 

@@ -21,7 +21,11 @@ pub type Waits {
   }
   claim every wait in @all { wait.start <= @clock }
 
-pub fn Waits.new() -> Waits { Waits { clock: 0, all: [], places: [] } }
+pub fn Waits.new() -> Waits {
+  claim result.clock == 0 and every node: Id { result.start(node) is none }
+
+  Waits { clock: 0, all: [], places: [] }
+}
 
 pub fn Waits.start(self, node: Id) -> Time? { @all[try try @places.get(node)].start }
 
@@ -29,6 +33,9 @@ pub fn Waits.set_clock(edit self, time: Int) { @clock = max(@clock, time) }
 
 // Begins the node's wait now, unless it has one.
 pub fn Waits.begin(edit self, node: Id) {
+  claim @start(node) == ((old self).start(node) else @clock)
+  claim @differs_only_at(node, old self)
+
   if @start(node) is not none { return }
   @places.grow_to(node + 1, none)
   @places[node] = @all.size
@@ -37,10 +44,16 @@ pub fn Waits.begin(edit self, node: Id) {
 
 // Begins the node's wait again, if it has one.
 pub fn Waits.restart(edit self, node: Id) {
+  claim @start(node) == if (old self).has(node) { @clock } else { none }
+  claim @differs_only_at(node, old self)
+
   if @places.get(node) is some(some(at)) { @all[at].start = @clock }
 }
 
 pub fn Waits.end(edit self, node: Id) {
+  claim @start(node) is none
+  claim @differs_only_at(node, old self)
+
   // A new node gets its place even if it doesn't wait. Otherwise the first to wait in a large graph
   // would pay for the places of all those before it.
   @places.grow_to(node + 1, none)
@@ -48,4 +61,13 @@ pub fn Waits.end(edit self, node: Id) {
   @places[@all[@all.size - 1].node] = at
   @places[node] = none
   _ = @all.swap_remove(at)
+}
+
+// The claims above are written in these terms.
+
+pub spec fn Waits.has(self, node: Id) -> Bool { @start(node) is not none }
+
+pub spec fn Waits.differs_only_at(self, node: Id, before: Waits) -> Bool {
+  @clock == before.clock
+    and every other: Id { other == node or @start(other) == before.start(other) }
 }
