@@ -6,12 +6,12 @@
 
 pub module
 
-part proofs/orphans
+part proofs/orphans, proofs/sweep
 
 import ./src/forest { Forest, Plan, Support }
 import ./src/grace {
-  carries_on, is_restarted, due_nodes, end_isolated_waits, is_left_isolated, just_dead_nodes_wait,
-  update_waits,
+  can_go_together, carries_on, has_only_edges_at, is_old, is_restarted, due_nodes,
+  end_isolated_waits, is_left_isolated, just_dead_nodes_wait, update_waits,
 }
 import ./src/graph { Edge, Id }
 import ./src/references {
@@ -238,23 +238,90 @@ pub fn Tracker.wait_start(self, node: read K) -> Int? {
 //
 // A young node is forgotten too if it's left with no edge, unless it's declared.
 pub fn Tracker.sweep(edit self, grace: Int) -> Set<K> {
+  claim every node: K { result.has(node) == (old self).is_swept(node, grace) }
+  claim every node: K {
+    result.has(node) == ((old self).is_known(node) and not @is_known(node))
+  } by {
+    only_needed_keys_are_kept(old self, node)
+    only_needed_keys_are_kept(self, node)
+  }
+
+  // It takes the due nodes' edges and declarations, and changes nothing else.
+  claim every source: K, target: K {
+    @has_edge(source, target)
+      == ((old self).has_edge(source, target)
+        and not (old self).is_due(source, grace)
+        and not (old self).is_due(target, grace))
+  }
+
+  claim every node: K {
+    @is_declared(node) == ((old self).is_declared(node) and not (old self).is_due(node, grace))
+  }
+
+  claim every node: K { @is_root(node) == (old self).is_root(node) }
+  claim every node: K { @is_live(node) == (old self).is_live(node) }
+  claim every node: K {
+    result.has(node) or @wait_start(node) == (old self).wait_start(node)
+  }
+
+  claim @clock() == (old self).clock()
+
+  claim terminates
+  claim never panics
+
+  due = @due_ids(grace)
+
   // No live node hangs from a due one, so the forest needs no repair.
-  removed = @references.isolate(due_nodes(@waits, @references.graph, grace))
+  removed = @references.isolate(due)
   end_isolated_waits(edit @waits, @references.graph, removed)
-  @references.forget_isolated(removed)
+  spec named = @references
+  forgotten = @references.forget_isolated(removed)
+  proof forgotten_keys_were_dead(named, @references, @forest)
+  forgotten
 }
 
 // Returns just what `sweep` would, and changes nothing.
 pub fn Tracker.preview_sweep(self, grace: Int) -> Set<K> {
-  due = due_nodes(@waits, @references.graph, grace)
+  claim every node: K { result.has(node) == @is_swept(node, grace) }
+  claim terminates
+  claim never panics
+
+  due = @due_ids(grace)
   var forgotten = Set<K>()
-  for wait in @waits.all {
+  for at, wait in @waits.all {
+    invariant every node: K {
+      forgotten.has(node)
+        == (@references.numbering.id(node) is some(id)
+          and @waits.all[..at].any(done => done.node == id)
+          and has_only_edges_at(@references.graph, id, due))
+    }
+
     if is_left_isolated(@references.graph, due, wait.node) {
       forgotten.add(@references.key(wait.node))
     }
   }
 
   forgotten
+}
+
+fn Tracker.due_ids(self, grace: Int) -> Set<Id> {
+  claim every id in result { @waits.has(id) }
+  claim every edge: Edge {
+    if @references.graph.has(edge) and result.has(edge.target) { result.has(edge.source) }
+  }
+
+  claim @are_due(result, grace) by { largest_set_is_due(self, result, grace) }
+  claim every node: K {
+    @is_swept(node, grace)
+      == (@references.numbering.id(node) is some(id)
+        and @waits.has(id)
+        and has_only_edges_at(@references.graph, id, result))
+  } by {
+    largest_set_is_due(self, result, grace)
+    swept_nodes_lose_every_edge(self, result, grace, node)
+  }
+
+  due_nodes(@waits, @references.graph, grace)
 }
 
 fn report_of<K: Key + Copy + Owned>(plan: Plan, before: Forest, known: References<K>) -> Report<K> {
@@ -320,6 +387,30 @@ pub spec fn Tracker.begins_wait(self, node: K, before: Tracker<K>, changes: [Cha
     or any source: K {
       before.has_edge(source, node) and not @has_edge(source, node)
     }
+}
+
+pub spec fn Tracker.is_young(self, node: K, grace: Int) -> Bool {
+  @wait_start(node) is some(start) and @clock() - start < grace
+}
+
+pub spec fn Tracker.is_due(self, node: K, grace: Int) -> Bool {
+  @is_dead(node) and not any path: Path<K> { @is_path_from_young(node, path.nodes, grace) }
+}
+
+// Whether the path leads from a young node to this one. A young node is such a path by itself.
+pub spec fn Tracker.is_path_from_young(self, node: K, path: [K], grace: Int) -> Bool {
+  path.size > 0
+    and path[path.size - 1] == node
+    and @is_young(path[0], grace)
+    and every at in 1..path.size { @has_edge(path[at - 1], path[at]) }
+}
+
+// Whether the node is due, or is known only by its edges to and from nodes that are.
+pub spec fn Tracker.is_swept(self, node: K, grace: Int) -> Bool {
+  @is_due(node, grace)
+    or (@is_named(node) and not @is_root(node) and not @is_declared(node) and every other: K {
+      if @has_edge(node, other) or @has_edge(other, node) { @is_due(other, grace) }
+    })
 }
 
 // Whether some root would still reach the node after the removals.

@@ -151,15 +151,64 @@ fn has_waited(waits: Waits, node: Id) -> Bool {
 // The waiting nodes that aren't young, and that no path leads to from one that is. A path that
 // leaves the dead nodes can't come back to them, so this never follows a live node's edges.
 pub fn due_nodes(waits: Waits, graph: Graph, grace: Int) -> Set<Id> {
+  claim can_go_together(result.keys(), waits, graph, grace)
+  claim every other: List<Id> {
+    if can_go_together(other, waits, graph, grace) {
+      every node in other { result.has(node) }
+    }
+  }
+
   var due = Set<Id>(), spared = List<Id>()
-  for wait in waits.all {
+  for at, wait in waits.all {
+    invariant every node: Id {
+      due.has(node)
+        == (waits.all[..at].any(done => done.node == node) and is_old(waits, node, grace))
+    }
+
+    invariant every node: Id {
+      spared.has(node)
+        == (waits.all[..at].any(done => done.node == node) and not is_old(waits, node, grace))
+    }
+
     if waits.clock - wait.start < grace { spared.push(wait.node) } else { due.add(wait.node) }
   }
 
-  while spared.pop() is some(node) {
+  while spared.pop() is some(source) {
+    invariant every node in due { is_old(waits, node, grace) }
+    invariant every node in spared { waits.has(node) and not due.has(node) }
+    invariant every edge: Edge {
+      if graph.has(edge) and due.has(edge.target) and waits.has(edge.source) {
+        due.has(edge.source) or spared.has(edge.source)
+      }
+    }
+
+    invariant every other: List<Id> {
+      if can_go_together(other, waits, graph, grace) {
+        every node in other { due.has(node) }
+      }
+    }
+
     decreases due.size + spared.size
 
-    for target in graph.targets(node) {
+    targets = graph.targets(source)
+    for target in targets {
+      invariant every node in due { is_old(waits, node, grace) }
+      invariant every node in spared { waits.has(node) and not due.has(node) }
+      invariant waits.has(source) and not due.has(source)
+      invariant every edge: Edge {
+        if graph.has(edge) and due.has(edge.target) and waits.has(edge.source) {
+          due.has(edge.source)
+            or spared.has(edge.source)
+            or (edge.source == source and _rest.has(edge.target))
+        }
+      }
+
+      invariant every other: List<Id> {
+        if can_go_together(other, waits, graph, grace) {
+          every node in other { due.has(node) }
+        }
+      }
+
       if due.swap_remove(target) { spared.push(target) }
     }
   }
@@ -170,6 +219,13 @@ pub fn due_nodes(waits: Waits, graph: Graph, grace: Int) -> Set<Id> {
 // Whether removing the due nodes would leave this dead one with no edges. Nothing that isn't due
 // has an edge to a node that is.
 pub fn is_left_isolated(graph: Graph, due: Set<Id>, node: Id) -> Bool {
+  claim if every edge: Edge {
+    if graph.has(edge) and due.has(edge.target) { due.has(edge.source) }
+  } {
+    result == has_only_edges_at(graph, node, due)
+  }
+
+  prove every target in graph.targets(node) { graph.has(Edge { source: node, target }) }
   due.has(node) or (graph.targets(node).is_empty() and due.has_all(graph.sources(node)))
 }
 
@@ -193,4 +249,25 @@ pub spec fn carries_on(waits: Waits, before: Waits, edits: Edits) -> Bool {
 
 pub spec fn is_restarted(edits: Edits, node: Id) -> Bool {
   edits.declared.has(node) or any edge: Edge { edge.target == node and edits.net_loss(edge) > 0 }
+}
+
+pub spec fn is_old(waits: Waits, node: Id, grace: Int) -> Bool {
+  waits.start(node) is some(start) and waits.clock - start >= grace
+}
+
+// Whether these nodes are all old, and no other waiting node has an edge to one of them. The due
+// nodes are the largest such set.
+pub spec fn can_go_together(nodes: [Id], waits: Waits, graph: Graph, grace: Int) -> Bool {
+  (every node in nodes { is_old(waits, node, grace) }) and every edge: Edge {
+    if graph.has(edge) and nodes.has(edge.target) and waits.has(edge.source) {
+      nodes.has(edge.source)
+    }
+  }
+}
+
+// Whether each of the node's edges has an end among these nodes.
+pub spec fn has_only_edges_at(graph: Graph, node: Id, nodes: Set<Id>) -> Bool {
+  every edge: Edge {
+    if graph.has(edge) and edge.touches(node) { nodes.has(edge.source) or nodes.has(edge.target) }
+  }
 }

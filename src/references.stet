@@ -180,6 +180,18 @@ fn References.remove(edit self, removal: Removal<K>, edit edits: Edits) {
 
 // Removes every edge into or out of these nodes, and returns those edges.
 pub fn References.isolate(edit self, nodes: Set<Id>) -> List<Edge> {
+  claim every edge: Edge {
+    @graph.has(edge)
+      == ((old @graph).has(edge) and not nodes.has(edge.source) and not nodes.has(edge.target))
+  }
+
+  claim every edge: Edge {
+    result.has(edge) == ((old @graph).has(edge) and not @graph.has(edge))
+  }
+
+  claim identical(@numbering, old @numbering)
+  claim if (old self).is_isolated_only_at([]) { @is_isolated_only_at(result) }
+
   var removed = List<Edge>()
   for node in nodes {
     for edge in @graph.edges_at(node) {

@@ -1,0 +1,148 @@
+// Shows that a sweep's search among the numbered nodes finds just those that are due.
+
+part of orphans
+
+// The due nodes can go together, and a path from a young node never enters a set that can.
+proof fn largest_set_is_due<K: Key + Copy + Owned>(tracker: Tracker<K>, due: Set<Id>, grace: Int) {
+  require can_go_together(due.keys(), tracker.waits, tracker.references.graph, grace)
+  require every other: List<Id> {
+    if can_go_together(other, tracker.waits, tracker.references.graph, grace) {
+      every id in other { due.has(id) }
+    }
+  }
+
+  claim tracker.are_due(due, grace)
+
+  numbering = tracker.references.numbering
+  prove every node: K {
+    if numbering.id(node) is some(id) and due.has(id) { tracker.is_due(node, grace) }
+  } by {
+    only_needed_keys_are_kept(tracker, node)
+    prove every path: Path<K> { not tracker.is_path_from_young(node, path.nodes, grace) } by {
+      if tracker.is_path_from_young(node, path.nodes, grace) {
+        a_path_is_spared(tracker, due, grace, path.nodes, path.nodes.size - 1)
+      }
+    }
+  }
+
+  stated = tracker.waits.all.map(wait => wait.node).filter(id => tracker.is_id_due(id, grace))
+  prove every id: Id {
+    stated.has(id) == (tracker.waits.has(id) and tracker.is_id_due(id, grace))
+  }
+
+  prove every id in stated { is_old(tracker.waits, id, grace) } by {
+    if numbering.key(id) is some(node) { a_young_node_is_not_due(tracker, node, grace) }
+  }
+
+  prove every edge: Edge {
+    if tracker.references.graph.has(edge)
+        and stated.has(edge.target)
+        and tracker.waits.has(edge.source) {
+      stated.has(edge.source)
+    }
+  } by {
+    if numbering.key(edge.source) is some(source) and numbering.key(edge.target) is some(target) {
+      only_needed_keys_are_kept(tracker, source)
+      sources_are_due_too(tracker, source, target, grace)
+    }
+  }
+
+  prove can_go_together(stated, tracker.waits, tracker.references.graph, grace)
+  prove every node: K {
+    if tracker.is_due(node, grace) { numbering.id(node) is some(id) and stated.has(id) }
+  } by {
+    only_needed_keys_are_kept(tracker, node)
+  }
+}
+
+proof fn a_path_is_spared<K: Key + Copy + Owned>(
+  tracker: Tracker<K>,
+  due: Set<Id>,
+  grace: Int,
+  path: [K],
+  at: Int,
+) {
+  require can_go_together(due.keys(), tracker.waits, tracker.references.graph, grace)
+  require 0 <= at < path.size and tracker.is_path_from_young(path[path.size - 1], path, grace)
+  claim tracker.references.numbering.id(path[at]) is some(id) and not due.has(id)
+  decreases at
+
+  if at > 0 {
+    a_path_is_spared(tracker, due, grace, path, at - 1)
+    numbering = tracker.references.numbering
+    if numbering.id(path[at - 1]) is some(source) and numbering.id(path[at]) is some(target) {
+      prove tracker.references.graph.has(Edge { source, target })
+      prove tracker.waits.has(source) or not tracker.waits.has(target)
+      prove not due.keys().has(target)
+    }
+  }
+}
+
+proof fn a_young_node_is_not_due<K: Key + Copy + Owned>(tracker: Tracker<K>, node: K, grace: Int) {
+  claim not (tracker.is_young(node, grace) and tracker.is_due(node, grace))
+
+  path = Path<K> { nodes: [node] }
+  prove tracker.is_young(node, grace) == tracker.is_path_from_young(node, path.nodes, grace)
+}
+
+// A path that spared the source would go on to the target.
+proof fn sources_are_due_too<K: Key + Copy + Owned>(
+  tracker: Tracker<K>,
+  source: K,
+  target: K,
+  grace: Int,
+) {
+  require tracker.has_edge(source, target) and tracker.is_due(target, grace)
+  claim tracker.is_due(source, grace)
+
+  prove every path: Path<K> { not tracker.is_path_from_young(source, path.nodes, grace) } by {
+    longer = Path<K> { nodes: path.nodes + [target] }
+    prove if tracker.is_path_from_young(source, path.nodes, grace) {
+      tracker.is_path_from_young(target, longer.nodes, grace)
+    }
+  }
+}
+
+// A root or a declared node has an edge whose other end is the anchor, which is never due.
+proof fn swept_nodes_lose_every_edge<K: Key + Copy + Owned>(
+  tracker: Tracker<K>,
+  due: Set<Id>,
+  grace: Int,
+  node: K,
+) {
+  require tracker.are_due(due, grace) and every id in due { tracker.waits.has(id) }
+  claim tracker.is_swept(node, grace)
+    == (tracker.references.numbering.id(node) is some(id)
+      and tracker.waits.has(id)
+      and has_only_edges_at(tracker.references.graph, id, due))
+
+  only_needed_keys_are_kept(tracker, node)
+  known = tracker.references
+  if known.numbering.id(node) is some(id) {
+    if tracker.is_swept(node, grace) {
+      prove every edge: Edge {
+        if known.graph.has(edge) and edge.touches(id) {
+          due.has(edge.source) or due.has(edge.target)
+        }
+      } by {
+        if known.numbering.key(edge.source) is some(source)
+            and known.numbering.key(edge.target) is some(target) {
+          prove tracker.has_edge(source, target)
+        }
+      }
+
+      prove tracker.waits.has(id)
+    }
+  }
+}
+
+// Whether these are just the due nodes' Ids.
+spec fn Tracker.are_due(self, ids: Set<Id>, grace: Int) -> Bool {
+  every node: K {
+    @is_due(node, grace) == (@references.numbering.id(node) is some(id) and ids.has(id))
+  }
+}
+
+spec fn Tracker.is_id_due(self, id: Id, grace: Int) -> Bool {
+  @references.numbering.key(id) is some(node) and @is_due(node, grace)
+}
