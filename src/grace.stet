@@ -48,14 +48,20 @@ fn begin_linked_waits(edit waits: Waits, forest: Forest, added: [Edge]) {
 fn follow_plan(edit waits: Waits, graph: Graph, plan: Plan) {
   claim waits.clock == old waits.clock
   claim every node: Id {
-    waits.start(node) == match plan.supports.get(node) {
-      some(none) if not graph.is_isolated(node) => (old waits).start(node) else waits.clock
-      some(_) => none
-      none => (old waits).start(node)
-    }
+    waits.start(node) == planned_start(old waits, graph, plan, node)
   }
 
   for node, support in plan.supports {
+    invariant waits.clock == old waits.clock
+    invariant every other: Id {
+      waits.start(other)
+        == if _rest.has(other) {
+          (old waits).start(other)
+        } else {
+          planned_start(old waits, graph, plan, other)
+        }
+    }
+
     if support is none and not graph.is_isolated(node) {
       waits.begin(node)
     } else {
@@ -94,11 +100,44 @@ fn restart_waits(edit waits: Waits, edits: Edits) {
       }
   }
 
-  for edge, losses in net_losses(waits, edits) {
-    if losses > 0 { waits.restart(edge.target) }
+  losses = net_losses(waits, edits)
+  for edge, count in losses {
+    invariant waits.clock == old waits.clock
+    invariant every node: Id {
+      waits.start(node)
+        == if (old waits).has(node) and any done: Edge {
+          done.target == node
+            and not _rest.has(done)
+            and losses.has(done)
+            and edits.net_loss(done) > 0
+        } {
+          waits.clock
+        } else {
+          (old waits).start(node)
+        }
+    }
+
+    if count > 0 { waits.restart(edge.target) }
   }
 
-  for node in edits.declared { waits.restart(node) }
+  prove every edge: Edge {
+    if edits.net_loss(edge) > 0 { edits.removed.has(edge) }
+  }
+
+  spec unlinked = waits
+  for at, node in edits.declared {
+    invariant waits.clock == old waits.clock
+    invariant every other: Id {
+      waits.start(other)
+        == if unlinked.has(other) and edits.declared[..at].has(other) {
+          waits.clock
+        } else {
+          unlinked.start(other)
+        }
+    }
+
+    waits.restart(node)
+  }
 }
 
 // How many more times each edge was removed than added, which is 1 if the batch took it away. It
@@ -209,6 +248,7 @@ pub fn due_nodes(waits: Waits, graph: Graph, grace: Int) -> Set<Id> {
         }
       }
 
+      prove graph.has(Edge { source, target })
       if due.swap_remove(target) { spared.push(target) }
     }
   }
@@ -244,6 +284,14 @@ pub spec fn carries_on(waits: Waits, before: Waits, edits: Edits) -> Bool {
       start
         == if is_restarted(edits, node) { waits.clock } else { before.start(node) else waits.clock }
     }
+  }
+}
+
+spec fn planned_start(waits: Waits, graph: Graph, plan: Plan, node: Id) -> Int? {
+  match plan.supports.get(node) {
+    some(none) if not graph.is_isolated(node) => waits.start(node) else waits.clock
+    some(_) => none
+    none => waits.start(node)
   }
 }
 

@@ -99,6 +99,11 @@ pub fn References.apply(edit self, changes: [Change<K>]) -> Edits {
       :declare(node) => @declare(node, edit edits)
       :remove(removal) => @remove(removal, edit edits)
     }
+
+    prove every node: K {
+      changes[..at + 1].has(:declare(node))
+        == (changes[..at].has(:declare(node)) or change == :declare(node))
+    }
   }
 
   edits
@@ -140,6 +145,7 @@ fn References.declare(edit self, node: read K, edit edits: Edits) {
   }
 
   claim @is_recorded_in(edits, old self, old edits)
+  claim @numbering.id(node) is some(id) and edits.declared == old edits.declared + [id]
 
   edge = Edge { source: @numbering.assign(node), target: anchor }
   if @graph.add(edge) { edits.added.push(edge) }
@@ -194,7 +200,28 @@ pub fn References.isolate(edit self, nodes: Set<Id>) -> List<Edge> {
 
   var removed = List<Edge>()
   for node in nodes {
-    for edge in @graph.edges_at(node) {
+    invariant every edge: Edge {
+      @graph.has(edge)
+        == ((old @graph).has(edge)
+          and (not nodes.has(edge.source) or _rest.has(edge.source))
+          and (not nodes.has(edge.target) or _rest.has(edge.target)))
+    }
+
+    invariant every edge: Edge {
+      removed.has(edge) == ((old @graph).has(edge) and not @graph.has(edge))
+    }
+
+    spec before = @graph
+    edges = @graph.edges_at(node)
+    for at, edge in edges {
+      invariant every other: Edge {
+        @graph.has(other) == (before.has(other) and not edges[..at].has(other))
+      }
+
+      invariant every other: Edge {
+        removed.has(other) == ((old @graph).has(other) and not @graph.has(other))
+      }
+
       if @graph.remove(edge) { removed.push(edge) }
     }
   }
