@@ -240,6 +240,17 @@ pub fn Tracker.wait_start(self, node: read K) -> Int? {
 pub fn Tracker.sweep(edit self, grace: Int) -> Set<K> {
   claim every node: K { result.has(node) == (old self).is_swept(node, grace) }
   claim every node: K {
+    if (old self).is_declared(node) and (old self).is_young(node, grace) { not result.has(node) }
+  } by {
+    a_young_node_is_not_due(old self, node, grace)
+  }
+
+  // It leaves no broken link.
+  claim every source: K, target: K {
+    if (old self).has_edge(source, target) and @is_known(source) { @has_edge(source, target) }
+  }
+
+  claim every node: K {
     result.has(node) == ((old self).is_known(node) and not @is_known(node))
   } by {
     only_needed_keys_are_kept(old self, node)

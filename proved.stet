@@ -1,7 +1,9 @@
 // Laws about several calls. They use Text keys, so that the package's claims are proved for those
 // as well as for Ints. Users can't import this file.
 import ./orphans { Change, Path, Removal, Tracker }
-import ./src/references { adds, is_edge_after, is_root_after, takes_edge, takes_root }
+import ./src/references {
+  adds, is_declared_after, is_edge_after, is_root_after, takes_edge, takes_root,
+}
 
 // Applying a removal strands just the nodes that its preview named, and revives none.
 pub fn preview_then_apply(
@@ -93,22 +95,99 @@ pub fn stranded_nodes_are_safe_to_delete(
   proof_only(every node in stranded { is_safe_to_delete(tracker, node) })
 }
 
-// The tracker never lets go of a node without saying so. After any run of batches, a node that was
+// The calls that change a tracker.
+pub type Call = apply(List<Change<Text>>) | set_clock(Int) | sweep(Int)
+
+// The tracker never lets go of a node without saying so. After any run of calls, a node that was
 // added is still known, unless it has been reported as forgotten since it was last added.
-pub fn no_node_vanishes(batches: [List<Change<Text>>], node: Text) -> ProofOnly<Bool> {
+pub fn no_node_vanishes(calls: [Call], node: Text) -> ProofOnly<Bool> {
   claim result
 
   var tracker = Tracker<Text>.new()
 
   // Whether the node has been added, and not reported as forgotten since.
   spec var is_owed = false
-  for batch in batches {
-    report = tracker.apply(batch)
-    spec is_owed =
-      (is_owed or batch.any(change => adds(change, node))) and not report.forgotten.has(node)
+  for call in calls {
+    invariant if is_owed { tracker.is_known(node) }
+
+    match call {
+      :apply(batch) => {
+        report = tracker.apply(batch)
+        spec is_owed =
+          (is_owed or batch.any(change => adds(change, node))) and not report.forgotten.has(node)
+      }
+      :set_clock(time) => tracker.set_clock(time)
+      :sweep(grace) => {
+        forgotten = tracker.sweep(grace)
+        spec is_owed = is_owed and not forgotten.has(node)
+      }
+    }
   }
 
   proof_only(not is_owed or tracker.is_known(node))
+}
+
+// In any run of calls, a declared node that isn't removed by name is forgotten only by a sweep, and
+// only once it has been dead for all of that sweep's grace period. This says nothing of waits.
+pub fn declared_nodes_get_their_grace(calls: [Call], node: Text) -> ProofOnly<Bool> {
+  claim result
+
+  var tracker = Tracker<Text>.new()
+  spec var is_harmed = false
+
+  // Whether the node has been declared, and not removed by name or forgotten since.
+  spec var is_stored = false
+
+  // The clock's time at the latest call that found the node live or unknown.
+  spec var died_at = 0
+  for call in calls {
+    invariant not is_harmed and is_stored == tracker.is_declared(node)
+    invariant died_at <= tracker.clock()
+    invariant if tracker.wait_start(node) is some(start) { died_at <= start }
+
+    spec died_at = if tracker.is_dead(node) { died_at } else { tracker.clock() }
+    match call {
+      :apply(batch) => {
+        report = tracker.apply(batch)
+        spec is_stored = is_declared_after(is_stored, batch, node)
+        spec is_harmed = is_harmed or (is_stored and report.forgotten.has(node))
+      }
+      :set_clock(time) => tracker.set_clock(time)
+      :sweep(grace) => {
+        spec has_had_grace = tracker.is_dead(node) and tracker.clock() - died_at >= grace
+        forgotten = tracker.sweep(grace)
+        spec is_harmed = is_harmed or (is_stored and forgotten.has(node) and not has_had_grace)
+        spec is_stored = is_stored and not forgotten.has(node)
+      }
+    }
+  }
+
+  proof_only(not is_harmed)
+}
+
+// A sweep returns just what its preview did.
+pub fn preview_then_sweep(edit tracker: Tracker<Text>, grace: Int) -> ProofOnly<Bool> {
+  claim result
+
+  preview = tracker.preview_sweep(grace)
+  forgotten = tracker.sweep(grace)
+  proof_only(every node: Text { forgotten.has(node) == preview.has(node) })
+}
+
+// Deleting what a sweep returns breaks no link, and takes nothing that's live, a root or declared.
+pub fn swept_nodes_are_safe_to_delete(edit tracker: Tracker<Text>, grace: Int) -> Set<Text> {
+  claim every source: Text, target: Text {
+    if (old tracker).has_edge(source, target) and tracker.is_known(source) {
+      tracker.has_edge(source, target) and not result.has(target)
+    }
+  }
+
+  claim every node: Text { tracker.is_live(node) == (old tracker).is_live(node) }
+  claim every node in result {
+    not (old tracker).is_live(node) and not tracker.is_known(node)
+  }
+
+  tracker.sweep(grace)
 }
 
 // Deleting the forgotten nodes takes no root and no live or declared node, and leaves no edge
