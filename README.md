@@ -8,13 +8,20 @@ Add it to a Stet project with `stet add PATH_TO_THIS_FOLDER me/orphans`, and the
 ```stet
 import me/orphans { Change, Tracker }
 
+// Times are whole numbers, in units of your choice. These are days.
+const grace_period = 30
+
 fn main() {
   var tracker = Tracker<Text>.new()
-  _ = tracker.apply([
+
+  // Declare each thing that you store, when you store it.
+  save(edit tracker, 1, [:declare("home"), :declare("rome"), :declare("paris"), :declare("photo")])
+  save(edit tracker, 1, [
     :add_root("home"),
     :add_edge("home", "rome"),
     :add_edge("rome", "paris"),
     :add_edge("paris", "rome"),
+    :add_edge("paris", "photo"),
   ])
 
   if tracker.explain("paris") is some(path) {
@@ -22,37 +29,46 @@ fn main() {
   }
 
   at_risk = tracker.preview([:edge("home", "rome")])
-  Console.print("{at_risk.size} would be stranded")  // 2 would be stranded
+  Console.print("{at_risk.size} would be stranded")  // 3 would be stranded
 
-  apply_and_clean_up(edit tracker, [:remove(:edge("home", "rome"))])  // deletes rome and paris
+  // The photo is cut in one save and pasted in another. In between, it waits.
+  save(edit tracker, 2, [:remove(:edge("paris", "photo"))])
+  clean_up(edit tracker, 3)  // deletes nothing
+  save(edit tracker, 4, [:add_edge("home", "photo")])
 
-  // These nodes are never live, so they're never stranded, but they are forgotten.
-  apply_and_clean_up(edit tracker, [:add_edge("draft", "photo")])
-  apply_and_clean_up(edit tracker, [:remove(:node("draft"))])  // deletes draft and photo
-  apply_and_clean_up(edit tracker, [
-    :add_edge("home", "upload"),
-    :remove(:edge("home", "upload")),
-  ])  // deletes upload
+  save(edit tracker, 5, [:declare("upload")])  // It's never linked.
+  save(edit tracker, 10, [:remove(:edge("home", "rome"))])
+  clean_up(edit tracker, 35)  // deletes upload
+  clean_up(edit tracker, 40)  // deletes rome and paris
+  save(edit tracker, 41, [:remove(:node("photo"))])  // deletes photo, with no wait
 }
 
-fn apply_and_clean_up(edit tracker: Tracker<Text>, changes: [Change<Text>]) {
-  report = tracker.apply(changes)
+fn save(edit tracker: Tracker<Text>, day: Int, changes: [Change<Text>]) {
+  tracker.set_clock(day)
+  delete(tracker.apply(changes).forgotten, day)
+}
 
-  // The tracker keeps a stranded node's edges, in case it's revived, until you remove them. That
-  // can let go of other nodes too, so both reports count.
-  swept = tracker.apply(report.stranded.map(node => :remove(:node(node))))
-  for node in report.forgotten.union(swept.forgotten) { Console.print("delete {node}") }
+fn clean_up(edit tracker: Tracker<Text>, day: Int) {
+  tracker.set_clock(day)
+  delete(tracker.sweep(grace_period), day)
+}
+
+fn delete(forgotten: Set<Text>, day: Int) {
+  for node in forgotten { Console.print("day {day}: delete {node}") }
 }
 ```
 
-This cleanup deletes each node once, when the tracker lets go of it. That includes a draft whose only
-link was to a stranded page, so make a draft a root if you mean to keep it. Nodes that were never
-live and still have edges, such as a loop that only a draft led to, stay in `dead_nodes()`.
+That's the usual cleanup: **set the clock before each batch and sweep, declare what you store, and
+delete what's forgotten,** whether a batch or a sweep reports it.
+
+**Only declared nodes are sure of their grace.** An undeclared node is forgotten as soon as it's no
+root and has no edge, whether a batch or a sweep took the last one, and however young it is.
 
 demo/main.stet is a longer example, which `stet run demo/main.stet` runs.
 
 ## The calls
-A node is any key of yours, such as an Int, a Text or a variant, and doesn't have to be declared.
+A node is any key of yours, such as an Int, a Text or a variant. It's *known* while it's a root, an
+edge names it or it's declared, and *dead* if it's known but not live.
 
 | Call | What it does |
 |-|-|
@@ -60,20 +76,36 @@ A node is any key of yours, such as an Int, a Text or a variant, and doesn't hav
 | `preview(removals)` | Returns the nodes that those removals would strand together, and changes nothing. |
 | `explain(node)` | Returns a path of current edges from a root to the node, or none if it isn't live. It passes no other root, but may not be the shortest. |
 | `is_live(node)` | Says whether some root reaches the node. |
-| `is_root(node)`, `has_edge(source, target)` | Read back what you've reported. |
-| `dead_nodes()` | Returns the nodes that an edge names but that aren't live. That includes any that have never been live, which no report mentions until they're forgotten. |
+| `is_root(node)`, `has_edge(source, target)`, `is_declared(node)` | Read back what you've reported. |
+| `dead_nodes()` | Returns the dead nodes. That includes any that have never been live, which no report mentions until they're forgotten. |
+| `set_clock(time)`, `clock()` | Set and read the clock, which starts at 0. Setting it to an earlier time does nothing. |
+| `wait_start(node)` | Returns when a dead node's wait began, or none if the node is live or unknown. |
+| `sweep(grace)` | Removes every due node with its edges, and returns the nodes that this forgets. A negative grace period counts as 0. |
+| `preview_sweep(grace)` | Returns just what that sweep would, and changes nothing. |
 
-- A change is `:add_root(node)`, `:add_edge(source, target)` or `:remove(removal)`.
+- A change is `:add_root(node)`, `:add_edge(source, target)`, `:declare(node)` or `:remove(removal)`.
 - A removal is `:root(node)`, `:edge(source, target)` or `:node(node)`. The last removes every edge
-  into or out of the node, and stops it from being a root.
+  into or out of the node, and stops it from being a root or declared.
+- Declaring a node never makes it live. Declarations aren't counted, and one ends only when `:node`
+  removes the node or a sweep takes it.
 - **Edges and roots are sets, and aren't counted.** If a page links to an image twice, remove the
   edge only when the last link goes. Adding what's there, or removing what isn't, does nothing.
 - Put the two halves of a move in one batch. Only its start and end decide what's stranded.
-- A node is *known* while it's a root or an edge names it. `forgotten` has the nodes that aren't
-  known at the end of the batch, but were at its start or are named by one of its additions. They
-  needn't ever have been live, and a node can be both stranded and forgotten.
-- **The tracker can't list a node that you've never added,** as a root or in an edge. So after
-  loading existing data, find the orphans by asking `is_live` about each of your own nodes.
+- `forgotten` has the nodes that aren't known at the end of the batch, but were at its start or are
+  named by one of its additions, which include its declarations. They needn't ever have been live,
+  and a node can be both stranded and forgotten.
+- **The tracker can't list a node that you've never added.** So when you load existing data, set the
+  clock and declare all of it. Its orphans' waits begin then.
+
+### Waits and sweeps
+- A dead node's *wait* begins at the clock's time in the latest batch that made it known, stranded
+  it, declared it (even again), or took away an edge into it. A sweep restarts no wait.
+- Declaring aside, only a batch's start and end count. An edge that's removed and put back in one
+  batch restarts nothing, and nor does a new edge to or from a node that's already dead. So declare
+  a draft again each time it's saved.
+- A dead node is *young* if the clock, less the start of its wait, is below the grace period.
+- A dead node is *due* unless it's young, or a path of edges leads to it from a young node. So a
+  recent draft keeps all that it uses, and an old loop goes as a whole.
 
 ## How it works, and what it costs
 Each live node has a supporting parent, and a rank that's higher than its parent's, so a loop can't
@@ -103,6 +135,9 @@ proportion to the queue's length and the asset's parts:
 - The node that takes hold of the next item is further from a root than the one that let go.
 - Only some of the items refer to the asset, or they reach it through nodes of their own.
 
+The tracker keeps a list of the waiting nodes. A sweep or its preview looks at all of those and their
+edges, even if none is due, and never follows a live node's edges.
+
 test/large.stet measured these on one core, with a million Int nodes:
 
 | Job | Time |
@@ -113,39 +148,53 @@ test/large.stet measured these on one core, with a million Int nodes:
 | Strand a ring, or preview that | 0.2 s |
 | Move the root to a new version at the head of a long history | 0.5 µs |
 | Let go of one item of a queue, whose shared asset has a million parts | 1 µs |
+| Sweep a ring | 0.3 s |
+| Declare an upload and sweep, with 30 nodes waiting and the rest live | 1.5 µs |
 
 A forgotten node's memory is reused for a later node. A node that has lost three quarters of its
-edges frees the room that they took, and that one batch pays to copy the rest.
+edges frees the room that they took, and that one batch or sweep pays to copy the rest. The same
+goes for the set of declarations.
 
 ## What's proved
-These hold for every graph and every batch.
+These hold for every graph, batch and sweep.
 - A node is live exactly when a path of edges leads to it from a root.
 - A batch reports as stranded exactly the nodes that were live before it and aren't after it, and as
   revived exactly the opposite ones. So losing and regaining support within a batch isn't reported.
 - A node that's reported as stranded isn't a root, and no live node refers to it.
 - A batch reports as forgotten exactly the nodes that aren't known after it, but were known before it
   or are named by one of its additions.
-- After any run of batches, every node that you've added is still known, or has been reported as
-  forgotten since you last added it.
-- A node that's reported as forgotten isn't live or a root, and no edge names it, even a dead node's.
-- After a batch, the roots and edges are just what its changes say.
+- After any run of batches and sweeps, every node that you've added is still known, or has been
+  reported as forgotten since you last added it.
+- A node that's reported as forgotten isn't live, a root or declared, and no edge names it, even a
+  dead node's.
+- After a batch, the roots, edges and declarations are just what its changes say.
 - A node has an explanation exactly when it's live, and that's a path of current edges from a root.
   It passes through no other root, so a root's explanation is just itself.
 - A preview names exactly the nodes that applying the same removals then strands. It can only read
   the tracker, so the compiler rules out any change.
-- `dead_nodes` lists exactly the nodes that an edge names and that aren't live.
-- The tracker keeps a key only while it's a root or an edge names it.
+- `dead_nodes` lists exactly the nodes that are known and aren't live.
+- Just the dead nodes have waits. A batch begins one at the clock's time exactly when the rule above
+  says so, and leaves the others alone. Only `set_clock` moves the clock, and never backward.
+- A sweep takes just the due nodes' edges and declarations, and returns exactly the nodes that were
+  known before it and aren't after it. The nodes that are left keep their waits.
+- Unless you remove it by name, a declared node is forgotten only by a sweep, and only once it has
+  been dead for all of that sweep's grace period.
+- A node that's still known after a sweep has every outgoing edge that it had before. No node stops
+  or starts being live.
+- A sweep returns exactly what its preview did, and that too can only read the tracker.
+- The tracker keeps a key only while it's known.
 - No call panics.
-- Batches, previews, explanations and `dead_nodes` never loop forever.
+- Batches, sweeps, previews, explanations and `dead_nodes` never loop forever.
 
 ## Where the proofs stop
 - They're checked for Int and Text keys. For a key type of your own, put the claim that you need on
   a function of yours that calls the tracker, and `stet prove` checks it for that type.
 - They don't cover running out of memory or, in `apply` and `preview`, out of stack. Those two share
   one recursion, which is at most 65 calls deep.
-- `stet add` tells you of 2 calls of `panic`, 1 unproved guard and 2 loops that may not terminate,
-  because it counts without using the claims. The claims rule out all five. They're two lookups and
-  a rank's overflow, which are also still checked at run time, and the repair's two searches.
+- `stet add` tells you of 2 calls of `panic`, 7 unproved guards and 2 loops that may not terminate,
+  because it counts without using the claims. The claims rule out all eleven. They're two lookups,
+  five indexes into the waits and the overflow of a rank or a count, which are also still checked at
+  run time, and the repair's two searches.
 - A program that says `must terminate` can use the tracker. One that says `must not panic` can't,
   since that line doesn't use a package's claims either. Write
   `claim never panics except ["deep recursion"]` on the function that calls the tracker instead.
@@ -155,13 +204,15 @@ No limit on time or memory is proved.
 - tests/work.tests counts steps. In the usual cases, a small change, a move or a question takes no
   more work in a larger graph, and stranding a tangle of loops costs about as much as building it.
   Previewing removals costs about as much as applying them, even if they're repeated.
+  A sweep and its preview take no more work when more nodes are live, and theirs is in proportion to
+  the dead nodes and their edges.
 - tests/sharing.tests drains queues of many shapes. A document costs no more to let go of when more
   of them share its assets. Only the last batch costs more when those have more parts, unless
-  documents that are in loops leave together.
-- test/large.stet runs the jobs in the table with 100,000 nodes, and fails if one takes ten times as
-  long as usual.
-- test/memory.stet checks that memory holds steady as hubs and keys come and go.
+  documents that are in loops leave together. The nodes may be declared.
+- test/large.stet runs the jobs in the table with 100,000 nodes, or a million for the uploads, and
+  fails if one takes ten times as long as usual.
+- test/memory.stet checks that memory holds steady as hubs, keys and swept uploads come and go.
 - test/importer.sh runs the example above from another project. It checks the counts that `stet add`
   gives, and that a plain importer's release has nothing to prove.
-- tests/model.tests compares every call with a plain search from the roots, on random batches. It
-  also checks that no explanation repeats a node.
+- tests/model.tests compares every call with a plain search from the roots, on random batches and
+  sweeps. It also checks that no explanation repeats a node.

@@ -2,7 +2,8 @@
 //
 // A node is any key of yours, such as an Int, a Text or a variant. It's live exactly when it's a
 // root or a path of edges leads to it from one, so a loop can't keep itself alive. Nodes don't have
-// to be declared, and one that the tracker has never heard of isn't live.
+// to be declared, and one that the tracker has never heard of isn't live. A node that's known but
+// not live is dead, and waits for a sweep to take it.
 
 pub module
 
@@ -10,8 +11,8 @@ part proofs/orphans, proofs/sweep
 
 import ./src/forest { Forest, Plan, Support }
 import ./src/grace {
-  can_go_together, carries_on, has_only_edges_at, is_old, is_restarted, due_nodes,
-  end_isolated_waits, is_left_isolated, just_dead_nodes_wait, update_waits,
+  can_go_together, carries_on, due_nodes, end_isolated_waits, has_only_edges_at, is_left_isolated,
+  is_old, is_restarted, just_dead_nodes_wait, update_waits,
 }
 import ./src/graph { Edge, Id }
 import ./src/references {
@@ -315,6 +316,7 @@ pub fn Tracker.preview_sweep(self, grace: Int) -> Set<K> {
   forgotten
 }
 
+// The due nodes, with what the sweep and its preview need to know of them.
 fn Tracker.due_ids(self, grace: Int) -> Set<Id> {
   claim every id in result { @waits.has(id) }
   claim every edge: Edge {

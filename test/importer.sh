@@ -24,19 +24,18 @@ cp ../example src/main.stet
 # The README accounts for each of these. A recursion with no limit would count as another guard,
 # which matters because the claims about panics leave out running out of stack.
 run stet add "$package" me/orphans
-grep -q 'has 2 calls of `panic`, 1 unproved guard .* 2 loops ' ../said ||
+grep -q 'has 2 calls of `panic`, 7 unproved guards .* 2 loops ' ../said ||
   fail "the places that an importer is warned of have changed"
 
 run stet release
 if grep -q '^Proved' ../said; then fail "an importer has to prove the package's claims again"; fi
 
 run out/main
-[ "$(LC_ALL=C sort ../said)" = "2 would be stranded
-delete draft
-delete paris
-delete photo
-delete rome
-delete upload
+[ "$(LC_ALL=C sort ../said)" = "3 would be stranded
+day 35: delete upload
+day 40: delete paris
+day 40: delete rome
+day 41: delete photo
 home -> rome -> paris" ] || fail "the example doesn't print what its comments say"
 
 # An importer who asks can have those two loops proved to end.
