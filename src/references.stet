@@ -93,6 +93,8 @@ pub fn References.apply(edit self, changes: [Change<K>]) -> Edits {
     invariant edits.add_up(Edits {}, old @graph, @graph)
     invariant @are_declared_by(edits.declared, changes[..at])
 
+    spec before = self
+    spec declared = edits.declared
     match change {
       :add_root(node) => @add_root(node, edit edits)
       :add_edge(source, target) => @add_edge(source, target, edit edits)
@@ -100,13 +102,37 @@ pub fn References.apply(edit self, changes: [Change<K>]) -> Edits {
       :remove(removal) => @remove(removal, edit edits)
     }
 
-    prove every node: K {
-      changes[..at + 1].has(:declare(node))
-        == (changes[..at].has(:declare(node)) or change == :declare(node))
-    }
+    proof one_more_change(before, self, declared, edits.declared, changes[..at + 1])
   }
 
   edits
+}
+
+// The list of declared nodes stays right, if it grows just when the last change is a declaration.
+proof fn one_more_change<K: Key + Copy + Owned>(
+  before: References<K>,
+  after: References<K>,
+  earlier: [Id],
+  declared: [Id],
+  changes: [Change<K>],
+) {
+  require changes.size > 0 and after.keeps_keys_of(before)
+  require before.are_declared_by(earlier, changes[..changes.size - 1])
+  require if changes[changes.size - 1] is :declare(node) {
+    after.numbering.id(node) is some(id) and declared == earlier + [id]
+  } else {
+    declared == earlier
+  }
+
+  claim after.are_declared_by(declared, changes)
+
+  last = changes.size - 1
+  prove every node: K {
+    changes.has(:declare(node))
+      == (changes[..last].has(:declare(node)) or changes[last] == :declare(node))
+  }
+
+  prove after.are_declared_by(earlier, changes[..last])
 }
 
 fn References.add_root(edit self, node: read K, edit edits: Edits) {
