@@ -136,7 +136,6 @@ pub fn Tracker.apply(edit self, changes: [Change<K>]) -> Report<K> {
         and ((old self).is_known(node) or changes.any(change => adds(change, node))))
   } by {
     only_needed_keys_are_kept(old self, node)
-    only_needed_keys_are_kept(self, node)
   }
 
   // The one recursion, here and in a preview, is Repair.rank_below. Its type limits it to 65 calls.

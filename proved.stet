@@ -108,8 +108,6 @@ pub fn no_node_vanishes(calls: [Call], node: Text) -> ProofOnly<Bool> {
   // Whether the node has been added, and not reported as forgotten since.
   spec var is_owed = false
   for call in calls {
-    invariant if is_owed { tracker.is_known(node) }
-
     match call {
       :apply(batch) => {
         report = tracker.apply(batch)

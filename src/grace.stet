@@ -52,7 +52,6 @@ fn follow_plan(edit waits: Waits, graph: Graph, plan: Plan) {
   }
 
   for node, support in plan.supports {
-    invariant waits.clock == old waits.clock
     invariant every other: Id {
       waits.start(other)
         == if _rest.has(other) {
@@ -221,6 +220,7 @@ pub fn due_nodes(waits: Waits, graph: Graph, grace: Int) -> Set<Id> {
       }
     }
 
+    // No node is spared without need.
     invariant every other: List<Id> {
       if can_go_together(other, waits, graph, grace) {
         every node in other { due.has(node) }

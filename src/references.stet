@@ -90,7 +90,11 @@ pub fn References.apply(edit self, changes: [Change<K>]) -> Edits {
   for at, change in changes {
     invariant @follows(old self, changes[..at])
     invariant @gained_keys_by(old self, changes[..at])
+
+    // The waits' restarts are worked out from this fact and the next.
     invariant edits.add_up(Edits {}, old @graph, @graph)
+
+    // `one_more_change` carries this one from each change to the next.
     invariant @are_declared_by(edits.declared, changes[..at])
 
     spec before = self
@@ -126,13 +130,7 @@ proof fn one_more_change<K: Key + Copy + Owned>(
 
   claim after.are_declared_by(declared, changes)
 
-  last = changes.size - 1
-  prove every node: K {
-    changes.has(:declare(node))
-      == (changes[..last].has(:declare(node)) or changes[last] == :declare(node))
-  }
-
-  prove after.are_declared_by(earlier, changes[..last])
+  prove after.are_declared_by(earlier, changes[..changes.size - 1])
 }
 
 fn References.add_root(edit self, node: read K, edit edits: Edits) {
