@@ -1,7 +1,15 @@
 # Notes
 
 ## Open questions about the spec
-None.
+A sweep's limit can clash with rule 11, that a sweep leaves no broken link. The rule wins.
+1. **May a loop go over the limit?** Part of a loop can't go without breaking a link, and never taking
+   it would break rule 12. So a loop that's larger than the limit goes whole, in a sweep of its own,
+   when its turn comes. An old site whose pages all link to each other is one such loop. Letting newer
+   nodes go ahead of it would keep to the limit for longer, but a steady trickle of them would then
+   keep it forever.
+2. **May an older node wait for a newer one?** If an old photo is used by a newer draft, and both are
+   due, taking just the photo would break the draft's link. So the photo goes with or after the
+   draft, in the draft's turn.
 
 ## Rules that must always hold
 1. Nothing that a root still reaches is ever called dead, or reported as stranded.
@@ -10,7 +18,7 @@ None.
    within the batch is neither.
 4. Every live node has an explanation, and it's a path of current edges from a root.
 5. A preview changes nothing. That of a removal names exactly the nodes that it would strand, and
-   that of a sweep exactly the nodes that the sweep would return.
+   that of a sweep exactly the nodes that the sweep would return, with the same limit or none.
 6. The roots, edges and declarations are the ones that I reported, less what my sweeps took. The
    tracker never adds or drops one by itself.
 7. No call panics or loops forever, whatever it's given.
@@ -23,6 +31,8 @@ None.
     whole grace period of the sweep that takes it.
 11. A sweep leaves no broken link: if a node is still known afterward, it has every outgoing edge
     that it had before. No node stops or starts being live.
+12. A limit only puts deletion off. Repeating a sweep with a limit of 1 or more until it returns
+    nothing, with no change in between, gives the same nodes as one sweep with no limit, each once.
 
 ## Other rules
 - `forgotten` has exactly the nodes that aren't known at the end of a batch, but that were known at
@@ -37,11 +47,20 @@ None.
 - A dead node is *young* if the clock, less the start of its wait, is below the grace period. It's
   *due* unless it's young, or a path of edges leads to it from a young node. A negative grace period
   counts as 0.
-- A sweep removes every due node with its edges, and returns the nodes that this forgets. Those
-  include an undeclared node that's left with no edge, even a young one. README.md has to say that
-  only declared nodes are sure of their grace.
-- A sweep or its preview may look at all the dead nodes and their edges, but costs no more when there
-  are more live nodes. A small batch costs no more in a larger graph.
+- A sweep with no limit removes every due node with its edges. Any sweep returns the nodes that it
+  forgets. Those include an undeclared node that's left with no edge, even a young one. README.md has
+  to say that only declared nodes are sure of their grace.
+- A sweep with a *limit* removes that many due nodes, or all if there are no more, taking those whose
+  waits began earliest. Ties go any way. The rest keep their waits and declarations. A limit of 0 or
+  less removes nothing. README.md has to describe the limit.
+- A node that's forgotten only because it's left with no edge doesn't count toward the limit. An
+  undeclared node that's picked for its own wait does.
+- Only if that choice would break a link, the nodes go in *turns*. A node's turn is the latest start
+  among its own wait and those of the nodes with a path to it. It goes with or after those nodes, and
+  no later turn begins until its own is over. So a sweep stops short of its limit if only loops that
+  don't fit are left of a turn. It goes over only if it would otherwise take nothing, by taking one.
+- A sweep or its preview, with or without a limit, may look at all the dead nodes and their edges, but
+  costs no more when there are more live nodes. A small batch costs no more in a larger graph.
 - README.md has to show the usual cleanup: set the clock before each batch and sweep, declare what I
   store, and delete what's forgotten.
 - A node can be both stranded and forgotten. One that was never live is never reported as stranded.
