@@ -15,6 +15,7 @@ import ./src/grace {
   is_old, is_restarted, just_dead_nodes_wait, update_waits,
 }
 import ./src/graph { Edge, Id }
+import ./src/limit { within_limit }
 import ./src/references {
   Edits, References, adds, is_declared_after, is_edge_after, is_root_after, takes_edge, takes_root,
 }
@@ -237,7 +238,11 @@ pub fn Tracker.wait_start(self, node: read K) -> Int? {
 // leads to it from a young node. A negative grace period counts as 0.
 //
 // A young node is forgotten too if it's left with no edge, unless it's declared.
-pub fn Tracker.sweep(edit self, grace: Int) -> Set<K> {
+//
+// With a limit, it removes at most that many due nodes, oldest first, and a negative limit counts
+// as 0. But it never breaks a link. So a node may have to wait for a newer one that refers to it,
+// and a loop that's larger than the limit goes whole, in a sweep of its own.
+pub fn Tracker.sweep(edit self, grace: Int, limit: Int? = none) -> Set<K> {
   claim every node: K { result.has(node) == (old self).is_swept(node, grace) }
   claim every node: K {
     if (old self).is_declared(node) and (old self).is_young(node, grace) { not result.has(node) }
@@ -280,7 +285,7 @@ pub fn Tracker.sweep(edit self, grace: Int) -> Set<K> {
   claim terminates
   claim never panics
 
-  due = @due_ids(grace)
+  due = @ids_to_sweep(grace, limit)
 
   // No live node hangs from a due one, so the forest needs no repair.
   removed = @references.isolate(due)
@@ -292,12 +297,12 @@ pub fn Tracker.sweep(edit self, grace: Int) -> Set<K> {
 }
 
 // Returns just what `sweep` would, and changes nothing.
-pub fn Tracker.preview_sweep(self, grace: Int) -> Set<K> {
+pub fn Tracker.preview_sweep(self, grace: Int, limit: Int? = none) -> Set<K> {
   claim every node: K { result.has(node) == @is_swept(node, grace) }
   claim terminates
   claim never panics
 
-  due = @due_ids(grace)
+  due = @ids_to_sweep(grace, limit)
   var forgotten = Set<K>()
   for at, wait in @waits.all {
     invariant every node: K {
@@ -313,6 +318,13 @@ pub fn Tracker.preview_sweep(self, grace: Int) -> Set<K> {
   }
 
   forgotten
+}
+
+// The due nodes that a sweep with this limit removes.
+fn Tracker.ids_to_sweep(self, grace: Int, limit: Int?) -> Set<Id> {
+  due = @due_ids(grace)
+  most = limit else return due
+  within_limit(due, @waits, @references.graph, most)
 }
 
 // The due nodes, with what the sweep and its preview need to know of them.

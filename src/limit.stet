@@ -8,6 +8,57 @@ import ./waits { Time, Waits }
 
 type Step = enter(Id) | leave(Id)
 
+// The due nodes that go. Every node that refers to one of them is among them.
+pub fn within_limit(take due: Set<Id>, waits: Waits, graph: Graph, limit: Int) -> Set<Id> {
+  if due.size <= limit { return due }
+  if limit <= 0 { return Set() }
+  take_in_turns(in_turn_order(due, waits, graph), due, waits, graph, limit)
+}
+
+// Takes whole groups, turn by turn, while they fit. If that takes nothing, the first group is a
+// loop that will never fit, so it goes alone.
+fn take_in_turns(order: [Id], due: Set<Id>, waits: Waits, graph: Graph, limit: Int) -> Set<Id> {
+  var untried = copy due, taken = Set<Id>()
+  var turn = 0, is_turn_unfinished = false
+  for node in order {
+    start = start_of(node, waits)
+    if taken.size == limit or (start > turn and is_turn_unfinished) { break }
+    turn = max(turn, start)
+
+    group = split_off_group(edit untried, graph, node)
+    is_free = group.all(member => {
+      graph.sources(member).all(source => taken.has(source) or group.has(source))
+    })
+
+    if is_free and group.size <= limit - taken.size {
+      taken.add_all(group)
+    } else {
+      is_turn_unfinished = true
+    }
+  }
+
+  if not taken.is_empty() { return taken }
+  untried = due
+  split_off_group(edit untried, graph, order[0])
+}
+
+// Removes and returns the node and those that have a path to it, as far as they're among `nodes`.
+// That's just its group, if those that refer to the group have already been removed.
+fn split_off_group(edit nodes: Set<Id>, graph: Graph, node: Id) -> Set<Id> {
+  var group = Set<Id>(), found = List<Id>()
+  if nodes.swap_remove(node) { found.push(node) }
+  while found.pop() is some(target) {
+    decreases nodes.size + found.size
+
+    group.add(target)
+    for source in graph.sources(target) {
+      if nodes.swap_remove(source) { found.push(source) }
+    }
+  }
+
+  group
+}
+
 // Lists the due nodes by their turns. A node's turn is the latest start among its own wait and
 // those of the nodes that have a path to it, and each turn opens with a node whose own wait began
 // then. No group's first node comes before that of a group that refers to it.

@@ -1,29 +1,6 @@
 // The clock, how long dead nodes wait, and the sweeps that take them.
 import orphans { Change, Report, Tracker }
-
-fn tracker_with(changes: [Change<Text>]) -> Tracker<Text> {
-  var tracker = Tracker<Text>.new()
-  _ = tracker.apply(changes)
-  tracker
-}
-
-fn apply_at(edit tracker: Tracker<Text>, time: Int, changes: [Change<Text>]) -> Report<Text> {
-  tracker.set_clock(time)
-  tracker.apply(changes)
-}
-
-// It also checks the sweep's preview.
-fn sweep_at(edit tracker: Tracker<Text>, time: Int, grace: Int = 30) -> Set<Text> {
-  tracker.set_clock(time)
-  before = copy tracker
-  preview = tracker.preview_sweep(grace)
-  expect tracker == before
-  forgotten = tracker.sweep(grace)
-  expect forgotten == preview
-  forgotten
-}
-
-fn nodes(names: [Text]) -> Set<Text> { Set.of(names) }
+import ./timeline { apply_at, nodes, sweep_at, tracker_with }
 
 test "the clock starts at 0, and never goes back" {
   var tracker = Tracker<Text>.new()
