@@ -8,11 +8,30 @@ import ./waits { Time, Waits }
 
 type Step = enter(Id) | leave(Id)
 
-// The due nodes that go. Every node that refers to one of them is among them.
+// The due nodes that go, which are the oldest unless that would break a link. Every node that
+// refers to one of them is among them.
 pub fn within_limit(take due: Set<Id>, waits: Waits, graph: Graph, limit: Int) -> Set<Id> {
   if due.size <= limit { return due }
   if limit <= 0 { return Set() }
-  take_in_turns(in_turn_order(due, waits, graph), due, waits, graph, limit)
+  order = in_turn_order(due, waits, graph)
+  oldest = Set.of(oldest_first(order, waits)[..limit])
+  with_spent_sources(oldest, graph) else take_in_turns(order, due, waits, graph, limit)
+}
+
+// Adds the other nodes that refer to these, if removing these would leave each of them with no edge
+// and so forget it. Returns none if one would stay, with a broken link. A declared node always has
+// its edge to the anchor.
+fn with_spent_sources(nodes: Set<Id>, graph: Graph) -> Set<Id>? {
+  var going = copy nodes
+  for node in nodes {
+    for source in graph.sources(node) {
+      if not going.add(source) { continue }
+      if not nodes.has_all(graph.targets(source)) { return none }
+      if not nodes.has_all(graph.sources(source)) { return none }
+    }
+  }
+
+  going
 }
 
 // Takes whole groups, turn by turn, while they fit. If that takes nothing, the first group is a

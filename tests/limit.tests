@@ -85,6 +85,23 @@ test "an old photo waits for the newer draft that uses it, even if both are due"
   }
 }
 
+test "an old photo doesn't wait for an undeclared draft that's forgotten along with it" {
+  var tracker = tracker_with([])
+  declare_in_turn(edit tracker, ["photo", "upload"])
+  _ = apply_at(edit tracker, 3, [:add_edge("draft", "photo")])
+  expect sweep_at(edit tracker, 40, limit: 1) == nodes(["photo", "draft"])
+  expect sweep_at(edit tracker, 40, limit: 1) == nodes(["upload"])
+}
+
+test "an old photo waits for an undeclared draft that another edge would keep known" {
+  var tracker = tracker_with([:add_root("home")])
+  declare_in_turn(edit tracker, ["photo", "upload"])
+  other = each(("draft", "home"), ("draft", "draft"), ("folder", "draft"))
+  _ = apply_at(edit tracker, 3, [:add_edge("draft", "photo"), :add_edge(other.0, other.1)])
+  expect sweep_at(edit tracker, 40, limit: 1) == nodes(["upload"])
+  expect tracker.has_edge("draft", "photo")
+}
+
 test "among equal waits, a page goes before what it uses" {
   links: List<Change<Text>> = [:add_edge("page", "photo"), :add_edge("photo", "thumb")]
   var tracker = tracker_with(each(links, links.reversed()))
