@@ -62,11 +62,59 @@ fn Model.apply(edit self, batch: [Change<Int>]) {
   for (_, target) in before.edges.difference(@edges) { @starts[target] = @clock }
 }
 
-fn Model.sweep(edit self, grace: Int) -> Set<Int> {
-  (known, dead) = (@known(), @dead())
+fn Model.due(self, grace: Int) -> Set<Int> {
+  dead = @dead()
   young = dead.filter(node => @clock - @starts[node] < max(grace, 0))
-  for node in dead.difference(@reached_from(young)) { @change(:remove(:node(node))) }
+  dead.difference(@reached_from(young))
+}
+
+// Removes the nodes with their edges, and returns those that this forgets.
+fn Model.remove_all(edit self, nodes: [Int]) -> Set<Int> {
+  known = @known()
+  for node in nodes { @change(:remove(:node(node))) }
   known.difference(@known())
+}
+
+fn Model.sweep(edit self, grace: Int) -> Set<Int> { @remove_all(@due(grace).keys()) }
+
+fn Model.forgotten_with(self, nodes: [Int]) -> Set<Int> {
+  var after = copy self
+  after.remove_all(nodes)
+}
+
+fn Model.breaks_a_link(self, forgotten: Set<Int>) -> Bool {
+  @edges.any(((source, target)) => forgotten.has(target) and not forgotten.has(source))
+}
+
+// The node, and those that have a path to it.
+fn Model.leading_to(self, node: Int) -> Set<Int> {
+  backward = Model { edges: Set.of(@edges.map(((source, target)) => (target, source))) }
+  backward.reached_from(Set.of([node]))
+}
+
+// A limit leaves a choice among equal waits, so the model judges the tracker's answer.
+fn Model.expect_allowed(self, forgotten: Set<Int>, grace: Int, limit: Int) {
+  due = @due(grace).keys().sorted_by(node => @starts[node])
+  expect not @breaks_a_link(forgotten)
+  expect forgotten.is_empty() == (due.is_empty() or limit <= 0)
+  if forgotten.is_empty() { return }
+
+  // Unless it breaks a link, or a tie leaves a choice, the ticket's own answer is the only one.
+  oldest = @forgotten_with(due.first_items(limit))
+  is_tied = limit < due.size and @starts[due[limit - 1]] == @starts[due[limit]]
+  if not is_tied and not @breaks_a_link(oldest) { expect forgotten == oldest }
+
+  // A declared node always counts toward the limit, and only one loop may go over it.
+  counted = forgotten.intersection(@declared)
+  if counted.size > limit {
+    expect counted.all(node => @leading_to(node).has_all(counted))
+  }
+
+  // A node is only passed over for a newer one if one that's at least as new leads to it.
+  newest = counted.map(node => @starts[node]).max() else return
+  for left in due.filter(node => not forgotten.has(node)) {
+    expect @leading_to(left).any(node => @starts[node] >= newest)
+  }
 }
 
 fn added_by(change: Change<Int>) -> List<Int> {
@@ -124,6 +172,16 @@ fn Pair.sweep(edit self, grace: Int) {
   @expect_same_nodes()
 }
 
+fn Pair.sweep_some(edit self, grace: Int, limit: Int) -> Set<Int> {
+  preview = @tracker.preview_sweep(grace, limit)
+  forgotten = @tracker.sweep(grace, limit)
+  expect forgotten == preview
+  @model.expect_allowed(forgotten, grace, limit)
+  expect forgotten == @model.remove_all(@model.due(grace).intersection(forgotten).keys())
+  @expect_same_nodes()
+  forgotten
+}
+
 fn Pair.expect_same_nodes(self) {
   (live, waits) = (@model.live(), @model.waits())
   expect @tracker.dead_nodes() == @model.dead()
@@ -167,16 +225,49 @@ fn widened(change: Change<Few>) -> Change<Int> {
 }
 
 // With no pause, the clock is set back.
-data Round { pause: Few, batch: List<Change<Few>>, grace: Few? }
+data Round { pause: Few, batch: List<Change<Few>>, grace: Few?, limit: Few? }
 
 test "any batches and sweeps give the model's answers" (rounds: List<Round>) {
   var pair = Pair { node_count: 5 }
   for round in rounds {
     pair.set_clock(pair.model.clock + round.pause - 1)
     pair.apply(round.batch.map(widened))
-    if round.grace is some(grace) { pair.sweep(grace) }
+    match (round.grace, round.limit) {
+      (some(grace), none) => pair.sweep(grace)
+      (some(grace), some(limit)) => { _ = pair.sweep_some(grace, limit) }
+      (none, _) => {}
+    }
+
     pair.expect_same_edges()
   }
+}
+
+// A page that's saved at some time, with its links.
+data Page { time: Few, is_declared: Bool, links: [Few?; 2] }
+
+test "repeating a limited sweep gives the nodes of one whole sweep, each once" (
+  pages: [Page; 5],
+  grace: Few,
+  extra_room: Few,
+) {
+  var pair = Pair { node_count: 5 }
+  for node in [0, 1, 2, 3, 4].sorted_by(node => pages[node].time) {
+    page = pages[node]
+    pair.set_clock(page.time)
+    pair.apply(page.links.filter_map(link => Change<Int>.add_edge(node, try link)))
+    if page.is_declared { pair.apply([:declare(node)]) }
+  }
+
+  pair.set_clock(5)
+  whole = pair.tracker.preview_sweep(grace)
+  var parts = List<Int>()
+  loop {
+    part = pair.sweep_some(grace, 1 + extra_room)
+    if part.is_empty() { break }
+    parts += part.keys()
+  }
+
+  expect parts.sorted() == whole.keys().sorted()
 }
 
 // Keeps about `edge_count` edges and one or two roots. An edge spans at most `span` nodes, so a
@@ -222,6 +313,23 @@ test "a long run with sweeps gives the model's answers" {
     )
 
     if rng.below(5) == 0 { pair.sweep(rng.below(40)) }
+  }
+
+  pair.expect_same_edges()
+}
+
+// The clock moves only now and then, so that some waits are equal.
+test "a long run with limited sweeps gives answers that the model allows" {
+  (edge_count, span) = each((25, 15), (40, 2), (60, 4))
+  var rng = random.new(each(1, 2)), pair = Pair { node_count: 30 }
+  for round in 0..600 {
+    pair.set_clock(round / 2)
+    pair.apply(
+      List.filled_by(1 + rng.below(6), _ => pair.random_change(edit rng, edge_count, span))
+    )
+
+    if rng.below(2) == 0 { pair.apply([:declare(rng.below(30))]) }
+    if rng.below(5) == 0 { _ = pair.sweep_some(rng.below(10), rng.below(5)) }
   }
 
   pair.expect_same_edges()
