@@ -1,5 +1,6 @@
 // Runs the tracker on large graphs of awkward shapes, and checks its answers and its times. It
-// takes the number of nodes as an argument, but the uploads always have at least a million.
+// takes the number of nodes as an argument, but the uploads and the backlog always have at least a
+// million.
 import orphans { Change, Tracker }
 import random
 import runtime
@@ -20,6 +21,7 @@ fn main() {
   shared_asset(size)
   queue(size)
   uploads(max(size, 1_000_000))
+  backlog(max(size, 1_000_000))
   random_graph(size)
 }
 
@@ -75,6 +77,10 @@ fn ring(size: Int) {
 
   timed("ring: preview sweeping every node", size, 200, () => {
     check(tracker.preview_sweep(0).size == size, "the ring is due")
+  })
+
+  timed("ring: preview a sweep with a limit", size, 800, () => {
+    check(tracker.preview_sweep(0, limit: 1).size == size, "a limit can't split the ring")
   })
 
   timed("ring: sweep every node", size, 500, () => {
@@ -152,6 +158,27 @@ fn uploads(size: Int) {
       check(tracker.sweep(grace) == expected, "an upload goes when its grace period is over")
     }
   })
+}
+
+// A root has edges to many declared nodes, and a tenth as many uploads have fallen due.
+fn backlog(size: Int) {
+  (root, due_count, limit) = (0, size / 10, 1000)
+  var tracker = Tracker<Int>.new()
+  _ = tracker.apply([:add_root(root)])
+  _ = tracker.apply(List.filled_by(size, node => :add_edge(root, node + 1)))
+  _ = tracker.apply(List.filled_by(size, node => :declare(node + 1)))
+  for time in 1..=due_count {
+    tracker.set_clock(time)
+    _ = tracker.apply([:declare(-time)])
+  }
+
+  tracker.set_clock(2 * due_count)
+  for first in [1, 1 + limit] {
+    timed("backlog: sweep {limit} uploads, from number {first}", due_count, 300, () => {
+      expected = Set.of(List.filled_by(limit, at => -(first + at)))
+      check(tracker.sweep(30, limit) == expected, "the oldest uploads go first")
+    })
+  }
 }
 
 // Three edges for each node, and ten roots.

@@ -240,6 +240,47 @@ test "a sweep and its preview cost in proportion to the dead nodes and their edg
   })
 }
 
+// Each pair of drafts is a loop that uses the root, which has an edge to and from every live node.
+test "a limited sweep and its preview cost no more when there are more live nodes" {
+  (limit, expected) = each((1, 2), (3, 2), (4, 4))
+  expect_no_growth(size => {
+    var tracker = tracker_with(0, [])
+    for node in 1..size {
+      _ = tracker.apply([:add_edge(0, node), :add_edge(node, 0), :declare(node)])
+    }
+
+    for time in 1..20 {
+      (a, b) = (-time, -100 - time)
+      tracker.set_clock(time)
+      _ = tracker.apply([:declare(a), :declare(b), :add_edge(a, b), :add_edge(b, a)])
+      _ = tracker.apply([:add_edge(a, 0)])
+    }
+
+    steps_of(() => {
+      expect tracker.preview_sweep(0, limit).size == expected
+      expect tracker.sweep(0, limit).size == expected
+    })
+  })
+}
+
+test "a limited sweep costs in proportion to the dead nodes and their edges" {
+  (shape, hub) = (each(0..3), -2)
+  expect_no_growth(size => {
+    var tracker = tracker_with(-1, List.filled_by(size, node => :declare(node)))
+    if shape < 2 { tracker.set_clock(1) }
+    (edges, limit, expected) = match shape {
+      // A newer hub is forgotten along with all that it refers to, or else holds it all back.
+      0 => (List.filled_by(size, node => Change<Int>.add_edge(hub, node)), size, size + 1)
+      1 => (List.filled_by(size, node => Change<Int>.add_edge(hub, node)), size - 1, size - 1)
+      // A long chain hangs from a loop that's too large, so each of its nodes is passed over.
+      else => (chain(0, size - 1) + [:add_edge(size / 2, 0)], size / 4, size / 2 + 1)
+    }
+
+    _ = tracker.apply(edges)
+    steps_of(() => { expect tracker.sweep(0, limit).size == expected }) / size
+  })
+}
+
 type Hub = Int where 0 <= it < 4
 type Copies = Int where 1 <= it <= 100
 
