@@ -256,17 +256,13 @@ pub fn due_nodes(waits: Waits, graph: Graph, grace: Int) -> Set<Id> {
   due
 }
 
-// Whether removing the due nodes would leave this dead one with no edges. Nothing that isn't due
-// has an edge to a node that is.
-pub fn is_left_isolated(graph: Graph, due: Set<Id>, node: Id) -> Bool {
-  claim if every edge: Edge {
-    if graph.has(edge) and due.has(edge.target) { due.has(edge.source) }
-  } {
-    result == has_only_edges_at(graph, node, due)
-  }
+// Whether removing these nodes would leave this one with no edges.
+pub fn is_left_isolated(graph: Graph, removed: Set<Id>, node: Id) -> Bool {
+  claim result == has_only_edges_at(graph, node, removed)
 
   prove every target in graph.targets(node) { graph.has(Edge { source: node, target }) }
-  due.has(node) or (graph.targets(node).is_empty() and due.has_all(graph.sources(node)))
+  removed.has(node)
+    or (removed.has_all(graph.targets(node)) and removed.has_all(graph.sources(node)))
 }
 
 // The claims above are written in these terms.

@@ -3,35 +3,28 @@
 // A node can't go while one that stays refers to it, or that link would break. So a loop can only
 // go as a whole. A *group* is the nodes that have paths to each other, or one that's in no loop.
 
+import ./grace { is_left_isolated }
 import ./graph { Edge, Graph, Id }
 import ./waits { Time, Waits }
 
 type Step = enter(Id) | leave(Id)
 
-// The due nodes that go, which are the oldest unless that would break a link. Every node that
-// refers to one of them is among them.
+// The due nodes to remove, which are the oldest unless that would break a link.
 pub fn within_limit(take due: Set<Id>, waits: Waits, graph: Graph, limit: Int) -> Set<Id> {
   if due.size <= limit { return due }
   if limit <= 0 { return Set() }
   order = in_turn_order(due, waits, graph)
   oldest = Set.of(oldest_first(order, waits)[..limit])
-  with_spent_sources(oldest, graph) else take_in_turns(order, due, waits, graph, limit)
+  if can_go_alone(oldest, graph) { oldest } else { take_in_turns(order, due, waits, graph, limit) }
 }
 
-// Adds the other nodes that refer to these, if removing these would leave each of them with no edge
-// and so forget it. Returns none if one would stay, with a broken link. A declared node always has
-// its edge to the anchor.
-fn with_spent_sources(nodes: Set<Id>, graph: Graph) -> Set<Id>? {
-  var going = copy nodes
-  for node in nodes {
-    for source in graph.sources(node) {
-      if not going.add(source) { continue }
-      if not nodes.has_all(graph.targets(source)) { return none }
-      if not nodes.has_all(graph.sources(source)) { return none }
-    }
-  }
-
-  going
+// Whether removing these nodes breaks no link. Any other that refers to one of them has to be left
+// with no edge, so that it's forgotten too. A declared node still has its edge to the anchor.
+fn can_go_alone(nodes: Set<Id>, graph: Graph) -> Bool {
+  // Each source is only looked at once, since it may refer to all of the nodes.
+  var sources = Set<Id>()
+  for node in nodes { sources.add_all(graph.sources(node)) }
+  sources.all(source => is_left_isolated(graph, nodes, source))
 }
 
 // Takes whole groups, turn by turn, while they fit. If that takes nothing, the first group is a
@@ -86,24 +79,31 @@ fn split_off_group(edit nodes: Set<Id>, graph: Graph, node: Id) -> Set<Id> {
 // begins at the newest node that's left.
 fn in_turn_order(due: Set<Id>, waits: Waits, graph: Graph) -> List<Id> {
   var unseen = copy due, order = List<Id>()
-  var steps = oldest_first(due.keys(), waits).map(node => Step.enter(node))
+  for node in reverse oldest_first(due.keys(), waits) {
+    order += split_off_reached(edit unseen, graph, node)
+  }
+
+  order.reversed()
+}
+
+// Removes and returns the nodes that a depth-first search among them reaches from the first, in the
+// order in which it leaves them.
+fn split_off_reached(edit nodes: Set<Id>, graph: Graph, first: Id) -> List<Id> {
+  var reached = List<Id>(), steps: List<Step> = [:enter(first)]
   while steps.pop() is some(step) {
-    decreases (unseen.size, steps.size)
+    decreases (nodes.size, steps.size)
 
     match step {
       :enter(node) => {
-        if not unseen.swap_remove(node) { continue }
+        if not nodes.swap_remove(node) { continue }
         steps.push(:leave(node))
-        for target in graph.targets(node) {
-          if unseen.has(target) { steps.push(:enter(target)) }
-        }
+        for target in graph.targets(node) { steps.push(:enter(target)) }
       }
-      :leave(node) => order.push(node)
+      :leave(node) => reached.push(node)
     }
   }
 
-  order.reverse()
-  order
+  reached
 }
 
 // Nodes whose waits are equal stay in their order.
