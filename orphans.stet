@@ -15,7 +15,7 @@ import ./src/grace {
   is_old, is_restarted, just_dead_nodes_wait, update_waits,
 }
 import ./src/graph { Edge, Id }
-import ./src/limit { within_limit }
+import ./src/limit { breaks_no_link, has_its_sources, within_limit }
 import ./src/references {
   Edits, References, adds, is_declared_after, is_edge_after, is_root_after, takes_edge, takes_root,
 }
@@ -243,7 +243,19 @@ pub fn Tracker.wait_start(self, node: read K) -> Int? {
 // as 0. But it never breaks a link. So a node may have to wait for a newer one that refers to it,
 // and a loop that's larger than the limit goes whole, in a sweep of its own.
 pub fn Tracker.sweep(edit self, grace: Int, limit: Int? = none) -> Set<K> {
-  claim every node: K { result.has(node) == (old self).is_swept(node, grace) }
+  claim every node: K {
+    result.has(node) == (old self).preview_sweep(grace, limit).has(node)
+  }
+
+  claim every node in result { (old self).is_swept(node, grace) }
+  claim if (old self).has_room_for_all(grace, limit) {
+    every node: K { result.has(node) == (old self).is_swept(node, grace) }
+  }
+
+  claim result.is_empty()
+    == ((limit is some(most) and most <= 0)
+      or every node: K { not (old self).is_swept(node, grace) })
+
   claim every node: K {
     if (old self).is_declared(node) and (old self).is_young(node, grace) { not result.has(node) }
   } by {
@@ -262,16 +274,18 @@ pub fn Tracker.sweep(edit self, grace: Int, limit: Int? = none) -> Set<K> {
     only_needed_keys_are_kept(self, node)
   }
 
-  // It takes the due nodes' edges and declarations, and changes nothing else.
+  // It takes the edges and declarations of the due nodes that it returns, and changes nothing else.
   claim every source: K, target: K {
     @has_edge(source, target)
       == ((old self).has_edge(source, target)
-        and not (old self).is_due(source, grace)
-        and not (old self).is_due(target, grace))
+        and not (result.has(source) and (old self).is_due(source, grace))
+        and not (result.has(target) and (old self).is_due(target, grace)))
   }
 
   claim every node: K {
-    @is_declared(node) == ((old self).is_declared(node) and not (old self).is_due(node, grace))
+    @is_declared(node)
+      == ((old self).is_declared(node)
+        and not (result.has(node) and (old self).is_due(node, grace)))
   }
 
   claim every node: K { @is_root(node) == (old self).is_root(node) }
@@ -293,12 +307,24 @@ pub fn Tracker.sweep(edit self, grace: Int, limit: Int? = none) -> Set<K> {
   spec named = @references
   forgotten = @references.forget_isolated(removed)
   proof forgotten_keys_were_dead(named, @references, @forest)
+  prove every node: K {
+    forgotten.has(node) == (old self).loses_every_edge(node, due)
+  }
+
+  proof sweep_is_as_stated(old self, self, due, forgotten, grace)
   forgotten
 }
 
 // Returns just what `sweep` would, and changes nothing.
 pub fn Tracker.preview_sweep(self, grace: Int, limit: Int? = none) -> Set<K> {
-  claim every node: K { result.has(node) == @is_swept(node, grace) }
+  claim every node: K {
+    result.has(node) == @loses_every_edge(node, @ids_to_sweep(grace, limit))
+  }
+
+  claim if @has_room_for_all(grace, limit) {
+    every node: K { result.has(node) == @is_swept(node, grace) }
+  }
+
   claim terminates
   claim never panics
 
@@ -322,8 +348,22 @@ pub fn Tracker.preview_sweep(self, grace: Int, limit: Int? = none) -> Set<K> {
 
 // The due nodes that a sweep with this limit removes.
 fn Tracker.ids_to_sweep(self, grace: Int, limit: Int?) -> Set<Id> {
+  claim every id in result { @waits.has(id) and @is_id_due(id, grace) }
+  claim breaks_no_link(result, @references.graph)
+  claim every node: K {
+    if @loses_every_edge(node, result) { @is_swept(node, grace) }
+  }
+
+  claim if @has_room_for_all(grace, limit) {
+    every node: K { @loses_every_edge(node, result) == @is_swept(node, grace) }
+  }
+
+  claim result.is_empty()
+    == ((limit is some(most) and most <= 0) or every node: K { not @is_swept(node, grace) })
+
   due = @due_ids(grace)
   most = limit else return due
+  proof due_nodes_fit(self, due, grace, most)
   within_limit(due, @waits, @references.graph, most)
 }
 
@@ -335,12 +375,7 @@ fn Tracker.due_ids(self, grace: Int) -> Set<Id> {
   }
 
   claim @are_due(result, grace) by { largest_set_is_due(self, result, grace) }
-  claim every node: K {
-    @is_swept(node, grace)
-      == (@references.numbering.id(node) is some(id)
-        and @waits.has(id)
-        and has_only_edges_at(@references.graph, id, result))
-  } by {
+  claim every node: K { @is_swept(node, grace) == @loses_every_edge(node, result) } by {
     largest_set_is_due(self, result, grace)
     swept_nodes_lose_every_edge(self, result, grace, node)
   }
@@ -391,6 +426,7 @@ fn report_of<K: Key + Copy + Owned>(plan: Plan, before: Forest, known: Reference
 // The claims above are written in these terms, which say nothing of how the tracker works.
 
 pub spec data Path<K> { nodes: List<K> }
+pub spec data Nodes<K> { nodes: List<K> }
 
 // Whether some edge leads into or out of the node.
 pub spec fn Tracker.is_named(self, node: K) -> Bool {
@@ -435,6 +471,16 @@ pub spec fn Tracker.is_swept(self, node: K, grace: Int) -> Bool {
     or (@is_named(node) and not @is_root(node) and not @is_declared(node) and every other: K {
       if @has_edge(node, other) or @has_edge(other, node) { @is_due(other, grace) }
     })
+}
+
+// Whether there's no limit, or the due nodes number no more than it.
+pub spec fn Tracker.has_room_for_all(self, grace: Int, limit: Int?) -> Bool {
+  most = limit else return true
+  any listed: Nodes<K> {
+    listed.nodes.size <= most and every node: K {
+      if @is_due(node, grace) { listed.nodes.has(node) }
+    }
+  }
 }
 
 // Whether some root would still reach the node after the removals.

@@ -96,7 +96,7 @@ pub fn stranded_nodes_are_safe_to_delete(
 }
 
 // The calls that change a tracker.
-pub type Call = apply(List<Change<Text>>) | set_clock(Int) | sweep(Int)
+pub type Call = apply(List<Change<Text>>) | set_clock(Int) | sweep(Int, Int?)
 
 // The tracker never lets go of a node without saying so. After any run of calls, a node that was
 // added is still known, unless it has been reported as forgotten since it was last added.
@@ -115,8 +115,8 @@ pub fn no_node_vanishes(calls: [Call], node: Text) -> ProofOnly<Bool> {
           (is_owed or batch.any(change => adds(change, node))) and not report.forgotten.has(node)
       }
       :set_clock(time) => tracker.set_clock(time)
-      :sweep(grace) => {
-        forgotten = tracker.sweep(grace)
+      :sweep(grace, limit) => {
+        forgotten = tracker.sweep(grace, limit)
         spec is_owed = is_owed and not forgotten.has(node)
       }
     }
@@ -151,9 +151,9 @@ pub fn declared_nodes_get_their_grace(calls: [Call], node: Text) -> ProofOnly<Bo
         spec is_harmed = is_harmed or (is_stored and report.forgotten.has(node))
       }
       :set_clock(time) => tracker.set_clock(time)
-      :sweep(grace) => {
+      :sweep(grace, limit) => {
         spec has_had_grace = tracker.is_dead(node) and tracker.clock() - died_at >= grace
-        forgotten = tracker.sweep(grace)
+        forgotten = tracker.sweep(grace, limit)
         spec is_harmed = is_harmed or (is_stored and forgotten.has(node) and not has_had_grace)
         spec is_stored = is_stored and not forgotten.has(node)
       }
@@ -164,16 +164,20 @@ pub fn declared_nodes_get_their_grace(calls: [Call], node: Text) -> ProofOnly<Bo
 }
 
 // A sweep returns just what its preview did.
-pub fn preview_then_sweep(edit tracker: Tracker<Text>, grace: Int) -> ProofOnly<Bool> {
+pub fn preview_then_sweep(edit tracker: Tracker<Text>, grace: Int, limit: Int?) -> ProofOnly<Bool> {
   claim result
 
-  preview = tracker.preview_sweep(grace)
-  forgotten = tracker.sweep(grace)
+  preview = tracker.preview_sweep(grace, limit)
+  forgotten = tracker.sweep(grace, limit)
   proof_only(every node: Text { forgotten.has(node) == preview.has(node) })
 }
 
 // Deleting what a sweep returns breaks no link, and takes nothing that's live, a root or declared.
-pub fn swept_nodes_are_safe_to_delete(edit tracker: Tracker<Text>, grace: Int) -> Set<Text> {
+pub fn swept_nodes_are_safe_to_delete(
+  edit tracker: Tracker<Text>,
+  grace: Int,
+  limit: Int?,
+) -> Set<Text> {
   claim every source: Text, target: Text {
     if (old tracker).has_edge(source, target) and tracker.is_known(source) {
       tracker.has_edge(source, target) and not result.has(target)
@@ -185,7 +189,7 @@ pub fn swept_nodes_are_safe_to_delete(edit tracker: Tracker<Text>, grace: Int) -
     not (old tracker).is_live(node) and not tracker.is_known(node)
   }
 
-  tracker.sweep(grace)
+  tracker.sweep(grace, limit)
 }
 
 // Deleting the forgotten nodes takes no root and no live or declared node, and leaves no edge

@@ -111,10 +111,7 @@ proof fn swept_nodes_lose_every_edge<K: Key + Copy + Owned>(
   node: K,
 ) {
   require tracker.are_due(due, grace) and every id in due { tracker.waits.has(id) }
-  claim tracker.is_swept(node, grace)
-    == (tracker.references.numbering.id(node) is some(id)
-      and tracker.waits.has(id)
-      and has_only_edges_at(tracker.references.graph, id, due))
+  claim tracker.is_swept(node, grace) == tracker.loses_every_edge(node, due)
 
   only_needed_keys_are_kept(tracker, node)
   known = tracker.references
@@ -134,6 +131,89 @@ proof fn swept_nodes_lose_every_edge<K: Key + Copy + Owned>(
       prove tracker.waits.has(id)
     }
   }
+}
+
+// What a sweep does to the numbered graph is what's stated of the keys.
+proof fn sweep_is_as_stated<K: Key + Copy + Owned>(
+  before: Tracker<K>,
+  after: Tracker<K>,
+  removed: Set<Id>,
+  forgotten: Set<K>,
+  grace: Int,
+) {
+  require every id in removed { before.waits.has(id) and before.is_id_due(id, grace) }
+  require breaks_no_link(removed, before.references.graph)
+  require every node: K {
+    forgotten.has(node) == before.loses_every_edge(node, removed)
+  }
+
+  require every node: K {
+    after.references.numbering.id(node)
+      == if forgotten.has(node) { none } else { before.references.numbering.id(node) }
+  }
+
+  require every edge: Edge {
+    after.references.graph.has(edge)
+      == (before.references.graph.has(edge)
+        and not removed.has(edge.source)
+        and not removed.has(edge.target))
+  }
+
+  claim removed.is_empty() == forgotten.is_empty()
+  claim every node: K { after.is_root(node) == before.is_root(node) }
+  claim every source: K, target: K {
+    if before.has_edge(source, target) and not forgotten.has(source) {
+      after.has_edge(source, target)
+    }
+  }
+
+  claim every source: K, target: K {
+    after.has_edge(source, target)
+      == (before.has_edge(source, target)
+        and not (forgotten.has(source) and before.is_due(source, grace))
+        and not (forgotten.has(target) and before.is_due(target, grace)))
+  }
+
+  prove every id in removed {
+    before.references.numbering.key(id) is some(node) and forgotten.has(node)
+  }
+
+  prove every node: K {
+    if forgotten.has(node) { not removed.is_empty() }
+  }
+}
+
+// Each due Id has a key of its own, so there are no more of them than there are due nodes.
+proof fn due_nodes_fit<K: Key + Copy + Owned>(
+  tracker: Tracker<K>,
+  due: Set<Id>,
+  grace: Int,
+  limit: Int,
+) {
+  require tracker.are_due(due, grace) and every id in due { tracker.waits.has(id) }
+  claim if tracker.has_room_for_all(grace, limit) { due.size <= limit }
+
+  prove every listed: Nodes<K> {
+    if every node: K {
+      if tracker.is_due(node, grace) { listed.nodes.has(node) }
+    } {
+      due.size <= listed.nodes.size
+    }
+  } by {
+    ids = listed.nodes.map(node => tracker.references.numbering.id(node) else 0)
+    prove every id in due { ids.has(id) } by {
+      if tracker.references.numbering.key(id) is some(node) { prove listed.nodes.has(node) }
+    }
+
+    pigeonhole(due.keys(), id => id, ids)
+  }
+}
+
+// Whether the node is dead, and removing these Ids would leave it with no edge or declaration.
+spec fn Tracker.loses_every_edge(self, node: K, ids: Set<Id>) -> Bool {
+  @references.numbering.id(node) is some(id)
+    and @waits.has(id)
+    and has_only_edges_at(@references.graph, id, ids)
 }
 
 // Whether these are just the due nodes' Ids.

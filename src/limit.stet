@@ -3,7 +3,7 @@
 // A node can't go while one that stays refers to it, or that link would break. So a loop can only
 // go as a whole. A *group* is the nodes that have paths to each other, or one that's in no loop.
 
-import ./grace { is_left_isolated }
+import ./grace { has_only_edges_at, is_left_isolated }
 import ./graph { Edge, Graph, Id }
 import ./waits { Time, Waits }
 
@@ -11,9 +11,19 @@ type Step = enter(Id) | leave(Id)
 
 // The due nodes to remove, which are the oldest unless that would break a link.
 pub fn within_limit(take due: Set<Id>, waits: Waits, graph: Graph, limit: Int) -> Set<Id> {
+  proved require every node in due { waits.has(node) }
+  claim every node in result { (old due).has(node) }
+  claim if (old due).size <= limit {
+    every node in old due { result.has(node) }
+  }
+
+  claim result.is_empty() == ((old due).is_empty() or limit <= 0)
+  claim if has_its_sources((old due).keys(), graph) { breaks_no_link(result, graph) }
+
   if due.size <= limit { return due }
   if limit <= 0 { return Set() }
   order = in_turn_order(due, waits, graph)
+  proof pigeonhole(due.keys(), node => node, order)
   oldest = Set.of(oldest_first(order, waits)[..limit])
   if can_go_alone(oldest, graph) { oldest } else { take_in_turns(order, due, waits, graph, limit) }
 }
@@ -21,18 +31,46 @@ pub fn within_limit(take due: Set<Id>, waits: Waits, graph: Graph, limit: Int) -
 // Whether removing these nodes breaks no link. Any other that refers to one of them has to be left
 // with no edge, so that it's forgotten too. A declared node still has its edge to the anchor.
 fn can_go_alone(nodes: Set<Id>, graph: Graph) -> Bool {
+  claim result == breaks_no_link(nodes, graph)
+
   // Each source is only looked at once, since it may refer to all of the nodes.
   var sources = Set<Id>()
-  for node in nodes { sources.add_all(graph.sources(node)) }
+  for node in nodes {
+    invariant every edge: Edge {
+      if graph.has(edge) and nodes.has(edge.target) and not _rest.has(edge.target) {
+        sources.has(edge.source)
+      }
+    }
+
+    invariant every source in sources {
+      any edge: Edge {
+        graph.has(edge) and edge.source == source and nodes.has(edge.target)
+      }
+    }
+
+    sources.add_all(graph.sources(node))
+  }
+
   sources.all(source => is_left_isolated(graph, nodes, source))
 }
 
 // Takes whole groups, turn by turn, while they fit. If that takes nothing, the first group is a
 // loop that will never fit, so it goes alone.
 fn take_in_turns(order: [Id], due: Set<Id>, waits: Waits, graph: Graph, limit: Int) -> Set<Id> {
+  proved require every node in order { waits.has(node) }
+  claim every node in result { due.has(node) }
+  claim if order.size > 0 and due.has(order[0]) { not result.is_empty() }
+  claim if has_its_sources(due.keys(), graph) { has_its_sources(result.keys(), graph) }
+
   var untried = copy due, taken = Set<Id>()
   var turn = 0, is_turn_unfinished = false
   for node in order {
+    invariant every other: Id {
+      if untried.has(other) or taken.has(other) { due.has(other) }
+    }
+
+    invariant has_its_sources(taken.keys(), graph)
+
     start = start_of(node, waits)
     if taken.size == limit or (start > turn and is_turn_unfinished) { break }
     turn = max(turn, start)
@@ -57,13 +95,43 @@ fn take_in_turns(order: [Id], due: Set<Id>, waits: Waits, graph: Graph, limit: I
 // Removes and returns the node and those that have a path to it, as far as they're among `nodes`.
 // That's just its group, if those that refer to the group have already been removed.
 fn split_off_group(edit nodes: Set<Id>, graph: Graph, node: Id) -> Set<Id> {
+  claim every other: Id {
+    (old nodes).has(other) == (nodes.has(other) or result.has(other))
+  }
+
+  claim not nodes.has(node)
+  claim every edge: Edge {
+    if graph.has(edge) and result.has(edge.target) { not nodes.has(edge.source) }
+  }
+
   var group = Set<Id>(), found = List<Id>()
   if nodes.swap_remove(node) { found.push(node) }
   while found.pop() is some(target) {
+    invariant every other: Id {
+      (old nodes).has(other) == (nodes.has(other) or group.has(other) or found.has(other))
+    }
+
+    invariant not nodes.has(node)
+    invariant every edge: Edge {
+      if graph.has(edge) and group.has(edge.target) { not nodes.has(edge.source) }
+    }
+
     decreases nodes.size + found.size
 
     group.add(target)
-    for source in graph.sources(target) {
+    sources = graph.sources(target)
+    for source in sources {
+      invariant every other: Id {
+        (old nodes).has(other) == (nodes.has(other) or group.has(other) or found.has(other))
+      }
+
+      invariant not nodes.has(node)
+      invariant every edge: Edge {
+        if graph.has(edge) and group.has(edge.target) and nodes.has(edge.source) {
+          edge.target == target and _rest.has(edge.source)
+        }
+      }
+
       if nodes.swap_remove(source) { found.push(source) }
     }
   }
@@ -78,8 +146,15 @@ fn split_off_group(edit nodes: Set<Id>, graph: Graph, node: Id) -> Set<Id> {
 // That's the reverse of the order in which depth-first searches leave the nodes, if each search
 // begins at the newest node that's left.
 fn in_turn_order(due: Set<Id>, waits: Waits, graph: Graph) -> List<Id> {
+  proved require every node in due { waits.has(node) }
+  claim every node: Id { result.has(node) == due.has(node) }
+
   var unseen = copy due, order = List<Id>()
-  for node in reverse oldest_first(due.keys(), waits) {
+  by_age = oldest_first(due.keys(), waits)
+  for at, node in reverse by_age {
+    invariant every other: Id { due.has(other) == (unseen.has(other) or order.has(other)) }
+    invariant every done in by_age[at..] { not unseen.has(done) }
+
     order += split_off_reached(edit unseen, graph, node)
   }
 
@@ -89,15 +164,26 @@ fn in_turn_order(due: Set<Id>, waits: Waits, graph: Graph) -> List<Id> {
 // Removes and returns the nodes that a depth-first search among them reaches from the first, in the
 // order in which it leaves them.
 fn split_off_reached(edit nodes: Set<Id>, graph: Graph, first: Id) -> List<Id> {
+  claim every node: Id {
+    (old nodes).has(node) == (nodes.has(node) or result.has(node))
+  }
+
+  claim not nodes.has(first)
+
   var reached = List<Id>(), steps: List<Step> = [:enter(first)]
   while steps.pop() is some(step) {
+    invariant every node: Id {
+      (old nodes).has(node) == (nodes.has(node) or reached.has(node) or steps.has(:leave(node)))
+    }
+
+    invariant not nodes.has(first) or steps.has(:enter(first))
     decreases (nodes.size, steps.size)
 
     match step {
       :enter(node) => {
         if not nodes.swap_remove(node) { continue }
         steps.push(:leave(node))
-        for target in graph.targets(node) { steps.push(:enter(target)) }
+        steps += graph.targets(node).map(target => Step.enter(target))
       }
       :leave(node) => reached.push(node)
     }
@@ -108,10 +194,31 @@ fn split_off_reached(edit nodes: Set<Id>, graph: Graph, first: Id) -> List<Id> {
 
 // Nodes whose waits are equal stay in their order.
 fn oldest_first(take nodes: List<Id>, waits: Waits) -> List<Id> {
+  proved require every node in nodes { waits.has(node) }
+  claim never panics
+  claim result.size == (old nodes).size
+  claim every node: Id { result.has(node) == (old nodes).has(node) }
+
   nodes.sort_by_int(node => start_of(node, waits))
   nodes
 }
 
 fn start_of(node: Id, waits: Waits) -> Time {
   waits.start(node) else panic("a due node has a wait")
+}
+
+// The claims above are written in these terms.
+
+// Whether every node that refers to one of these is among them.
+pub spec fn has_its_sources(nodes: [Id], graph: Graph) -> Bool {
+  every edge: Edge {
+    if graph.has(edge) and nodes.has(edge.target) { nodes.has(edge.source) }
+  }
+}
+
+// Whether removing these nodes leaves every node that refers to one of them with no edge.
+pub spec fn breaks_no_link(nodes: Set<Id>, graph: Graph) -> Bool {
+  every edge: Edge {
+    if graph.has(edge) and nodes.has(edge.target) { has_only_edges_at(graph, edge.source, nodes) }
+  }
 }
