@@ -247,7 +247,14 @@ pub fn Tracker.sweep(edit self, grace: Int, limit: Int? = none) -> Set<K> {
     result.has(node) == (old self).preview_sweep(grace, limit).has(node)
   }
 
+  // A limit only puts deletion off.
   claim every node in result { (old self).is_swept(node, grace) }
+  claim every node: K {
+    @is_swept(node, grace) == ((old self).is_swept(node, grace) and not result.has(node))
+  } by {
+    the_rest_are_still_swept(old self, self, result, grace, node)
+  }
+
   claim if (old self).has_room_for_all(grace, limit) {
     every node: K { result.has(node) == (old self).is_swept(node, grace) }
   }

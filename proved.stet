@@ -172,6 +172,46 @@ pub fn preview_then_sweep(edit tracker: Tracker<Text>, grace: Int, limit: Int?) 
   proof_only(every node: Text { forgotten.has(node) == preview.has(node) })
 }
 
+// Repeating a sweep with a limit of 1 or more comes to an end, with one that returns nothing. By
+// then it has returned the same nodes as one sweep with no limit, each once.
+pub fn a_limit_only_puts_deletion_off(edit tracker: Tracker<Text>, grace: Int, limit: Int) -> Bool {
+  require limit >= 1
+  claim result
+  claim terminates
+
+  var twin = copy tracker
+  var owed = twin.sweep(grace)
+  loop {
+    invariant every node: Text { owed.has(node) == tracker.is_swept(node, grace) }
+    decreases owed.size
+
+    forgotten = tracker.sweep(grace, limit)
+    if forgotten.is_empty() { return owed.is_empty() }
+    if not owed.has_all(forgotten) { return false }
+    check_off(edit owed, forgotten)
+  }
+}
+
+fn check_off(edit owed: Set<Text>, nodes: Set<Text>) {
+  proved require every node in nodes { owed.has(node) }
+  claim every node: Text {
+    owed.has(node) == ((old owed).has(node) and not nodes.has(node))
+  }
+
+  claim owed.size == (old owed).size - nodes.size
+
+  listed = nodes.keys()
+  for at, node in listed {
+    invariant every other: Text {
+      owed.has(other) == ((old owed).has(other) and not listed[..at].has(other))
+    }
+
+    invariant owed.size == (old owed).size - at
+
+    owed.swap_remove(node)
+  }
+}
+
 // Deleting what a sweep returns breaks no link, and takes nothing that's live, a root or declared.
 pub fn swept_nodes_are_safe_to_delete(
   edit tracker: Tracker<Text>,

@@ -159,20 +159,19 @@ proof fn sweep_is_as_stated<K: Key + Copy + Owned>(
         and not removed.has(edge.target))
   }
 
+  require identical(after.forest, before.forest) and after.clock() == before.clock()
+  require every id: Id {
+    if after.waits.has(id) { after.waits.start(id) == before.waits.start(id) }
+  }
+
   claim removed.is_empty() == forgotten.is_empty()
-  claim every node: K { after.is_root(node) == before.is_root(node) }
   claim every source: K, target: K {
     if before.has_edge(source, target) and not forgotten.has(source) {
       after.has_edge(source, target)
     }
   }
 
-  claim every source: K, target: K {
-    after.has_edge(source, target)
-      == (before.has_edge(source, target)
-        and not (forgotten.has(source) and before.is_due(source, grace))
-        and not (forgotten.has(target) and before.is_due(target, grace)))
-  }
+  claim after.is_left_by_sweep(before, forgotten, grace)
 
   prove every id in removed {
     before.references.numbering.key(id) is some(node) and forgotten.has(node)
@@ -180,6 +179,85 @@ proof fn sweep_is_as_stated<K: Key + Copy + Owned>(
 
   prove every node: K {
     if forgotten.has(node) { not removed.is_empty() }
+  }
+
+  prove every node: K {
+    after.is_known(node) == (before.is_known(node) and not forgotten.has(node))
+  } by {
+    only_needed_keys_are_kept(before, node)
+    only_needed_keys_are_kept(after, node)
+  }
+
+  prove every node: K { after.is_live(node) == before.is_live(node) }
+  prove every node: K { after.is_root(node) == before.is_root(node) }
+  prove every node: K {
+    after.is_declared(node)
+      == (before.is_declared(node) and not (forgotten.has(node) and before.is_due(node, grace)))
+  }
+
+  prove every node: K {
+    forgotten.has(node) or after.wait_start(node) == before.wait_start(node)
+  }
+}
+
+// A node that's left has lost only its edges to and from due nodes, and those count for nothing.
+proof fn the_rest_are_still_swept<K: Key + Copy + Owned>(
+  before: Tracker<K>,
+  after: Tracker<K>,
+  forgotten: Set<K>,
+  grace: Int,
+  node: K,
+) {
+  require after.is_left_by_sweep(before, forgotten, grace)
+  claim after.is_swept(node, grace) == (before.is_swept(node, grace) and not forgotten.has(node))
+
+  prove every other: K {
+    after.is_due(other, grace) == (before.is_due(other, grace) and not forgotten.has(other))
+  } by {
+    the_rest_are_still_due(before, after, forgotten, grace, other)
+  }
+
+  prove every other: K {
+    if after.has_edge(node, other) or after.has_edge(other, node) {
+      not forgotten.has(other) and not forgotten.has(node)
+    }
+  }
+}
+
+// A path from a young node has no due node on it, so a sweep leaves it whole.
+proof fn the_rest_are_still_due<K: Key + Copy + Owned>(
+  before: Tracker<K>,
+  after: Tracker<K>,
+  forgotten: Set<K>,
+  grace: Int,
+  node: K,
+) {
+  require after.is_left_by_sweep(before, forgotten, grace)
+  claim after.is_due(node, grace) == (before.is_due(node, grace) and not forgotten.has(node))
+
+  if not forgotten.has(node) {
+    prove every path: Path<K> {
+      if after.is_path_from_young(node, path.nodes, grace) {
+        before.is_path_from_young(node, path.nodes, grace)
+      }
+    } by {
+      prove not forgotten.has(path.nodes[0])
+    }
+
+    prove every path: Path<K> {
+      if before.is_path_from_young(node, path.nodes, grace) {
+        after.is_path_from_young(node, path.nodes, grace)
+      }
+    } by {
+      prove every at in 0..path.nodes.size { not before.is_due(path.nodes[at], grace) } by {
+        part = Path<K> { nodes: path.nodes[..at + 1] }
+        prove before.is_path_from_young(path.nodes[at], part.nodes, grace)
+      }
+
+      prove every at in 1..path.nodes.size { after.has_edge(path.nodes[at - 1], path.nodes[at]) }
+      prove path.nodes.size == 1 or after.has_edge(path.nodes[0], path.nodes[1])
+      prove not forgotten.has(path.nodes[0])
+    }
   }
 }
 
@@ -207,6 +285,25 @@ proof fn due_nodes_fit<K: Key + Copy + Owned>(
 
     pigeonhole(due.keys(), id => id, ids)
   }
+}
+
+// What a sweep claims of the tracker that it leaves, whatever its limit.
+spec fn Tracker.is_left_by_sweep(self, before: Tracker<K>, forgotten: Set<K>, grace: Int) -> Bool {
+  @clock() == before.clock()
+    and (every node: K {
+      @is_known(node) == (before.is_known(node) and not forgotten.has(node))
+        and @is_live(node) == before.is_live(node)
+        and @is_root(node) == before.is_root(node)
+        and @is_declared(node)
+          == (before.is_declared(node) and not (forgotten.has(node) and before.is_due(node, grace)))
+        and (forgotten.has(node) or @wait_start(node) == before.wait_start(node))
+    })
+    and every source: K, target: K {
+      @has_edge(source, target)
+        == (before.has_edge(source, target)
+          and not (forgotten.has(source) and before.is_due(source, grace))
+          and not (forgotten.has(target) and before.is_due(target, grace)))
+    }
 }
 
 // Whether the node is dead, and removing these Ids would leave it with no edge or declaration.
