@@ -7,7 +7,7 @@
 
 pub module
 
-part proofs/orphans, proofs/sweep
+part proofs/orphans, proofs/sweep, proofs/limit
 
 import ./src/forest { Forest, Plan, Support }
 import ./src/grace {
@@ -15,7 +15,7 @@ import ./src/grace {
   is_old, is_restarted, just_dead_nodes_wait, update_waits,
 }
 import ./src/graph { Edge, Id }
-import ./src/limit { breaks_no_link, has_its_sources, within_limit }
+import ./src/limit { breaks_no_link, has_its_sources, is_one_group, leads_to, within_limit }
 import ./src/references {
   Edits, References, adds, is_declared_after, is_edge_after, is_root_after, takes_edge, takes_root,
 }
@@ -247,6 +247,8 @@ pub fn Tracker.sweep(edit self, grace: Int, limit: Int? = none) -> Set<K> {
     result.has(node) == (old self).preview_sweep(grace, limit).has(node)
   }
 
+  claim if limit is some(most) { (old self).is_within_limit(result, most) }
+
   // A limit only puts deletion off.
   claim every node in result { (old self).is_swept(node, grace) }
   claim every node: K {
@@ -319,6 +321,7 @@ pub fn Tracker.sweep(edit self, grace: Int, limit: Int? = none) -> Set<K> {
   }
 
   proof sweep_is_as_stated(old self, self, due, forgotten, grace)
+  proof limit_is_kept(old self, due, forgotten, limit)
   forgotten
 }
 
@@ -357,6 +360,10 @@ pub fn Tracker.preview_sweep(self, grace: Int, limit: Int? = none) -> Set<K> {
 fn Tracker.ids_to_sweep(self, grace: Int, limit: Int?) -> Set<Id> {
   claim every id in result { @waits.has(id) and @is_id_due(id, grace) }
   claim breaks_no_link(result, @references.graph)
+  claim if limit is some(most) {
+    result.size <= max(most, 0) or is_one_group(result, @references.graph)
+  }
+
   claim every node: K {
     if @loses_every_edge(node, result) { @is_swept(node, grace) }
   }
@@ -488,6 +495,40 @@ pub spec fn Tracker.has_room_for_all(self, grace: Int, limit: Int?) -> Bool {
       if @is_due(node, grace) { listed.nodes.has(node) }
     }
   }
+}
+
+// Whether these nodes all go with no more than `limit` removals, or with those of a single loop.
+pub spec fn Tracker.is_within_limit(self, forgotten: Set<K>, limit: Int) -> Bool {
+  any removed: Nodes<K> {
+    (removed.nodes.size <= max(limit, 0) or @is_one_loop(removed.nodes))
+      and every node in forgotten { @goes_with(node, removed.nodes) }
+  }
+}
+
+// Whether the node is one of these, or is undeclared and has only edges to and from them.
+pub spec fn Tracker.goes_with(self, node: K, removed: [K]) -> Bool {
+  removed.has(node)
+    or (not @is_declared(node) and every other: K {
+      if @has_edge(node, other) or @has_edge(other, node) { removed.has(other) }
+    })
+}
+
+// Whether a path leads from each of these nodes to each of the others.
+pub spec fn Tracker.is_one_loop(self, nodes: [K]) -> Bool {
+  every source in nodes {
+    every target in nodes { @has_path(source, target) }
+  }
+}
+
+pub spec fn Tracker.has_path(self, source: K, target: K) -> Bool {
+  any path: Path<K> { @is_path_between(source, target, path.nodes) }
+}
+
+pub spec fn Tracker.is_path_between(self, source: K, target: K, path: [K]) -> Bool {
+  path.size > 0
+    and path[0] == source
+    and path[path.size - 1] == target
+    and every at in 1..path.size { @has_edge(path[at - 1], path[at]) }
 }
 
 // Whether some root would still reach the node after the removals.

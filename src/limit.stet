@@ -19,6 +19,9 @@ pub fn within_limit(take due: Set<Id>, waits: Waits, graph: Graph, limit: Int) -
 
   claim result.is_empty() == ((old due).is_empty() or limit <= 0)
   claim if has_its_sources((old due).keys(), graph) { breaks_no_link(result, graph) }
+  claim if has_its_sources((old due).keys(), graph) {
+    result.size <= max(limit, 0) or is_one_group(result, graph)
+  }
 
   if due.size <= limit { return due }
   if limit <= 0 { return Set() }
@@ -57,10 +60,12 @@ fn can_go_alone(nodes: Set<Id>, graph: Graph) -> Bool {
 // Takes whole groups, turn by turn, while they fit. If that takes nothing, the first group is a
 // loop that will never fit, so it goes alone.
 fn take_in_turns(order: [Id], due: Set<Id>, waits: Waits, graph: Graph, limit: Int) -> Set<Id> {
-  proved require every node in order { waits.has(node) }
+  proved require limit > 0 and order.size > 0
+  proved require every node in order { due.has(node) and waits.has(node) }
   claim every node in result { due.has(node) }
-  claim if order.size > 0 and due.has(order[0]) { not result.is_empty() }
+  claim not result.is_empty()
   claim if has_its_sources(due.keys(), graph) { has_its_sources(result.keys(), graph) }
+  claim result.size <= limit or every node in result { leads_to(graph, node, order[0]) }
 
   var untried = copy due, taken = Set<Id>()
   var turn = 0, is_turn_unfinished = false
@@ -70,17 +75,14 @@ fn take_in_turns(order: [Id], due: Set<Id>, waits: Waits, graph: Graph, limit: I
     }
 
     invariant has_its_sources(taken.keys(), graph)
+    invariant taken.size <= limit
 
     start = start_of(node, waits)
     if taken.size == limit or (start > turn and is_turn_unfinished) { break }
     turn = max(turn, start)
 
     group = split_off_group(edit untried, graph, node)
-    is_free = group.all(member => {
-      graph.sources(member).all(source => taken.has(source) or group.has(source))
-    })
-
-    if is_free and group.size <= limit - taken.size {
+    if group.size <= limit - taken.size and can_follow(group, taken, graph) {
       taken.add_all(group)
     } else {
       is_turn_unfinished = true
@@ -92,6 +94,17 @@ fn take_in_turns(order: [Id], due: Set<Id>, waits: Waits, graph: Graph, limit: I
   split_off_group(edit untried, graph, order[0])
 }
 
+// Whether every node that refers to the group is in it, or has been taken.
+fn can_follow(group: Set<Id>, taken: Set<Id>, graph: Graph) -> Bool {
+  claim result == every edge: Edge {
+    if graph.has(edge) and group.has(edge.target) {
+      group.has(edge.source) or taken.has(edge.source)
+    }
+  }
+
+  group.all(member => graph.sources(member).all(source => group.has(source) or taken.has(source)))
+}
+
 // Removes and returns the node and those that have a path to it, as far as they're among `nodes`.
 // That's just its group, if those that refer to the group have already been removed.
 fn split_off_group(edit nodes: Set<Id>, graph: Graph, node: Id) -> Set<Id> {
@@ -100,6 +113,7 @@ fn split_off_group(edit nodes: Set<Id>, graph: Graph, node: Id) -> Set<Id> {
   }
 
   claim not nodes.has(node)
+  claim every member in result { leads_to(graph, member, node) }
   claim every edge: Edge {
     if graph.has(edge) and result.has(edge.target) { not nodes.has(edge.source) }
   }
@@ -112,6 +126,10 @@ fn split_off_group(edit nodes: Set<Id>, graph: Graph, node: Id) -> Set<Id> {
     }
 
     invariant not nodes.has(node)
+    invariant every other: Id {
+      if group.has(other) or found.has(other) { leads_to(graph, other, node) }
+    }
+
     invariant every edge: Edge {
       if graph.has(edge) and group.has(edge.target) { not nodes.has(edge.source) }
     }
@@ -125,13 +143,18 @@ fn split_off_group(edit nodes: Set<Id>, graph: Graph, node: Id) -> Set<Id> {
         (old nodes).has(other) == (nodes.has(other) or group.has(other) or found.has(other))
       }
 
-      invariant not nodes.has(node)
+      invariant not nodes.has(node) and group.has(target)
+      invariant every other: Id {
+        if group.has(other) or found.has(other) { leads_to(graph, other, node) }
+      }
+
       invariant every edge: Edge {
         if graph.has(edge) and group.has(edge.target) and nodes.has(edge.source) {
           edge.target == target and _rest.has(edge.source)
         }
       }
 
+      prove graph.has(Edge { source, target })
       if nodes.swap_remove(source) { found.push(source) }
     }
   }
@@ -149,13 +172,26 @@ fn in_turn_order(due: Set<Id>, waits: Waits, graph: Graph) -> List<Id> {
   proved require every node in due { waits.has(node) }
   claim every node: Id { result.has(node) == due.has(node) }
 
+  // Nothing outside the first node's group leads to it.
+  claim if has_its_sources(due.keys(), graph) and result.size > 0 {
+    every node: Id {
+      if leads_to(graph, node, result[0]) { leads_to(graph, result[0], node) }
+    }
+  }
+
   var unseen = copy due, order = List<Id>()
   by_age = oldest_first(due.keys(), waits)
   for at, node in reverse by_age {
     invariant every other: Id { due.has(other) == (unseen.has(other) or order.has(other)) }
     invariant every done in by_age[at..] { not unseen.has(done) }
+    invariant if has_its_sources(due.keys(), graph) { has_its_sources(unseen.keys(), graph) }
+    invariant if has_its_sources(due.keys(), graph) and order.last() is some(last) {
+      every other: Id {
+        if leads_to(graph, other, last) { unseen.has(other) or leads_to(graph, last, other) }
+      }
+    }
 
-    order += split_off_reached(edit unseen, graph, node)
+    if unseen.has(node) { order += split_off_reached(edit unseen, graph, node) }
   }
 
   order.reversed()
@@ -164,11 +200,16 @@ fn in_turn_order(due: Set<Id>, waits: Waits, graph: Graph) -> List<Id> {
 // Removes and returns the nodes that a depth-first search among them reaches from the first, in the
 // order in which it leaves them.
 fn split_off_reached(edit nodes: Set<Id>, graph: Graph, first: Id) -> List<Id> {
+  proved require nodes.has(first)
   claim every node: Id {
     (old nodes).has(node) == (nodes.has(node) or result.has(node))
   }
 
-  claim not nodes.has(first)
+  claim not nodes.has(first) and result.last() == first
+  claim every node in result { leads_to(graph, first, node) }
+  claim every edge: Edge {
+    if graph.has(edge) and result.has(edge.source) { not nodes.has(edge.target) }
+  }
 
   var reached = List<Id>(), steps: List<Step> = [:enter(first)]
   while steps.pop() is some(step) {
@@ -176,12 +217,35 @@ fn split_off_reached(edit nodes: Set<Id>, graph: Graph, first: Id) -> List<Id> {
       (old nodes).has(node) == (nodes.has(node) or reached.has(node) or steps.has(:leave(node)))
     }
 
-    invariant not nodes.has(first) or steps.has(:enter(first))
+    invariant if nodes.has(first) {
+      steps == [Step.enter(first)]
+    } else if steps.size > 0 {
+      steps[0] == :leave(first)
+    } else {
+      reached.last() == first
+    }
+
+    invariant every node: Id {
+      if reached.has(node) or steps.has(:enter(node)) or steps.has(:leave(node)) {
+        leads_to(graph, first, node)
+      }
+    }
+
+    invariant every edge: Edge {
+      if graph.has(edge) and (reached.has(edge.source) or steps.has(:leave(edge.source))) {
+        not nodes.has(edge.target) or steps.has(:enter(edge.target))
+      }
+    }
+
     decreases (nodes.size, steps.size)
 
     match step {
       :enter(node) => {
         if not nodes.swap_remove(node) { continue }
+        prove every target in graph.targets(node) { leads_to(graph, first, target) } by {
+          prove graph.has(Edge { source: node, target })
+        }
+
         steps.push(:leave(node))
         steps += graph.targets(node).map(target => Step.enter(target))
       }
@@ -220,5 +284,19 @@ pub spec fn has_its_sources(nodes: [Id], graph: Graph) -> Bool {
 pub spec fn breaks_no_link(nodes: Set<Id>, graph: Graph) -> Bool {
   every edge: Edge {
     if graph.has(edge) and nodes.has(edge.target) { has_only_edges_at(graph, edge.source, nodes) }
+  }
+}
+
+// Whether there's a path from one node to the other. It's said without paths, which is easier to
+// prove of a search: following edges backward from the second is sure to find the first.
+pub spec fn leads_to(graph: Graph, source: Id, target: Id) -> Bool {
+  every nodes: List<Id> {
+    if has_its_sources(nodes, graph) and nodes.has(target) { nodes.has(source) }
+  }
+}
+
+pub spec fn is_one_group(nodes: Set<Id>, graph: Graph) -> Bool {
+  every a in nodes {
+    every b in nodes { leads_to(graph, a, b) }
   }
 }
