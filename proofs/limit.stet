@@ -19,7 +19,6 @@ proof fn limit_is_kept<K: Key + Copy + Owned>(
 
   numbering = tracker.references.numbering
   removed = Nodes<K> { nodes: ids.keys().filter_map(id => numbering.key(id)) }
-  prove removed.nodes.size <= ids.size
   prove every node: K {
     removed.nodes.has(node) == (numbering.id(node) is some(id) and ids.has(id))
   }
@@ -33,8 +32,6 @@ proof fn limit_is_kept<K: Key + Copy + Owned>(
     } by {
       a_search_finds_a_path(tracker, source, target)
     }
-
-    prove tracker.is_one_loop(removed.nodes)
   }
 }
 

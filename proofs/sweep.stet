@@ -216,12 +216,6 @@ proof fn the_rest_are_still_swept<K: Key + Copy + Owned>(
   } by {
     the_rest_are_still_due(before, after, forgotten, grace, other)
   }
-
-  prove every other: K {
-    if after.has_edge(node, other) or after.has_edge(other, node) {
-      not forgotten.has(other) and not forgotten.has(node)
-    }
-  }
 }
 
 // A path from a young node has no due node on it, so a sweep leaves it whole.
@@ -237,14 +231,6 @@ proof fn the_rest_are_still_due<K: Key + Copy + Owned>(
 
   if not forgotten.has(node) {
     prove every path: Path<K> {
-      if after.is_path_from_young(node, path.nodes, grace) {
-        before.is_path_from_young(node, path.nodes, grace)
-      }
-    } by {
-      prove not forgotten.has(path.nodes[0])
-    }
-
-    prove every path: Path<K> {
       if before.is_path_from_young(node, path.nodes, grace) {
         after.is_path_from_young(node, path.nodes, grace)
       }
@@ -255,8 +241,6 @@ proof fn the_rest_are_still_due<K: Key + Copy + Owned>(
       }
 
       prove every at in 1..path.nodes.size { after.has_edge(path.nodes[at - 1], path.nodes[at]) }
-      prove path.nodes.size == 1 or after.has_edge(path.nodes[0], path.nodes[1])
-      prove not forgotten.has(path.nodes[0])
     }
   }
 }

@@ -125,7 +125,6 @@ fn split_off_group(edit nodes: Set<Id>, graph: Graph, node: Id) -> Set<Id> {
       (old nodes).has(other) == (nodes.has(other) or group.has(other) or found.has(other))
     }
 
-    invariant not nodes.has(node)
     invariant every other: Id {
       if group.has(other) or found.has(other) { leads_to(graph, other, node) }
     }
@@ -154,7 +153,6 @@ fn split_off_group(edit nodes: Set<Id>, graph: Graph, node: Id) -> Set<Id> {
         }
       }
 
-      prove graph.has(Edge { source, target })
       if nodes.swap_remove(source) { found.push(source) }
     }
   }
