@@ -191,10 +191,10 @@ These hold for every graph, batch and sweep.
   a function of yours that calls the tracker, and `stet prove` checks it for that type.
 - They don't cover running out of memory or, in `apply` and `preview`, out of stack. Those two share
   one recursion, which is at most 65 calls deep.
-- `stet add` tells you of 2 calls of `panic`, 7 unproved guards and 2 loops that may not terminate,
-  because it counts without using the claims. The claims rule out all eleven. They're two lookups,
-  five indexes into the waits and the overflow of a rank or a count, which are also still checked at
-  run time, and the repair's two searches.
+- `stet add` tells you of 3 calls of `panic`, 10 unproved guards and 2 loops that may not terminate,
+  because it counts without using the claims. The claims rule out all fifteen. They're three lookups,
+  seven indexes, a check that the due nodes have waits and the overflow of a rank or a count, which
+  are also still checked at run time, and the repair's two searches.
 - A program that says `must terminate` can use the tracker. One that says `must not panic` can't,
   since that line doesn't use a package's claims either. Write
   `claim never panics except ["deep recursion"]` on the function that calls the tracker instead.

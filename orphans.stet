@@ -308,20 +308,20 @@ pub fn Tracker.sweep(edit self, grace: Int, limit: Int? = none) -> Set<K> {
   claim terminates
   claim never panics
 
-  due = @ids_to_sweep(grace, limit)
+  ids = @ids_to_sweep(grace, limit)
 
   // No live node hangs from a due one, so the forest needs no repair.
-  removed = @references.isolate(due)
+  removed = @references.isolate(ids)
   end_isolated_waits(edit @waits, @references.graph, removed)
   spec named = @references
   forgotten = @references.forget_isolated(removed)
   proof forgotten_keys_were_dead(named, @references, @forest)
   prove every node: K {
-    forgotten.has(node) == (old self).loses_every_edge(node, due)
+    forgotten.has(node) == (old self).loses_every_edge(node, ids)
   }
 
-  proof sweep_is_as_stated(old self, self, due, forgotten, grace)
-  proof limit_is_kept(old self, due, forgotten, limit)
+  proof sweep_is_as_stated(old self, self, ids, forgotten, grace)
+  proof limit_is_kept(old self, ids, forgotten, limit)
   forgotten
 }
 
@@ -338,17 +338,17 @@ pub fn Tracker.preview_sweep(self, grace: Int, limit: Int? = none) -> Set<K> {
   claim terminates
   claim never panics
 
-  due = @ids_to_sweep(grace, limit)
+  ids = @ids_to_sweep(grace, limit)
   var forgotten = Set<K>()
   for at, wait in @waits.all {
     invariant every node: K {
       forgotten.has(node)
         == (@references.numbering.id(node) is some(id)
           and @waits.all[..at].any(done => done.node == id)
-          and has_only_edges_at(@references.graph, id, due))
+          and has_only_edges_at(@references.graph, id, ids))
     }
 
-    if is_left_isolated(@references.graph, due, wait.node) {
+    if is_left_isolated(@references.graph, ids, wait.node) {
       forgotten.add(@references.key(wait.node))
     }
   }

@@ -11,7 +11,8 @@ type Step = enter(Id) | leave(Id)
 
 // The due nodes to remove, which are the oldest unless that would break a link.
 pub fn within_limit(take due: Set<Id>, waits: Waits, graph: Graph, limit: Int) -> Set<Id> {
-  proved require every node in due { waits.has(node) }
+  // Every importer would have to prove this again if it were a `proved require`.
+  require due.all(node => waits.start(node) is not none)
   claim every node in result { (old due).has(node) }
   claim if (old due).size <= limit {
     every node in old due { result.has(node) }

@@ -24,7 +24,7 @@ cp ../example src/main.stet
 # The README accounts for each of these. A recursion with no limit would count as another guard,
 # which matters because the claims about panics leave out running out of stack.
 run stet add "$package" me/orphans
-grep -q 'has 2 calls of `panic`, 7 unproved guards .* 2 loops ' ../said ||
+grep -q 'has 3 calls of `panic`, 10 unproved guards .* 2 loops ' ../said ||
   fail "the places that an importer is warned of have changed"
 
 run stet release
