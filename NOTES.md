@@ -58,7 +58,10 @@ A sweep's limit can clash with rule 11, that a sweep leaves no broken link. The 
 - Only if that choice would break a link, the nodes go in *turns*. A node's turn is the latest start
   among its own wait and those of the nodes with a path to it. It goes with or after those nodes, and
   no later turn begins until its own is over. So a sweep stops short of its limit if only loops that
-  don't fit are left of a turn. It goes over only if it would otherwise take nothing, by taking one.
+  don't fit, and what they refer to, are left of a turn. If it would then take nothing, it takes one
+  of those loops.
+- A sweep tries just one choice among equal waits before it goes by turns. So it may miss another that
+  would have broken no link, because it left an undeclared source with no edge.
 - A sweep or its preview, with or without a limit, may look at all the dead nodes and their edges, but
   costs no more when there are more live nodes. A small batch costs no more in a larger graph.
 - README.md has to show the usual cleanup: set the clock before each batch and sweep, declare what I

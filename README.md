@@ -81,7 +81,8 @@ edge names it or it's declared, and *dead* if it's known but not live.
 | `set_clock(time)`, `clock()` | Set and read the clock, which starts at 0. Setting it to an earlier time does nothing. |
 | `wait_start(node)` | Returns when a dead node's wait began, or none if the node is live or unknown. |
 | `sweep(grace)` | Removes every due node with its edges, and returns the nodes that this forgets. A negative grace period counts as 0. |
-| `preview_sweep(grace)` | Returns just what that sweep would, and changes nothing. |
+| `sweep(grace, limit)` | The same, but removes at most that many due nodes, oldest first, unless they're one loop. See below. |
+| `preview_sweep(grace)`, `preview_sweep(grace, limit)` | Returns just what that sweep would, and changes nothing. |
 
 - A change is `:add_root(node)`, `:add_edge(source, target)`, `:declare(node)` or `:remove(removal)`.
 - A removal is `:root(node)`, `:edge(source, target)` or `:node(node)`. The last removes every edge
@@ -106,6 +107,27 @@ edge names it or it's declared, and *dead* if it's known but not live.
 - A dead node is *young* if the clock, less the start of its wait, is below the grace period.
 - A dead node is *due* unless it's young, or a path of edges leads to it from a young node. So a
   recent draft keeps all that it uses, and an old loop goes as a whole.
+
+### A limit on a sweep
+To take a few nodes at a time, write `tracker.sweep(grace_period, limit: 1000)`.
+- It removes at most that many due nodes, taking first those whose waits began earliest. If no more
+  are due, it does just what a sweep with no limit does. A limit of 0 or less removes nothing.
+- The rest stay dead, keep their waits and declarations, and go in a later sweep if they're still due.
+- It returns all the nodes that it forgets. An undeclared one that's forgotten only because it's left
+  with no edge doesn't count toward the limit, so you may get more nodes than that.
+- A limit only puts deletion off. Repeat a sweep with a limit of 1 or more until it returns nothing,
+  and you get the same nodes as from one with no limit, each once.
+
+**A limit never breaks a link,** since a node that's left over may yet be revived. Where taking just
+the oldest nodes would break one:
+- A node waits for the due nodes that have a path to it, and is treated as no older than they are. So
+  an old photo goes with or after the newer draft that uses it.
+- A loop goes as a whole. If it doesn't fit in what's left of the limit, it waits for a later sweep,
+  and so do the newer nodes. So a sweep that returns fewer nodes than its limit may not be the last.
+- **A loop that's larger than the limit goes over it,** in a sweep of its own, once nothing else as old
+  can go. Pages that all link to each other are one loop, however many there are. If you can't take
+  that many, check the size of the preview first. Removing some of the loop's edges splits it, though
+  their targets' waits then begin again.
 
 ## How it works, and what it costs
 Each live node has a supporting parent, and a rank that's higher than its parent's, so a loop can't
@@ -136,7 +158,8 @@ proportion to the queue's length and the asset's parts:
 - Only some of the items refer to the asset, or they reach it through nodes of their own.
 
 The tracker keeps a list of the waiting nodes. A sweep or its preview looks at all of those and their
-edges, even if none is due, and never follows a live node's edges.
+edges, even if none is due, and never follows a live node's edges. If more are due than its limit,
+it sorts them all, however small the limit is.
 
 test/large.stet measured these on one core, with a million Int nodes:
 
@@ -150,13 +173,14 @@ test/large.stet measured these on one core, with a million Int nodes:
 | Let go of one item of a queue, whose shared asset has a million parts | 1 µs |
 | Sweep a ring | 0.3 s |
 | Declare an upload and sweep, with 30 nodes waiting and the rest live | 1.5 µs |
+| Sweep the oldest 1,000 of 100,000 due uploads, with the rest live | 15 ms |
 
 A forgotten node's memory is reused for a later node. A node that has lost three quarters of its
 edges frees the room that they took, and that one batch or sweep pays to copy the rest. The same
 goes for the set of declarations.
 
 ## What's proved
-These hold for every graph, batch and sweep.
+These hold for every graph, batch and sweep, with any limit or none.
 - A node is live exactly when a path of edges leads to it from a root.
 - A batch reports as stranded exactly the nodes that were live before it and aren't after it, and as
   revived exactly the opposite ones. So losing and regaining support within a batch isn't reported.
@@ -175,8 +199,15 @@ These hold for every graph, batch and sweep.
 - `dead_nodes` lists exactly the nodes that are known and aren't live.
 - Just the dead nodes have waits. A batch begins one at the clock's time exactly when the rule above
   says so, and leaves the others alone. Only `set_clock` moves the clock, and never backward.
-- A sweep takes just the due nodes' edges and declarations, and returns exactly the nodes that were
-  known before it and aren't after it. The nodes that are left keep their waits.
+- A sweep takes just the edges and declarations of the due nodes that it returns, and returns exactly
+  the nodes that were known before it and aren't after it. The nodes that are left keep their waits.
+- With no limit, or one that the due nodes don't exceed, it returns every due node. With a limit of 0
+  or less, it returns none.
+- A sweep removes no more nodes than its limit, unless they're a single loop. That doesn't count the
+  undeclared ones that it leaves with no edge. Which nodes a limit picks, and that a sweep uses as
+  much of it as it should, is only tested.
+- Repeating a sweep with a limit of 1 or more comes to one that returns nothing. By then you've had
+  the same nodes as from one sweep with no limit, each once.
 - Unless you remove it by name, a declared node is forgotten only by a sweep, and only once it has
   been dead for all of that sweep's grace period.
 - A node that's still known after a sweep has every outgoing edge that it had before. No node stops
@@ -204,8 +235,8 @@ No limit on time or memory is proved.
 - tests/work.tests counts steps. In the usual cases, a small change, a move or a question takes no
   more work in a larger graph, and stranding a tangle of loops costs about as much as building it.
   Previewing removals costs about as much as applying them, even if they're repeated.
-  A sweep and its preview take no more work when more nodes are live, and theirs is in proportion to
-  the dead nodes and their edges.
+  A sweep and its preview take no more work when more nodes are live, with a limit or without, and
+  theirs is about in proportion to the dead nodes and their edges.
 - tests/sharing.tests drains queues of many shapes. A document costs no more to let go of when more
   of them share its assets. Only the last batch costs more when those have more parts, unless
   documents that are in loops leave together. The nodes may be declared.
@@ -215,4 +246,5 @@ No limit on time or memory is proved.
 - test/importer.sh runs the example above from another project. It checks the counts that `stet add`
   gives, and that a plain importer's release has nothing to prove.
 - tests/model.tests compares every call with a plain search from the roots, on random batches and
-  sweeps. It also checks that no explanation repeats a node.
+  sweeps. It also checks that no explanation repeats a node, and that a limited sweep takes the oldest
+  nodes unless that would break a link. tests/limit.tests has examples of the order when it would.
