@@ -116,7 +116,7 @@ To take a few nodes at a time, write `tracker.sweep(grace_period, limit: 1000)`.
 - It returns all the nodes that it forgets. An undeclared one that's forgotten only because it's left
   with no edge doesn't count toward the limit, so you may get more nodes than that.
 - A limit only puts deletion off. Repeat a sweep with a limit of 1 or more until it returns nothing,
-  and you get the same nodes as from one with no limit, each once.
+  with no change in between, and you get the same nodes as from one with no limit, each once.
 
 **A limit never breaks a link,** since a node that's left over may yet be revived. Where taking just
 the oldest nodes would break one:
@@ -181,45 +181,61 @@ goes for the set of declarations.
 
 ## What's proved
 These hold for every graph, batch and sweep, with any limit or none.
-- A node is live exactly when a path of edges leads to it from a root.
+
+**Live and dead nodes**
+- A node is live exactly when it's a root, or a path of edges leads to it from one.
+- `dead_nodes` lists exactly the nodes that are known and aren't live.
+- A node has an explanation exactly when it's live, and that's a path of current edges from a root.
+  It passes through no other root, so a root's explanation is just itself.
+
+**Batches**
+- After a batch, the roots, edges and declarations are just what its changes say.
 - A batch reports as stranded exactly the nodes that were live before it and aren't after it, and as
   revived exactly the opposite ones. So losing and regaining support within a batch isn't reported.
 - A node that's reported as stranded isn't a root, and no live node refers to it.
 - A batch reports as forgotten exactly the nodes that aren't known after it, but were known before it
   or are named by one of its additions.
+- A preview names exactly the nodes that applying the same removals then strands, and changes nothing.
+
+**Waits and sweeps**
+- Just the dead nodes have waits. A batch begins one at the clock's time exactly when the rule above
+  says so, and leaves the others alone. Only `set_clock` moves the clock, and never backward.
+- A sweep removes only due nodes, with their edges and declarations. The nodes that are left keep
+  their waits.
+- It returns exactly the nodes that it forgets: those that it removes, and any undeclared dead ones
+  that are left with no edge.
+- With no limit, or no more due nodes than the limit, it removes every due node.
+- It breaks no link: a node that's still known has every outgoing edge that it had before. No node
+  stops or starts being live.
+- A sweep's preview names exactly the nodes that the sweep then returns, and changes nothing.
+
+**Limits**
+- A sweep removes no more nodes than its limit, or else a single loop of any size. With a limit of 0
+  or less, it removes none. It may return more, since undeclared nodes that are just left with no edge
+  don't count.
+- Repeat a sweep with a limit of 1 or more, with no change in between, and in the end it returns
+  nothing. By then you've had the same nodes as from one sweep with no limit, each once.
+
+That a sweep takes the oldest nodes first, and uses as much of its limit as it should, is only
+tested.
+
+**Forgetting**
 - After any run of batches and sweeps, every node that you've added is still known, or has been
   reported as forgotten since you last added it.
 - A node that's reported as forgotten isn't live, a root or declared, and no edge names it, even a
   dead node's.
-- After a batch, the roots, edges and declarations are just what its changes say.
-- A node has an explanation exactly when it's live, and that's a path of current edges from a root.
-  It passes through no other root, so a root's explanation is just itself.
-- A preview names exactly the nodes that applying the same removals then strands. It can only read
-  the tracker, so the compiler rules out any change.
-- `dead_nodes` lists exactly the nodes that are known and aren't live.
-- Just the dead nodes have waits. A batch begins one at the clock's time exactly when the rule above
-  says so, and leaves the others alone. Only `set_clock` moves the clock, and never backward.
-- A sweep takes just the edges and declarations of the due nodes that it returns, and returns exactly
-  the nodes that were known before it and aren't after it. The nodes that are left keep their waits.
-- With no limit, or one that the due nodes don't exceed, it returns every due node. With a limit of 0
-  or less, it returns none.
-- A sweep removes no more nodes than its limit, unless they're a single loop. That doesn't count the
-  undeclared ones that it leaves with no edge. Which nodes a limit picks, and that a sweep uses as
-  much of it as it should, is only tested.
-- Repeating a sweep with a limit of 1 or more comes to one that returns nothing. By then you've had
-  the same nodes as from one sweep with no limit, each once.
 - Unless you remove it by name, a declared node is forgotten only by a sweep, and only once it has
-  been dead for all of that sweep's grace period.
-- A node that's still known after a sweep has every outgoing edge that it had before. No node stops
-  or starts being live.
-- A sweep returns exactly what its preview did, and that too can only read the tracker.
+  been dead, by the clock that you set, for all of that sweep's grace period.
 - The tracker keeps a key only while it's known.
+
+**Panics and hangs**
 - No call panics.
 - Batches, sweeps, previews, explanations and `dead_nodes` never loop forever.
 
 ## Where the proofs stop
-- They're checked for Int and Text keys. For a key type of your own, put the claim that you need on
-  a function of yours that calls the tracker, and `stet prove` checks it for that type.
+- The rules about one call are proved for Int and Text keys, and those about several calls for Text
+  keys. For another key type, put the claim that you need on a function of yours that calls the
+  tracker, and `stet prove` tries it for that type.
 - They don't cover running out of memory or, in `apply` and `preview`, out of stack. Those two share
   one recursion, which is at most 65 calls deep.
 - `stet add` tells you of 3 calls of `panic`, 10 unproved guards and 2 loops that may not terminate,
@@ -227,8 +243,9 @@ These hold for every graph, batch and sweep, with any limit or none.
   seven indexes, a check that the due nodes have waits and the overflow of a rank or a count, which
   are also still checked at run time, and the repair's two searches.
 - A program that says `must terminate` can use the tracker. One that says `must not panic` can't,
-  since that line doesn't use a package's claims either. Write
-  `claim never panics except ["deep recursion"]` on the function that calls the tracker instead.
+  since that line doesn't use a package's claims either. You can write `claim never panics` on a
+  function of yours that sweeps. On one that calls `apply`, the prover may fail to prove it, even
+  with `except ["deep recursion"]`, and your release then fails too. That's bug 2 in REVIEWS.md.
 
 ## What's only tested
 No limit on time or memory is proved.
