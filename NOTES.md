@@ -73,6 +73,8 @@ A sweep's limit can clash with rule 11, that a sweep leaves no broken link. The 
 - Letting go of one item of a queue whose items each refer to an asset costs no more when the queue
   is longer or the asset has more parts, in whatever order the edges were reported. Only the batch
   that strands the asset pays for its parts. README.md has to say which other queues are slow.
+- Moving a node to a parent that's near a root costs no more when there's more below it, however
+  that parent came to be near, and in whatever order each batch lists its changes.
 - Three slow changes are accepted, and README.md has to list them: moving a root along a list that
   links both ways, moving a node to a deep parent, and stranding a node that many dead ones refer
   to. So is its limit on `must not panic`.

@@ -133,8 +133,12 @@ the oldest nodes would break one:
 Each live node has a supporting parent, and a rank that's higher than its parent's, so a loop can't
 support itself. Removing an edge that supports nothing takes constant time. A node that loses its
 parent looks among its other sources for a new one. If a glance settles nothing, it waits for the
-other nodes that lost theirs, and then also tries those that found one. If it still finds none, or
-has tried more live sources than there are edges below it, its children have to look too.
+other nodes that lost theirs, and then also tries those that found one. If there's much below it, it
+also looks for a short path from a root by any edges. If it still finds none, or has tried more live
+sources than there are edges below it, its children have to look too.
+
+Moving a node to a parent that's near a root costs no more when there's more below it, in whatever
+order you reported the edges and roots.
 
 In a queue whose items each refer to the next and to shared assets, letting go of one item costs no
 more when the queue is longer or the assets have more parts, in whatever order you reported the

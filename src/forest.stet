@@ -3,11 +3,11 @@
 // A parent always has a lower rank than its child. So following parents can't go around a loop, and
 // has to end at the anchor.
 
-part repair
+part repair, detour
 
 import ./graph { Edge, Graph, Id }
 import ./numbering { anchor }
-import ./suspects { Climb, Search, Suspects }
+import ./suspects { Climb, Search, Suspects, max_climb }
 
 // Ranks start in the middle of their range, so that they have room to fall as well as rise.
 pub type Rank = Int where it >= 0

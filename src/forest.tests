@@ -116,3 +116,37 @@ test "a search for a parent resumes where the last one ended, and wraps around" 
   tracked.remove([(anchor, 3)])
   expect tracked.forest.support(9)?.parent == 1
 }
+
+// Node 100 is at the end of a long path, and has since become a root. Node 200 has many below it.
+fn with_a_shortcut(take tracked: Tracked, family: Size) -> Tracked {
+  tracked.add(chain(anchor, 110) + [(anchor, 200)] + chain(200, 200 + family))
+  tracked.add([(anchor, 100), (102, 200)])
+  tracked
+}
+
+test "a subtree takes a detour to a parent that's too deep to climb from" {
+  var tracked = with_a_shortcut(Tracked {}, 1000)
+  plan = tracked.forest.plan_without(tracked.graph, edges_of([(anchor, 200)]))
+  expect plan.supports.keys().sorted() == [anchor, 100, 101, 102, 200]
+  tracked.remove([(anchor, 200)])
+  expect tracked.forest.parent(100) == anchor and tracked.forest.parent(200) == 102
+
+  // The nodes on the detour can go back to their old parents.
+  before = tracked.live_nodes()
+  tracked.remove([(anchor, 100)])
+  expect tracked.live_nodes() == before
+  expect tracked.forest.path_to(tracked.graph, 200).size == 103
+}
+
+test "a small subtree takes no detour" {
+  var tracked = with_a_shortcut(Tracked {}, 100)
+  tracked.remove([(anchor, 200)])
+  expect tracked.forest.parent(100) == 99 and tracked.forest.parent(200) == 102
+}
+
+test "a subtree survives a detour for which ranks can't fall far enough" {
+  start = Support { parent: anchor, rank: each(0..5) }
+  var tracked = with_a_shortcut(Tracked { forest: Forest { supports: [start] } }, 1000)
+  tracked.remove([(anchor, 200)])
+  expect tracked.forest.path_to(tracked.graph, 201) == [100, 101, 102, 200, 201]
+}

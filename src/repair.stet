@@ -5,10 +5,12 @@
 
 part of forest
 
-// These two only affect speed. A node tries at least `min_tries` live sources before it gives up,
-// and a glance stops `glance_size` sources past the cursor, whether they're live or dead.
+// These three only affect speed. A node tries at least `min_tries` live sources before it gives up,
+// and a glance stops `glance_size` sources past the cursor, whether they're live or dead. A search
+// that gets `crowd_size` past it looks for a detour before it goes on.
 const min_tries = 4
 const glance_size = 8
+const crowd_size = 32
 
 // A pass keeps the nodes that it revives in a List, which has room for this many.
 const max_revivals = 1 << 48
@@ -221,7 +223,6 @@ type Outcome = adopted | in_doubt | no_live_source
 // `rescued` has the nodes that have already been moved.
 fn Repair.adopt(edit self, node: Id, lost: Support, search: Search, rescued: [Id]) -> Outcome {
   claim if (old self).support(node) == lost { @raised_no_rank_of(old self) }
-  claim result is :adopted or identical(@changed, old @changed)
   claim if (old self).support(node) == lost and not (old self).is_sound(node) {
     (result is :adopted) == @is_sound(node)
       and @is_no_worse_than(old self)
@@ -239,6 +240,10 @@ fn Repair.adopt(edit self, node: Id, lost: Support, search: Search, rescued: [Id
     if search is :glance and step == glance_size {
       newest = Support { parent: sources.key_at(sources.size - 1), rank: lost.rank, cursor }
       return if @move_to(node, newest, search.climb) { :adopted } else { :in_doubt }
+    }
+
+    if step == crowd_size and @find_detour(node, lost.rank, search.climb) is some(hops) {
+      return @take_detour(node, hops)
     }
 
     // A rescued node is near the loss, so it's a likely parent too. It could be anywhere among the
@@ -265,7 +270,10 @@ fn Repair.adopt(edit self, node: Id, lost: Support, search: Search, rescued: [Id
     }
   }
 
-  if tries == 0 { :no_live_source } else { :in_doubt }
+  if tries == 0 { return :no_live_source }
+  if search is not :deep or sources.size > crowd_size { return :in_doubt }
+  hops = @find_detour(node, lost.rank, search.climb) else return :in_doubt
+  @take_detour(node, hops)
 }
 
 // Gives the node this support, if its parent is live and can be given a lower rank.

@@ -63,6 +63,19 @@ test "moving a leaf to the end of a long path doesn't climb all of it" {
   })
 }
 
+test "pinning an item of a long list, and moving a leaf to it, doesn't visit the rest" {
+  expect_no_growth(size => {
+    var tracker = tracker_with(0, chain(0, size))
+    steps_of(() => {
+      for item in 200..220 {
+        _ = tracker.apply([:add_root(item), :add_edge(0, -item)])
+        _ = tracker.apply([:add_edge(item, -item), :remove(:edge(0, -item))])
+        expect tracker.apply([:remove(:root(item))]) == Report {}
+      }
+    })
+  })
+}
+
 test "moving the root to a new version doesn't visit the history" {
   expect_no_growth(size => {
     var tracker = tracker_with(0, chain(0, size))

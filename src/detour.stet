@@ -1,0 +1,93 @@
+// Finds a short path to a node that has lost its parent, when its own search is going nowhere.
+//
+// A climb only follows parents, and a node keeps its parent when it gains a shorter path. So the
+// climb from a post may pass all the posts before it, although the post is itself a root. A detour
+// may follow any edge, and the nodes on it take new parents. All this only affects speed.
+
+part of forest
+
+// The most edges that one search for a detour tries.
+const max_detour_tries = 512
+
+// Dropping a node and reviving it costs about one try for this many edges.
+const edges_per_try = 4
+
+// An edge of a detour, and the rank that its target is to have.
+data Hop { edge: Edge, rank: Rank }
+
+// A path to the node from the anchor, or from a node whose rank is low enough to leave room for the
+// rest, who number `climb` at most. It climbs from each source that it tries, and then tries the
+// other sources of the nodes that it has passed.
+fn Repair.find_detour(self, node: Id, rank: Rank, climb: Climb) -> List<Hop>? {
+  var untried = Deque<Hop>(), onward = Map<Id, Hop>()
+  @add_likely_hops(edit untried, node, rank)
+  for tries in 1..=max_detour_tries {
+    hop = try untried.pop_front()
+    if tries.is_power_of_two() and @is_cheap_to_drop(node, edges_per_try * tries) { break }
+
+    source = hop.edge.source
+    above = @support_along(hop.edge) else continue
+    if source == node or not @graph.has(hop.edge) { continue }
+    if onward.get(source) is some(earlier) and earlier.rank >= hop.rank { continue }
+    onward[source] = hop
+    if source == anchor or above.rank < hop.rank { return hops_from(source, onward) }
+
+    if hop.rank > max(rank - climb, 0) {
+      untried.push_front(Hop {
+        edge: Edge { source: above.parent, target: source },
+        rank: hop.rank - 1,
+      })
+
+      if untried.size < max_detour_tries { @add_likely_hops(edit untried, source, hop.rank - 1) }
+    }
+  }
+
+  none
+}
+
+// Adds a hop to the node from each of the few sources that are worth a try.
+fn Repair.add_likely_hops(self, edit hops: Deque<Hop>, target: Id, rank: Rank) {
+  sources = @graph.sources(target)
+  for at in 0..min(sources.size, crowd_size) {
+    hops.push_back(Hop { edge: Edge { source: sources.key_at(at), target }, rank })
+  }
+}
+
+// A node that's cheap to drop takes no detour, even if one is near. The nodes on a detour get lower
+// ranks, so they're dropped in turn if they have to go back to their old parents.
+fn Repair.is_cheap_to_drop(self, node: Id, edges: Size) -> Bool {
+  @graph.sources(node).size <= edges and @has_few_edges_below(node, edges)
+}
+
+// Each hop leads to a higher rank, so this ends at the node that the search began with.
+fn hops_from(first: Id, onward: Map<Id, Hop>) -> List<Hop> {
+  var hops = List<Hop>(), source = first
+  for _ in 0..=max_climb {
+    hop = onward.get(source) else break
+    hops.push(hop)
+    source = hop.edge.target
+  }
+
+  hops
+}
+
+// Moves each node on the detour to the one before it. Each move is checked, so the search that
+// proposed them needs no proof.
+fn Repair.take_detour(edit self, node: Id, hops: [Hop]) -> Outcome {
+  claim (result is :adopted) == @is_sound(node)
+  claim @raised_no_rank_of(old self)
+  claim @is_no_worse_than(old self) and @has_same_lives_as(old self)
+
+  for hop in hops {
+    invariant @raised_no_rank_of(old self)
+    invariant @is_no_worse_than(old self) and @has_same_lives_as(old self)
+
+    // The anchor may have to make room.
+    if hop.edge.source == anchor { _ = @rank_below(anchor, hop.rank, 1) }
+    support = @support(hop.edge.target) else break
+    if hop.rank > support.rank or not @graph.has(hop.edge) { break }
+    _ = @move_to(hop.edge.target, Support { ..support, parent: hop.edge.source, rank: hop.rank }, 0)
+  }
+
+  if @is_sound(node) { :adopted } else { :in_doubt }
+}
