@@ -1,7 +1,8 @@
-// Checks that moving a node costs no more when there's more below it.
+// Checks that moving a node, or previewing that, costs no more when there's more below it or when
+// more nodes refer to it.
 import orphans { Change, Report, Tracker }
 import random
-import ./steps { expect_no_growth, steps_of }
+import ./steps { expect_no_growth, expect_no_growth_from, steps_of }
 
 // The order in which a batch lists its changes.
 type Order = as_given | backward | shuffled(u8)
@@ -152,4 +153,60 @@ fn Blog.slowest_move(self, size: Size) -> Int {
 test "a move to a parent that's near a root is quick, however that came to be near" (blog: Blog) {
   set_time_limit(120s)
   expect_no_growth(size => blog.slowest_move(size))
+}
+
+// Files are numbered from 1.
+const folder = 0
+
+// The folder begins with the first of two roots, and has gone to the other after an odd round.
+fn root_after(round: Int) -> Int { -1 - round % 2 }
+
+// Each file refers to the folder. It's dead unless the folder lists it.
+fn site_with_folder(order: Order, size: Size, are_files_listed: Bool) -> Site {
+  var changes: List<Change<Int>> = [:add_root(-1), :add_root(-2), :add_edge(-1, folder)]
+  for file in 1..=size {
+    if are_files_listed { changes.push(:add_edge(folder, file)) }
+    changes.push(:add_edge(file, folder))
+  }
+
+  var site = Site { order }
+  _ = site.apply(changes)
+  site
+}
+
+test "moving a folder just after deleting a file doesn't visit the other files" {
+  order = each(Order.as_given, Order.backward)
+  expect_no_growth_from(1200, size => {
+    var site = site_with_folder(order, size, are_files_listed: true)
+    steps = steps_of(() => {
+      for round in 1..=1000 {
+        (from, to, file) = (root_after(round - 1), root_after(round), Set.of([round]))
+        expect site.apply([:remove(:node(round))]) == Report { stranded: file, forgotten: file }
+        expect site.apply([:remove(:edge(from, folder)), :add_edge(to, folder)]) == Report {}
+      }
+    })
+
+    files = List.filled_by(size - 1000, at => 1001 + at)
+    expect site.apply([:remove(:edge(-1, folder))]).stranded == Set.of(files + [folder])
+    steps
+  })
+}
+
+test "previewing the removal of a folder's old link doesn't visit its files" {
+  (order, are_files_listed) = (each(Order.as_given, Order.backward), each(true, false))
+  expect_no_growth(size => {
+    var site = site_with_folder(order, size, are_files_listed)
+    steps = steps_of(() => {
+      for round in 1..=1000 {
+        (from, to) = (root_after(round - 1), root_after(round))
+        expect site.apply([:add_edge(to, folder)]) == Report {}
+        expect site.tracker.preview([:edge(from, folder)]).is_empty()
+        expect site.apply([:remove(:edge(from, folder))]) == Report {}
+      }
+    })
+
+    files = List.filled_by(if are_files_listed { size } else { 0 }, at => 1 + at)
+    expect site.tracker.preview([:edge(-1, folder)]) == Set.of(files + [folder])
+    steps
+  })
 }
