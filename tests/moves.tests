@@ -83,6 +83,7 @@ test "moving a gallery to each day's post, which the home page links to, doesn't
 
 type Few = Int where 0 <= it <= 5
 type Depth = Int where 0 <= it <= 50
+type Comments = Int where 0 <= it <= 50
 
 // Each post links to the next, so a long path leads to it as well as the short one that holds it.
 data Blog {
@@ -94,6 +95,9 @@ data Blog {
   posts_passed_over: Few,
   // Otherwise they all hang from the gallery itself.
   photos_form_a_chain: Bool,
+  photos_link_back: Bool,
+  // A post links to its comments, and each links back.
+  comments: Comments,
   order: Order,
 }
 
@@ -110,7 +114,11 @@ fn Blog.hold_of(self, day: Int) -> Change<Int> {
 }
 
 fn Blog.publish(self, edit site: Site, day: Int) {
-  links = [Change<Int>.add_edge(post(day - 1), post(day))] + descent(post(day), @section_depth)
+  var links = [Change<Int>.add_edge(post(day - 1), post(day))] + descent(post(day), @section_depth)
+  for comment in post(day) + 1..=post(day) + @comments {
+    links += [:add_edge(post(day), comment), :add_edge(comment, post(day))]
+  }
+
   hold: List<Change<Int>> = [@hold_of(day)]
   batches: List<List<Change<Int>>> = match @hold {
     :same_batch => [links + hold]
@@ -131,6 +139,10 @@ fn Blog.slowest_move(self, size: Size) -> Int {
   _ = site.apply(List.filled_by(size, at => {
     :add_edge(if @photos_form_a_chain { at } else { gallery }, at + 1)
   }))
+
+  if @photos_link_back {
+    _ = site.apply(List.filled_by(size, at => :add_edge(at + 1, gallery)))
+  }
 
   if @hold is :after_all_posts {
     for day in 1..=days { @publish(edit site, day) }
@@ -209,4 +221,118 @@ test "previewing the removal of a folder's old link doesn't visit its files" {
     expect site.tracker.preview([:edge(-1, folder)]) == Set.of(files + [folder])
     steps
   })
+}
+
+type Owner = Int where 0 <= it < 4
+type Percent = Int where 0 <= it < 100
+
+// An owner links to the folder from its shelf, and is active while it's a root. A file is deleted
+// from that far through the first ones.
+type Edit =
+  | link(Owner)
+  | unlink(Owner)
+  | activate(Owner)
+  | deactivate(Owner)
+  | add_file
+  | delete_file(Percent)
+
+// Every file refers to the folder. It's listed by the folder or by a subfolder, or else is dead.
+type Files = listed | in_subfolder | dead
+
+data Drive {
+  files: Files,
+  // How many links lead from each owner to its shelf.
+  shelf_depths: [Few; 4],
+  batches: [[Edit?; 4]; 12],
+  order: Order,
+}
+
+// The owners that are active, and those that link to the folder.
+data Owners { active: Set<Owner>, linking: Set<Owner> }
+
+fn Owners.hold_the_folder(self) -> Bool { @active.has_any(@linking) }
+
+fn Owners.after(take self, edits: [Edit]) -> Owners {
+  for change in edits {
+    match change {
+      :link(owner) => @linking.add(owner)
+      :unlink(owner) => @linking.swap_remove(owner)
+      :activate(owner) => @active.add(owner)
+      :deactivate(owner) => @active.swap_remove(owner)
+      :add_file | :delete_file(_) => {}
+    }
+  }
+
+  self
+}
+
+const subfolder = -1
+
+fn account(owner: Owner) -> Int { -1000 * (owner + 1) }
+
+fn Drive.shelf(self, owner: Owner) -> Int { account(owner) - @shelf_depths[owner] }
+
+fn Drive.file(self, file: Int) -> List<Change<Int>> {
+  match @files {
+    :listed => [:add_edge(folder, file), :add_edge(file, folder)]
+    :in_subfolder => [:add_edge(subfolder, file), :add_edge(file, folder)]
+    :dead => [:add_edge(file, folder)]
+  }
+}
+
+fn Drive.changes(self, change: Edit, size: Size, edit last_file: Int) -> List<Change<Int>> {
+  match change {
+    :link(owner) => [:add_edge(@shelf(owner), folder)]
+    :unlink(owner) => [:remove(:edge(@shelf(owner), folder))]
+    :activate(owner) => [:add_root(account(owner))]
+    :deactivate(owner) => [:remove(:root(account(owner)))]
+    :delete_file(percent) => [:remove(:node(1 + size * percent / 100))]
+    :add_file => {
+      last_file += 1
+      @file(last_file)
+    }
+  }
+}
+
+// The most steps that any one batch or preview takes. It skips those that would strand the folder.
+fn Drive.slowest_call(self, size: Size) -> Int {
+  var first: List<Change<Int>> = [:add_edge(@shelf(0), folder), :add_edge(folder, subfolder)]
+  for owner in 0..4 {
+    first += [Change<Int>.add_root(account(owner))] + descent(account(owner), @shelf_depths[owner])
+  }
+
+  for file in 1..=size { first += @file(file) }
+  var site = Site { order: @order }, last_file = Int(size), slowest = 0
+  _ = site.apply(first)
+
+  var owners = Owners { active: Set.of([0, 1, 2, 3]), linking: Set.of([0]) }
+  for drawn in @batches {
+    edits = drawn.filter_map(slot => slot)
+    var batch = List<Change<Int>>()
+    for change in edits { batch += @changes(change, size, edit last_file) }
+
+    if owners.after(edits.filter(change => change is :unlink(_) | :deactivate(_)))
+        .hold_the_folder() {
+      removals = batch.filter_map(change => if change is :remove(removal) { removal } else { none })
+      slowest =
+        max(slowest, steps_of(() => { expect not site.tracker.preview(removals).has(folder) }))
+    }
+
+    if owners.after(edits).hold_the_folder() {
+      owners = owners.after(edits)
+      slowest = max(slowest, steps_of(() => { _ = site.tracker.apply(batch) }))
+      expect site.tracker.is_live(folder)
+    }
+  }
+
+  slowest
+}
+
+test "no batch or preview that leaves a folder live costs more when it has more files" (
+  drive: Drive,
+) {
+  set_time_limit(120s)
+
+  // At these sizes, the added files never make a list or a set grow, which would copy it all.
+  expect_no_growth_from(600, size => drive.slowest_call(size))
 }
