@@ -74,7 +74,9 @@ A sweep's limit can clash with rule 11, that a sweep leaves no broken link. The 
   is longer or the asset has more parts, in whatever order the edges were reported. Only the batch
   that strands the asset pays for its parts. README.md has to say which other queues are slow.
 - Moving a node to a parent that's near a root costs no more when there's more below it, however
-  that parent came to be near, and in whatever order each batch lists its changes.
+  that parent came to be near, and in whatever order each batch lists its changes. Nor does it when
+  more nodes link back to it, or more dead ones refer to it, whatever is deleted meanwhile. The same
+  goes for previewing the removal of its old link.
 - Three slow changes are accepted, and README.md has to list them: moving a root along a list that
   links both ways, moving a node to a deep parent, and stranding a node that many dead ones refer
   to. So is its limit on `must not panic`.

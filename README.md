@@ -138,7 +138,9 @@ also looks for a short path from a root by any edges. If it still finds none, or
 sources than there are edges below it, its children have to look too.
 
 Moving a node to a parent that's near a root costs no more when there's more below it, in whatever
-order you reported the edges and roots.
+order you reported the edges and roots. A node with many sources remembers its latest links from live
+nodes that aren't below it. So files that link back to a folder, or dead drafts that refer to it,
+don't slow its move, or the preview of removing its old link.
 
 In a queue whose items each refer to the next and to shared assets, letting go of one item costs no
 more when the queue is longer or the assets have more parts, in whatever order you reported the

@@ -8,6 +8,7 @@ part of forest
 
 // The most edges that one search for a detour tries.
 const max_detour_tries = 512
+type Tries = Int where 0 <= it <= max_detour_tries
 
 // Dropping a node and reviving it costs about one try for this many edges.
 const edges_per_try = 4
@@ -20,10 +21,10 @@ data Hop { edge: Edge, rank: Rank }
 // other sources of the nodes that it has passed.
 fn Repair.find_detour(self, node: Id, rank: Rank, climb: Climb) -> List<Hop>? {
   var untried = Deque<Hop>(), onward = Map<Id, Hop>()
-  @add_likely_hops(edit untried, node, rank)
+  @add_side_hops(edit untried, node, rank, node)
   for tries in 1..=max_detour_tries {
     hop = try untried.pop_front()
-    if tries.is_power_of_two() and @is_cheap_to_drop(node, edges_per_try * tries) { break }
+    if tries.is_power_of_two() and @is_cheap_to_drop(node, tries) { break }
 
     source = hop.edge.source
     above = @support_along(hop.edge) else continue
@@ -31,32 +32,35 @@ fn Repair.find_detour(self, node: Id, rank: Rank, climb: Climb) -> List<Hop>? {
     if onward.get(source) is some(earlier) and earlier.rank >= hop.rank { continue }
     onward[source] = hop
     if source == anchor or above.rank < hop.rank { return hops_from(source, onward) }
+    if hop.rank <= max(rank - climb, 0) { continue }
 
-    if hop.rank > max(rank - climb, 0) {
-      untried.push_front(Hop {
-        edge: Edge { source: above.parent, target: source },
-        rank: hop.rank - 1,
-      })
-
-      if untried.size < max_detour_tries { @add_likely_hops(edit untried, source, hop.rank - 1) }
-    }
+    // A rank that's this much higher usually means that the climb would be too long.
+    up = Hop { edge: Edge { source: above.parent, target: source }, rank: hop.rank - 1 }
+    if above.rank - hop.rank > max_climb { untried.push_back(up) } else { untried.push_front(up) }
+    if untried.size < max_detour_tries { @add_side_hops(edit untried, source, up.rank, node) }
   }
 
   none
 }
 
-// Adds a hop to the node from each of the few sources that are worth a try.
-fn Repair.add_likely_hops(self, edit hops: Deque<Hop>, target: Id, rank: Rank) {
-  sources = @graph.sources(target)
-  for at in 0..min(sources.size, crowd_size) {
-    hops.push_back(Hop { edge: Edge { source: sources.key_at(at), target }, rank })
+// Adds a hop to the target from each of the few sources that are worth a try. That leaves out its
+// parent, the dead ones, and the children of the node that the detour is for.
+fn Repair.add_side_hops(self, edit hops: Deque<Hop>, target: Id, rank: Rank, orphan: Id) {
+  (parent, spares, sources) = (@support(target)?.parent, @spares_of(target), @graph.sources(target))
+  for at in 0..spares.size + min(sources.size, crowd_size) {
+    source = spares.get(at) else sources.key_at(at - spares.size)
+    if source != parent and @support(source) is some(above) and above.parent != orphan {
+      hops.push_back(Hop { edge: Edge { source, target }, rank })
+    }
   }
 }
 
-// A node that's cheap to drop takes no detour, even if one is near. The nodes on a detour get lower
-// ranks, so they're dropped in turn if they have to go back to their old parents.
-fn Repair.is_cheap_to_drop(self, node: Id, edges: Size) -> Bool {
-  @graph.sources(node).size <= edges and @has_few_edges_below(node, edges)
+// Whether dropping the node and reviving it would cost no more than this many tries. It may have to
+// pass all its sources then, but probably won't, so those only earn it time for a climb or two.
+fn Repair.is_cheap_to_drop(self, node: Id, tries: Tries) -> Bool {
+  edges = edges_per_try * tries
+  (tries >= 2 * max_climb or @graph.sources(node).size <= edges)
+    and @has_few_edges_below(node, edges)
 }
 
 // Each hop leads to a higher rank, so this ends at the node that the search began with.

@@ -3,7 +3,7 @@
 // A parent always has a lower rank than its child. So following parents can't go around a loop, and
 // has to end at the anchor.
 
-part repair, detour
+part repair, detour, spares
 
 import ./graph { Edge, Graph, Id }
 import ./numbering { anchor }
@@ -22,7 +22,7 @@ const max_rank = first_rank + (1 << 61)
 pub type Support { pub readonly parent: Id, pub readonly rank: Rank, cursor: Size = 0 }
 
 // A node is live if it has a Support. The anchor always does, and is its own parent.
-pub type Forest { supports: List<Support?> }
+pub type Forest { supports: List<Support?>, spares: Spares = Map() }
   claim every slot in @supports {
     if slot is some(support) { support.rank <= max_rank }
   }
@@ -94,8 +94,8 @@ pub fn Forest.path_to(self, graph: Graph, node: Id) -> List<Id> {
   path
 }
 
-// The supports that have to change for a forest to fit its graph again.
-pub type Plan { pub readonly supports: Map<Id, Support?> }
+// The supports that have to change for a forest to fit its graph again, and the spares that do.
+pub type Plan { pub readonly supports: Map<Id, Support?>, spares: Spares = Map() }
 
 pub spec fn Plan.empty() -> Plan { Plan { supports: Map() } }
 
@@ -138,7 +138,7 @@ pub fn Forest.plan(self, graph: Graph, added: [Edge], removed: [Edge]) -> Plan {
 
   var repair = Repair { forest: self, graph, hidden: Set() }
   repair.run(added, removed)
-  Plan { supports: take repair.changed }
+  Plan { supports: take repair.changed, spares: take repair.spares }
 }
 
 // Works out the effect of removing edges that are still in the graph.
@@ -158,6 +158,8 @@ pub fn Forest.commit(edit self, plan: Plan) {
 
   claim never panics
 
+  for node, spares in plan.spares { @spares[node] = spares }
+
   var is_too_high = false
   for node, support in plan.supports {
     invariant every other: Id {
@@ -171,6 +173,7 @@ pub fn Forest.commit(edit self, plan: Plan) {
 
     @supports.grow_to(node + 1, none)
     @supports[node] = support
+    if support is none { @spares.swap_remove(node) }
     if support is some(new) and new.rank > max_rank { is_too_high = true }
   }
 

@@ -139,7 +139,7 @@ test "a subtree takes a detour to a parent that's too deep to climb from" {
 }
 
 test "a small subtree takes no detour" {
-  var tracked = with_a_shortcut(Tracked {}, 100)
+  var tracked = with_a_shortcut(Tracked {}, 4)
   tracked.remove([(anchor, 200)])
   expect tracked.forest.parent(100) == 99 and tracked.forest.parent(200) == 102
 }

@@ -6,8 +6,8 @@
 part of forest
 
 // These three only affect speed. A node tries at least `min_tries` live sources before it gives up,
-// and a glance stops `glance_size` sources past the cursor, whether they're live or dead. A search
-// that gets `crowd_size` past it looks for a detour before it goes on.
+// and a glance stops `glance_size` sources past the cursor, whether they're live or dead. A deep
+// search that gets `crowd_size` past it looks for a detour before it goes on.
 const min_tries = 4
 const glance_size = 8
 const crowd_size = 32
@@ -22,6 +22,7 @@ type Repair {
   graph: read Graph,
   hidden: Set<Edge>,
   changed: Map<Id, Support?> = Map(),
+  spares: Spares = Map(),
 }
 
 fn Repair.run(edit self, added: [Edge], removed: [Edge]) {
@@ -31,6 +32,7 @@ fn Repair.run(edit self, added: [Edge], removed: [Edge]) {
 
   // Additions go first, so that a node that loses its parent can move to one that has just arrived.
   @spread(added)
+  @spares = @new_spares(added)
   dropped = @drop_unsupported(removed)
   @spread(@ways_back(dropped))
 }
@@ -229,6 +231,8 @@ fn Repair.adopt(edit self, node: Id, lost: Support, search: Search, rescued: [Id
       and @has_same_lives_as(old self)
   }
 
+  // Many nodes may get the lesser searches, so those put off looking for a detour.
+  patience = if search is :deep { crowd_size } else { 8 * crowd_size }
   sources = @graph.sources(node)
   var tries = 0
   for step in 0..sources.size {
@@ -242,7 +246,7 @@ fn Repair.adopt(edit self, node: Id, lost: Support, search: Search, rescued: [Id
       return if @move_to(node, newest, search.climb) { :adopted } else { :in_doubt }
     }
 
-    if step == crowd_size and @find_detour(node, lost.rank, search.climb) is some(hops) {
+    if step == patience and @find_detour(node, lost.rank, search.climb) is some(hops) {
       return @take_detour(node, hops)
     }
 

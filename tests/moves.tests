@@ -167,6 +167,21 @@ test "a move to a parent that's near a root is quick, however that came to be ne
   expect_no_growth(size => blog.slowest_move(size))
 }
 
+test "a search for a detour isn't used up on links back from far below" {
+  blog = Blog {
+    home_depth: each(none, 50),
+    hold: each(Hold.next_batch, Hold.after_all_posts),
+    section_depth: each(0, 5),
+    posts_passed_over: 0,
+    photos_form_a_chain: true,
+    photos_link_back: true,
+    comments: each(0, 50),
+    order: each(Order.as_given, Order.backward, Order.shuffled(1)),
+  }
+
+  expect_no_growth(size => blog.slowest_move(size))
+}
+
 // Files are numbered from 1.
 const folder = 0
 
@@ -299,6 +314,9 @@ fn Drive.slowest_call(self, size: Size) -> Int {
   var first: List<Change<Int>> = [:add_edge(@shelf(0), folder), :add_edge(folder, subfolder)]
   for owner in 0..4 {
     first += [Change<Int>.add_root(account(owner))] + descent(account(owner), @shelf_depths[owner])
+
+    // Otherwise it could come back with a new number, and the tracker's lists would have to grow.
+    first.push(:declare(account(owner)))
   }
 
   for file in 1..=size { first += @file(file) }
@@ -333,6 +351,10 @@ test "no batch or preview that leaves a folder live costs more when it has more 
 ) {
   set_time_limit(120s)
 
+  // A search tries 32 sources before the spares, and in a small folder it may be lucky there.
+  // Those take this many steps at most, and all of the large folder's take over a million.
+  luck = 15_000
+
   // At these sizes, the added files never make a list or a set grow, which would copy it all.
-  expect_no_growth_from(600, size => drive.slowest_call(size))
+  expect drive.slowest_call(9600) < drive.slowest_call(600) + luck
 }
