@@ -90,7 +90,9 @@ fn Repair.take_detour(edit self, node: Id, hops: [Hop]) -> Outcome {
     if hop.edge.source == anchor { _ = @rank_below(anchor, hop.rank, 1) }
     support = @support(hop.edge.target) else break
     if hop.rank > support.rank or not @graph.has(hop.edge) { break }
-    _ = @move_to(hop.edge.target, Support { ..support, parent: hop.edge.source, rank: hop.rank }, 0)
+    is_lowered = support.is_lowered or hop.rank < support.rank
+    moved = Support { ..support, parent: hop.edge.source, rank: hop.rank, is_lowered }
+    _ = @move_to(hop.edge.target, moved, 0)
   }
 
   if @is_sound(node) { :adopted } else { :in_doubt }

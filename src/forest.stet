@@ -19,7 +19,14 @@ const max_rank = first_rank + (1 << 61)
 
 // The next search of the node's sources starts at `cursor`, where the last one ended. Otherwise a
 // node whose many sources die in turn would pass over all the dead ones each time.
-pub type Support { pub readonly parent: Id, pub readonly rank: Rank, cursor: Size = 0 }
+// A node `is_lowered` if a detour to or through it lowered its rank, which may now be far below
+// those of its children and its old parent.
+pub type Support {
+  pub readonly parent: Id,
+  pub readonly rank: Rank,
+  cursor: Size = 0,
+  is_lowered: Bool = false,
+}
 
 // A node is live if it has a Support. The anchor always does, and is its own parent.
 pub type Forest { supports: List<Support?>, spares: Spares = Map() }

@@ -140,7 +140,7 @@ fn Repair.drop_unsupported(edit self, removed: [Edge]) -> List<Id> {
   }
 
   var suspects = Suspects.new(removed.map(edge => edge.target))
-  var rescued = List<Id>(), dropped = List<Id>()
+  var rescued = List<Id>(), dropped = List<Id>(), raised = Set<Id>()
   loop {
     invariant if (old self).is_unsound_only_at(removed) {
       @is_live(anchor) and every node: Id { @is_sound(node) or suspects.has(node) }
@@ -158,6 +158,12 @@ fn Repair.drop_unsupported(edit self, removed: [Edge]) -> List<Id> {
       :in_doubt | :no_live_source => {
         dropped.push(node)
         @drop(node, edit suspects)
+
+        // Reviving it now gives it back a high rank, and spares the children whose ranks are higher
+        // still. If that source turns out to hang from it, it's dropped again.
+        if support.is_lowered and @live_source(node) is some(source) and raised.add(node) {
+          _ = @revive_along(Edge { source, target: node })
+        }
       }
     }
   }
@@ -242,7 +248,7 @@ fn Repair.adopt(edit self, node: Id, lost: Support, search: Search, rescued: [Id
 
     // A glance ends with the newest source, the likely parent of a node that's being moved.
     if search is :glance and step == glance_size {
-      newest = Support { parent: sources.key_at(sources.size - 1), rank: lost.rank, cursor }
+      newest = Support { ..lost, parent: sources.key_at(sources.size - 1), cursor }
       return if @move_to(node, newest, search.climb) { :adopted } else { :in_doubt }
     }
 
@@ -256,15 +262,13 @@ fn Repair.adopt(edit self, node: Id, lost: Support, search: Search, rescued: [Id
     if search.climb > 0
         and rescued.get(step) is some(parent)
         and sources.has(parent)
-        and @move_to(node, Support { parent, rank: lost.rank, cursor: cursor + 1 }, search.climb) {
+        and @move_to(node, Support { ..lost, parent, cursor: cursor + 1 }, search.climb) {
       return :adopted
     }
 
     source = sources.key_at(cursor)
     if @support_along(Edge { source, target: node }) is none { continue }
-    if @move_to(node, Support { parent: source, rank: lost.rank, cursor }, search.climb) {
-      return :adopted
-    }
+    if @move_to(node, Support { ..lost, parent: source, cursor }, search.climb) { return :adopted }
 
     // The search is only there to save a visit to the node's descendants, since the third pass can
     // revive it from any live source. Asking only as the tries double keeps the asking cheap.
@@ -330,7 +334,8 @@ fn Repair.rank_below(edit self, node: Id, limit: Rank, climb: Climb) -> Bool {
   rank = limit - 1
 
   if node != anchor and not @rank_below(support.parent, rank, climb - 1) { return false }
-  @changed[node] = Support { ..support, rank }
+  is_lowered = support.is_lowered or @support(support.parent)?.is_lowered == true
+  @changed[node] = Support { ..support, rank, is_lowered }
   true
 }
 

@@ -63,13 +63,24 @@ test "moving a leaf to the end of a long path doesn't climb all of it" {
   })
 }
 
-test "pinning an item of a long list, and moving a leaf to it, doesn't visit the rest" {
-  expect_no_growth(size => {
-    var tracker = tracker_with(0, chain(0, size))
+// Two albums move to the pinned item or just past it. Unpinning it may visit their photos.
+test "pinning an item of a long list, and moving albums to it, doesn't visit the rest" {
+  (photos, offsets, links_back) = (each(0, 300), each([0, 0], [0, 20], [20, 0]), each(true, false))
+  expect_no_growth_from(1000, size => {
+    back = List.filled_by(
+      if links_back { size } else { 0 },
+      item => Change<Int>.add_edge(item + 1, item),
+    )
+    var tracker = tracker_with(0, chain(0, size) + back)
     steps_of(() => {
-      for item in 200..220 {
-        _ = tracker.apply([:add_root(item), :add_edge(0, -item)])
-        _ = tracker.apply([:add_edge(item, -item), :remove(:edge(0, -item))])
+      for item in [200, 400, 300] {
+        _ = tracker.apply([:add_root(item)])
+        for at, offset in offsets {
+          album = -1000 * (item + at)
+          _ = tracker.apply([Change<Int>.add_edge(0, album)] + chain(album, album + photos))
+          _ = tracker.apply([:add_edge(item + offset, album), :remove(:edge(0, album))])
+        }
+
         expect tracker.apply([:remove(:root(item))]) == Report {}
       }
     })
