@@ -75,8 +75,7 @@ fn hops_from(first: Id, onward: Map<Id, Hop>) -> List<Hop> {
   hops
 }
 
-// Moves each node on the detour to the one before it. Each move is checked, so the search that
-// proposed them needs no proof.
+// Moves each node on the detour to the one before it.
 fn Repair.take_detour(edit self, node: Id, hops: [Hop]) -> Outcome {
   claim (result is :adopted) == @is_sound(node)
   claim @raised_no_rank_of(old self)
@@ -88,12 +87,21 @@ fn Repair.take_detour(edit self, node: Id, hops: [Hop]) -> Outcome {
 
     // The anchor may have to make room.
     if hop.edge.source == anchor { _ = @rank_below(anchor, hop.rank, 1) }
-    support = @support(hop.edge.target) else break
-    if hop.rank > support.rank or not @graph.has(hop.edge) { break }
-    is_lowered = support.is_lowered or hop.rank < support.rank
-    moved = Support { ..support, parent: hop.edge.source, rank: hop.rank, is_lowered }
-    _ = @move_to(hop.edge.target, moved, 0)
+    @take_hop(hop)
   }
 
   if @is_sound(node) { :adopted } else { :in_doubt }
+}
+
+// Does nothing unless the move is safe, so the search that proposed it needs no proof.
+fn Repair.take_hop(edit self, hop: Hop) {
+  claim @raised_no_rank_of(old self)
+  claim @is_no_worse_than(old self) and @has_same_lives_as(old self)
+
+  Hop { edge, rank } = hop
+  above = @support_along(edge) else return
+  support = @support(edge.target) else return
+  if not (@graph.has(edge) and above.rank < rank <= support.rank) { return }
+  is_lowered = support.is_lowered or rank < support.rank
+  @changed[edge.target] = Support { ..support, parent: edge.source, rank, is_lowered }
 }

@@ -12,7 +12,7 @@ const min_tries = 4
 const glance_size = 8
 const crowd_size = 32
 
-// A pass keeps the nodes that it revives in a List, which has room for this many.
+// A pass keeps the nodes that it revives in a List or a Set, which has room for this many at most.
 const max_revivals = 1 << 48
 
 // A plan in the making. It reads the forest through the changes that it has made so far, and
@@ -55,9 +55,9 @@ fn Repair.spread(edit self, edges: [Edge]) {
 
   var revived = List<Id>(), next = 0
 
-  // A rank can't overflow, since each revival raises the highest by one at most, and only two
-  // passes revive.
-  spec highest = if @has_no_rank_above(max_rank) { max_rank } else { max_rank + max_revivals }
+  // A rank can't overflow, since each revival raises the highest by one at most, and there are
+  // only three passes.
+  spec highest = if @has_no_rank_above(max_rank) { max_rank } else { max_rank + 2 * max_revivals }
   spec is_bounded = @has_no_rank_above(highest)
   for at, edge in edges {
     invariant if is_bounded { @has_no_rank_above(highest + revived.size) }
@@ -133,7 +133,10 @@ fn Repair.revive_along(edit self, edge: Edge) -> Bool {
 // and its children then have to look too. Returns those nodes, some of which may still be
 // reachable.
 fn Repair.drop_unsupported(edit self, removed: [Edge]) -> List<Id> {
-  claim @raised_no_rank_of(old self)
+  claim if (old self).has_no_rank_above(max_rank + max_revivals) {
+    @has_no_rank_above(max_rank + 2 * max_revivals)
+  }
+
   claim if (old self).is_unsound_only_at(removed) { @is_unsound_only_at([]) }
   claim every edge: Edge {
     if (old self).has_no_leaks() and @leaks(edge) { result.has(edge.target) }
@@ -146,7 +149,15 @@ fn Repair.drop_unsupported(edit self, removed: [Edge]) -> List<Id> {
       @is_live(anchor) and every node: Id { @is_sound(node) or suspects.has(node) }
     }
 
-    decreases (@live_count(), suspects.turns_left())
+    invariant if (old self).has_no_rank_above(max_rank + max_revivals) {
+      @has_no_rank_above(max_rank + max_revivals + raised.size)
+    }
+
+    invariant every edge: Edge {
+      if (old self).has_no_leaks() and @leaks(edge) { dropped.has(edge.target) }
+    }
+
+    decreases (max_revivals - raised.size, @live_count(), suspects.turns_left())
 
     (node, search) = suspects.next_turn() else break
     support = @support(node) else continue
