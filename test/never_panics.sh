@@ -1,0 +1,45 @@
+#!/bin/sh
+# Checks that an importer can prove that its own calls of the tracker never panic.
+set -eu
+
+package=$PWD
+folder=$(mktemp -d)
+trap 'rm -rf "$folder"' EXIT
+cd "$folder"
+
+run() {
+  "$@" >"$folder/said" 2>&1 && return
+  cat "$folder/said"
+  echo "failed: $*"
+  exit 1
+}
+
+run stet new app tool empty
+cd app
+rm -f src/main.tests
+claim='claim never panics except ["deep recursion"]'
+
+# The README's example, with the claim on `save`.
+sed -n '/^```stet$/,/^```$/p' "$package/README.md" | grep -v '^```' |
+  awk -v claim="$claim" '{ print } /^fn save\(/ { print "  " claim "\n" }' >src/main.stet
+run grep -F "$claim" src/main.stet
+run stet add "$package" me/orphans
+run stet prove --thorough
+run stet release
+
+cat >src/main.stet <<END
+import me/orphans { Change, Tracker }
+
+fn main() {
+  var tracker = Tracker<Int>.new()
+  save(edit tracker, [:add_root(1)])
+}
+
+fn save(edit tracker: Tracker<Int>, changes: [Change<Int>]) {
+  $claim
+
+  _ = tracker.apply(changes)
+}
+END
+run stet prove --thorough
+run stet release
