@@ -80,6 +80,7 @@ A sweep's limit can clash with rule 11, that a sweep leaves no broken link. The 
 - Three slow changes are accepted, and README.md has to list them: moving a root along a list that
   links both ways, moving a node to a deep parent, and stranding a node that many dead ones refer
   to. So is its limit on `must not panic`.
+- An importer can prove `claim never panics except ["deep recursion"]` of its own calls.
 - An explanation passes through no root but its first, so a root's explanation is just itself.
 - A live node that's removed with `:node` is reported as stranded, like any other.
 - An edge may lead from a node to itself, and gives it no support.

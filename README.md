@@ -249,9 +249,10 @@ tested.
   seven indexes, a check that the due nodes have waits and the overflow of a rank or a count, which
   are also still checked at run time, and the repair's two searches.
 - A program that says `must terminate` can use the tracker. One that says `must not panic` can't,
-  since that line doesn't use a package's claims either. You can write `claim never panics` on a
-  function of yours that sweeps. On one that calls `apply`, the prover may fail to prove it, even
-  with `except ["deep recursion"]`, and your release then fails too. That's bug 2 in REVIEWS.md.
+  since that line doesn't use a package's claims either. Instead, write
+  `claim never panics except ["deep recursion"]` on a function of yours that calls the tracker. The
+  exception is only needed for `apply` and `preview`. Use `stet prove --thorough`, which takes about a
+  minute the first time.
 
 ## What's only tested
 No limit on time or memory is proved.
@@ -268,6 +269,8 @@ No limit on time or memory is proved.
 - test/memory.stet checks that memory holds steady as hubs, keys and swept uploads come and go.
 - test/importer.sh runs the example above from another project. It checks the counts that `stet add`
   gives, and that a plain importer's release has nothing to prove.
+- test/never_panics.sh proves from another project that the example's `save` never panics, nor a
+  batch with Int keys, nor any call with a variant for its keys.
 - tests/model.tests compares every call with a plain search from the roots, on random batches and
   sweeps. It also checks that no explanation repeats a node, and that a limited sweep takes the oldest
   nodes unless that would break a link. tests/limit.tests has examples of the order when it would.

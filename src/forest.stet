@@ -151,7 +151,6 @@ pub fn Forest.plan(self, graph: Graph, added: [Edge], removed: [Edge]) -> Plan {
 // Works out the effect of removing edges that are still in the graph.
 pub fn Forest.plan_without(self, graph: Graph, edges: [Edge]) -> Plan {
   claim if @fits(graph, [], []) { result.settles(self, graph, edges) }
-  claim never panics except ["deep recursion"]
 
   var repair = Repair { forest: self, graph, hidden: Set.of(edges) }
   repair.run([], edges)

@@ -12,9 +12,6 @@ const min_tries = 4
 const glance_size = 8
 const crowd_size = 32
 
-// A pass keeps the nodes that it revives in a List or a Set, which has room for this many at most.
-const max_revivals = 1 << 48
-
 // A plan in the making. It reads the forest through the changes that it has made so far, and
 // treats the hidden edges as if they weren't in the graph.
 type Repair {
@@ -23,7 +20,15 @@ type Repair {
   hidden: Set<Edge>,
   changed: Map<Id, Support?> = Map(),
   spares: Spares = Map(),
+  // The nodes that it has revived, in order. Some may have been dropped since.
+  revived: List<Id> = [],
 }
+  // So a rank can't overflow, since no list is long enough. As a claim of the type, this is known
+  // wherever a rank is raised, and an importer's proof doesn't have to follow it through the
+  // passes.
+  claim every _, slot in @changed {
+    if slot is some(support) { support.rank <= max_rank + @revived.size }
+  }
 
 fn Repair.run(edit self, added: [Edge], removed: [Edge]) {
   claim if (old self).leaks_only_at(added) and (old self).is_unsound_only_at(removed) {
@@ -49,66 +54,60 @@ fn Repair.support_along(self, edge: Edge) -> Support? {
 // Revives the targets of those edges that lead from a live node to a dead one, and then all that
 // they reach. It goes breadth first, which keeps paths short.
 fn Repair.spread(edit self, edges: [Edge]) {
-  claim if (old self).has_no_rank_above(max_rank) { @has_no_rank_above(max_rank + max_revivals) }
   claim if (old self).leaks_only_at(edges) { @has_no_leaks() }
   claim @is_no_worse_than(old self)
 
-  var revived = List<Id>(), next = 0
-
-  // A rank can't overflow, since each revival raises the highest by one at most, and there are
-  // only three passes.
-  spec highest = if @has_no_rank_above(max_rank) { max_rank } else { max_rank + 2 * max_revivals }
-  spec is_bounded = @has_no_rank_above(highest)
+  var next = @revived.size
   for at, edge in edges {
-    invariant if is_bounded { @has_no_rank_above(highest + revived.size) }
-    invariant @is_no_worse_than(old self)
-    invariant every node in revived { @is_live(node) }
+    invariant @is_no_worse_than(old self) and next <= @revived.size
+    invariant every node in @revived[next..] { @is_live(node) }
     invariant every node: Id {
-      if @is_live(node) { (old self).is_live(node) or revived.has(node) }
+      if @is_live(node) { (old self).is_live(node) or @revived[next..].has(node) }
     }
 
     invariant every done in edges[..at] {
       if (old self).leaks(done) { @is_live(done.target) }
     }
 
-    if @revive_along(edge) { revived.push(edge.target) }
+    @revive_along(edge)
   }
 
-  while next < revived.size {
-    invariant if is_bounded { @has_no_rank_above(highest + revived.size) }
-    invariant @is_no_worse_than(old self)
-    invariant every node in revived { @is_live(node) }
+  while next < @revived.size {
+    invariant @is_no_worse_than(old self) and next <= @revived.size
+    invariant every node in @revived[next..] { @is_live(node) }
     invariant every edge: Edge {
-      if (old self).leaks_only_at(edges) and @leaks(edge) { revived[next..].has(edge.source) }
+      if (old self).leaks_only_at(edges) and @leaks(edge) { @revived[next..].has(edge.source) }
     }
 
-    decreases @graph.id_limit() - @live_count() + revived.size - next
+    decreases @graph.id_limit() - @live_count() + @revived.size - next
 
-    source = revived[next]
+    source = @revived[next]
     next += 1
     targets = @graph.targets(source)
-    spec surplus = revived.size - @live_count()
+    spec surplus = @revived.size - @live_count()
     for target in targets {
-      invariant if is_bounded { @has_no_rank_above(highest + revived.size) }
-      invariant revived.size - @live_count() == surplus
-      invariant @is_no_worse_than(old self) and @is_live(source) and next <= revived.size
-      invariant every node in revived { @is_live(node) }
+      invariant @revived.size - @live_count() == surplus
+      invariant @is_no_worse_than(old self) and @is_live(source) and next <= @revived.size
+      invariant every node in @revived[next..] { @is_live(node) }
       invariant every edge: Edge {
         if (old self).leaks_only_at(edges) and @leaks(edge) {
-          revived[next..].has(edge.source) or (edge.source == source and _rest.has(edge.target))
+          @revived[next..].has(edge.source) or (edge.source == source and _rest.has(edge.target))
         }
       }
 
-      if @revive_along(Edge { source, target }) { revived.push(target) }
+      @revive_along(Edge { source, target })
     }
   }
 }
 
-// Returns false, and does nothing, unless the edge leads from a live node to a dead one.
-fn Repair.revive_along(edit self, edge: Edge) -> Bool {
-  claim result == (old self).leaks(edge) and @is_no_worse_than(old self)
-  claim @live_count() == (old self).live_count() + Int(result) by {
-    if result {
+// Does nothing unless the edge leads from a live node to a dead one.
+fn Repair.revive_along(edit self, edge: Edge) {
+  spec revives = (old self).leaks(edge)
+
+  claim @is_no_worse_than(old self)
+  claim @revived == if revives { old @revived + [edge.target] } else { old @revived }
+  claim @live_count() == (old self).live_count() + Int(revives) by {
+    if revives {
       count_differs_at(
         range_list(0, @graph.id_limit()),
         edge.target,
@@ -119,24 +118,20 @@ fn Repair.revive_along(edit self, edge: Edge) -> Bool {
   }
 
   claim every node: Id {
-    @is_live(node) == ((old self).is_live(node) or (result and node == edge.target))
+    @is_live(node) == ((old self).is_live(node) or (revives and node == edge.target))
   }
 
-  if @support(edge.target) is not none { return false }
-  above = @support_along(edge) else return false
-  cursor = @graph.sources(edge.target).position(edge.source) else return false
+  if @support(edge.target) is not none { return }
+  above = @support_along(edge) else return
+  cursor = @graph.sources(edge.target).position(edge.source) else return
+  @revived.push(edge.target)
   @changed[edge.target] = Support { parent: edge.source, rank: above.rank + 1, cursor }
-  true
 }
 
 // Finds a new parent for each node that has lost its own. A node that finds none is marked as dead,
 // and its children then have to look too. Returns those nodes, some of which may still be
 // reachable.
 fn Repair.drop_unsupported(edit self, removed: [Edge]) -> List<Id> {
-  claim if (old self).has_no_rank_above(max_rank + max_revivals) {
-    @has_no_rank_above(max_rank + 2 * max_revivals)
-  }
-
   claim if (old self).is_unsound_only_at(removed) { @is_unsound_only_at([]) }
   claim every edge: Edge {
     if (old self).has_no_leaks() and @leaks(edge) { result.has(edge.target) }
@@ -149,21 +144,22 @@ fn Repair.drop_unsupported(edit self, removed: [Edge]) -> List<Id> {
       @is_live(anchor) and every node: Id { @is_sound(node) or suspects.has(node) }
     }
 
-    invariant if (old self).has_no_rank_above(max_rank + max_revivals) {
-      @has_no_rank_above(max_rank + max_revivals + raised.size)
-    }
-
     invariant every edge: Edge {
       if (old self).has_no_leaks() and @leaks(edge) { dropped.has(edge.target) }
     }
 
-    decreases (max_revivals - raised.size, @live_count(), suspects.turns_left())
+    decreases (Int.max_value() - raised.size, @live_count(), suspects.turns_left())
 
     (node, search) = suspects.next_turn() else break
     support = @support(node) else continue
     if @is_sound(node) { continue }
 
-    match @adopt(node, support, search, rescued) {
+    spec live_before = @live_count()
+    outcome = @adopt(node, search, rescued)
+
+    // An importer that says `must terminate` needs this step.
+    prove @live_count() == live_before
+    match outcome {
       :adopted => rescued.push(node)
       :in_doubt if search is :glance => suspects.put_off(node)
       :in_doubt | :no_live_source => {
@@ -173,7 +169,7 @@ fn Repair.drop_unsupported(edit self, removed: [Edge]) -> List<Id> {
         // Reviving it now gives it back a high rank, and spares the children whose ranks are higher
         // still. If that source turns out to hang from it, it's dropped again.
         if support.is_lowered and @live_source(node) is some(source) and raised.add(node) {
-          _ = @revive_along(Edge { source, target: node })
+          @revive_along(Edge { source, target: node })
         }
       }
     }
@@ -240,13 +236,15 @@ type Outcome = adopted | in_doubt | no_live_source
 // Moves a node to a live parent of a lower rank, which can't be one of its own descendants. It
 // gives up if it has no such source, or if the search has cost more than dropping the node would.
 // `rescued` has the nodes that have already been moved.
-fn Repair.adopt(edit self, node: Id, lost: Support, search: Search, rescued: [Id]) -> Outcome {
-  claim if (old self).support(node) == lost { @raised_no_rank_of(old self) }
-  claim if (old self).support(node) == lost and not (old self).is_sound(node) {
+fn Repair.adopt(edit self, node: Id, search: Search, rescued: [Id]) -> Outcome {
+  claim @raised_no_rank_of(old self)
+  claim if not (old self).is_sound(node) {
     (result is :adopted) == @is_sound(node)
       and @is_no_worse_than(old self)
       and @has_same_lives_as(old self)
   }
+
+  lost = @support(node) else return :no_live_source
 
   // Many nodes may get the lesser searches, so those put off looking for a detour.
   patience = if search is :deep { crowd_size } else { 8 * crowd_size }
@@ -259,8 +257,8 @@ fn Repair.adopt(edit self, node: Id, lost: Support, search: Search, rescued: [Id
 
     // A glance ends with the newest source, the likely parent of a node that's being moved.
     if search is :glance and step == glance_size {
-      newest = Support { ..lost, parent: sources.key_at(sources.size - 1), cursor }
-      return if @move_to(node, newest, search.climb) { :adopted } else { :in_doubt }
+      newest = sources.key_at(sources.size - 1)
+      return if @move_to(node, newest, cursor, search.climb) { :adopted } else { :in_doubt }
     }
 
     if step == patience and @find_detour(node, lost.rank, search.climb) is some(hops) {
@@ -273,13 +271,13 @@ fn Repair.adopt(edit self, node: Id, lost: Support, search: Search, rescued: [Id
     if search.climb > 0
         and rescued.get(step) is some(parent)
         and sources.has(parent)
-        and @move_to(node, Support { ..lost, parent, cursor: cursor + 1 }, search.climb) {
+        and @move_to(node, parent, cursor + 1, search.climb) {
       return :adopted
     }
 
     source = sources.key_at(cursor)
     if @support_along(Edge { source, target: node }) is none { continue }
-    if @move_to(node, Support { ..lost, parent: source, cursor }, search.climb) { return :adopted }
+    if @move_to(node, source, cursor, search.climb) { return :adopted }
 
     // The search is only there to save a visit to the node's descendants, since the third pass can
     // revive it from any live source. Asking only as the tries double keeps the asking cheap.
@@ -295,11 +293,12 @@ fn Repair.adopt(edit self, node: Id, lost: Support, search: Search, rescued: [Id
   @take_detour(node, hops)
 }
 
-// Gives the node this support, if its parent is live and can be given a lower rank.
-inline fn Repair.move_to(edit self, node: Id, support: Support, climb: Climb) -> Bool {
-  if @hidden.has(Edge { source: support.parent, target: node }) { return false }
-  if not @rank_below(support.parent, support.rank, climb) { return false }
-  @changed[node] = support
+// Moves the node to this parent, if that's live and can be given a lower rank.
+inline fn Repair.move_to(edit self, node: Id, parent: Id, cursor: Size, climb: Climb) -> Bool {
+  if @hidden.has(Edge { source: parent, target: node }) { return false }
+  lost = @support(node) else return false
+  if not @rank_below(parent, lost.rank, climb) { return false }
+  @changed[node] = Support { ..lost, parent, cursor }
   true
 }
 
@@ -390,10 +389,6 @@ fn Repair.live_source(self, node: Id) -> Id? {
 spec fn Repair.has_edge(self, edge: Edge) -> Bool { @graph.has(edge) and not @hidden.has(edge) }
 spec fn Repair.is_live(self, node: Id) -> Bool { @support(node) is not none }
 spec fn Repair.rank(self, node: Id) -> Int { @support(node)?.rank else -1 }
-
-spec fn Repair.has_no_rank_above(self, limit: Int) -> Bool {
-  every node: Id { @rank(node) <= limit }
-}
 
 spec fn Repair.raised_no_rank_of(self, before: Repair) -> Bool {
   every node: Id { @rank(node) <= before.rank(node) }

@@ -22,14 +22,14 @@ fn Forest.spares_of(self, node: Id) -> [Id] { @spares.get(node) else [] }
 fn Repair.spares_of(self, node: Id) -> [Id] { @spares.get(node) else @forest.spares_of(node) }
 
 // The lists that change because of the added edges, or the edges of the nodes that those revived.
-// It's for use after the first pass, when the revived nodes are the only ones that have changed.
+// It's for use after the first pass.
 fn Repair.new_spares(self, added: [Edge]) -> Spares {
   var lists = Spares()
   for edge in added {
-    if not @changed.has(edge.source) { @note_spare(edit lists, edge) }
+    if @forest.is_live(edge.source) { @note_spare(edit lists, edge) }
   }
 
-  for source, _ in @changed {
+  for source in @revived {
     for target in @graph.targets(source) { @note_spare(edit lists, Edge { source, target }) }
   }
 
