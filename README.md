@@ -268,9 +268,9 @@ No limit on time or memory is proved.
   fails if one takes ten times as long as usual.
 - test/memory.stet checks that memory holds steady as hubs, keys and swept uploads come and go.
 - test/importer.sh runs the example above from another project. It checks the counts that `stet add`
-  gives, and that a plain importer's release has nothing to prove.
-- test/never_panics.sh proves from another project that the example's `save` never panics, nor a
-  batch with Int keys, nor any call with a variant for its keys.
+  gives, that a plain importer's release has nothing to prove, and that it can prove that `save` never
+  panics. slow/never_panics.sh, which is run by hand, proves that of a batch with Int keys, and of
+  every call with a variant for its keys.
 - tests/model.tests compares every call with a plain search from the roots, on random batches and
   sweeps. It also checks that no explanation repeats a node, and that a limited sweep takes the oldest
   nodes unless that would break a link. tests/limit.tests has examples of the order when it would.

@@ -41,3 +41,10 @@ home -> rome -> paris" ] || fail "the example doesn't print what its comments sa
 # An importer who asks can have those two loops proved to end.
 { printf 'must terminate\n\n'; cat ../example; } >src/main.stet
 run stet prove
+
+# It can also prove that applying a batch never panics.
+claim='  claim never panics except ["deep recursion"]'
+awk -v claim="$claim" '{ print } /^fn save\(/ { print claim "\n" }' ../example >src/main.stet
+run grep -F "$claim" src/main.stet
+run stet prove --thorough
+run stet release

@@ -1,5 +1,6 @@
 #!/bin/sh
-# Checks that an importer can prove that its own calls of the tracker never panic.
+# Checks that an importer can prove that its own calls of the tracker never panic. Run it from the
+# package's folder. test/importer.sh checks the same of the README's example.
 set -eu
 
 package=$PWD
@@ -18,15 +19,9 @@ run stet new app tool empty
 cd app
 rm -f src/main.tests
 claim='claim never panics except ["deep recursion"]'
-
-# The README's example, with the claim on `save`.
-sed -n '/^```stet$/,/^```$/p' "$package/README.md" | grep -v '^```' |
-  awk -v claim="$claim" '{ print } /^fn save\(/ { print "  " claim "\n" }' >src/main.stet
-run grep -F "$claim" src/main.stet
 run stet add "$package" me/orphans
-run stet prove --thorough
-run stet release
 
+# A function that only applies a batch, with Int keys.
 cat >src/main.stet <<END
 import me/orphans { Change, Tracker }
 
