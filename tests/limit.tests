@@ -130,3 +130,33 @@ test "a loop that's larger than the limit goes whole and alone, when nothing as 
     expect sweep_at(edit tracker, 40, limit: 2) == names
   }
 }
+
+test "among equal waits, a sweep chooses the draft that lets the older photo go" {
+  (upload, draft) = (Change<Text>.declare("upload"), Change<Text>.declare("draft"))
+  var tracker = tracker_with([:declare("photo")])
+  (first, second) = each((upload, draft), (draft, upload))
+  _ = apply_at(edit tracker, 5, [first, second, :add_edge("draft", "photo")])
+  expect sweep_at(edit tracker, 40, limit: 2) == nodes(["photo", "draft"])
+  expect sweep_at(edit tracker, 40, limit: 2) == nodes(["upload"])
+}
+
+test "among equal waits, a sweep chooses all that have paths to the older nodes" {
+  var tracker = tracker_with([:declare("photo"), :declare("icon")])
+  names: List<Text> = ["u1", "u2", "draft", "u3", "page", "note"]
+  links: List<Change<Text>> = [
+    :add_edge("draft", "photo"),
+    :add_edge("note", "page"),
+    :add_edge("page", "icon"),
+  ]
+  _ = apply_at(edit tracker, 5, names.map(name => Change<Text>.declare(name)) + links)
+  expect sweep_at(edit tracker, 40, limit: 5) == nodes(["photo", "icon", "draft", "page", "note"])
+  expect sweep_at(edit tracker, 40, limit: 5) == nodes(["u1", "u2", "u3"])
+}
+
+test "a sweep goes by turns if the oldest nodes can't go together" {
+  var tracker = tracker_with([:declare("photo")])
+  _ = apply_at(edit tracker, 3, [:declare("upload")])
+  _ = apply_at(edit tracker, 5, [:declare("draft"), :add_edge("draft", "photo")])
+  expect sweep_at(edit tracker, 40, limit: 2) == nodes(["upload", "draft"])
+  expect sweep_at(edit tracker, 40, limit: 2) == nodes(["photo"])
+}
