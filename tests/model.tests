@@ -92,6 +92,24 @@ fn Model.leading_to(self, node: Int) -> Set<Int> {
   backward.reached_from(Set.of([node]))
 }
 
+fn Model.is_in_loop(self, node: Int) -> Bool {
+  @leading_to(node).any(other => @edges.has((node, other)))
+}
+
+// Every way to choose that many of the nodes, leaving none behind that's older than one of them.
+fn Model.choices_of_oldest(self, nodes: Set<Int>, count: Int) -> Set<List<Int>> {
+  var choices = Set.of([List<Int>()])
+  for _ in 0..min(count, nodes.size) {
+    choices = Set.of(choices.keys().flat_map(chosen => {
+      left = nodes.difference(Set.of(chosen)).keys()
+      earliest = left.map(node => @starts[node]).min()
+      left.filter(node => @starts[node] == earliest).map(node => (chosen + [node]).sorted())
+    }))
+  }
+
+  choices
+}
+
 // A limit leaves a choice among equal waits, so the model judges the tracker's answer.
 fn Model.expect_allowed(self, forgotten: Set<Int>, grace: Int, limit: Int) {
   due = @due(grace).keys().sorted_by(node => @starts[node])
@@ -103,6 +121,12 @@ fn Model.expect_allowed(self, forgotten: Set<Int>, grace: Int, limit: Int) {
   oldest = @forgotten_with(due.first_items(limit))
   is_tied = limit < due.size and @starts[due[limit - 1]] == @starts[due[limit]]
   if not is_tied and not @breaks_a_link(oldest) { expect forgotten == oldest }
+
+  // If they're all declared and none is in a loop, it has to find any choice that breaks no link.
+  if due.all(node => @declared.has(node) and not @is_in_loop(node)) {
+    safe = @choices_of_oldest(Set.of(due), limit).filter(nodes => not @breaks_a_link(Set.of(nodes)))
+    expect safe.is_empty() or safe.has(due.filter(node => forgotten.has(node)).sorted())
+  }
 
   // A declared node always counts toward the limit, and only one loop may go over it.
   counted = forgotten.intersection(@declared)
@@ -268,6 +292,31 @@ test "repeating a limited sweep gives the nodes of one whole sweep, each once" (
   }
 
   expect parts.sorted() == whole.keys().sorted()
+}
+
+type Day = Int where 0 <= it < 3
+type Gap = Int where 1 <= it < 7
+
+// A declared node that's saved on some day, at some place in that day's order. Each link leads that
+// far ahead among the nodes, so there are no loops.
+data Draft { day: Day, place: Few, links: [Gap?; 2] }
+
+test "a limited sweep of declared nodes takes the oldest whenever some choice of them can go" (
+  drafts: [Draft; 7],
+) {
+  var pair = Pair { node_count: 7 }
+  for node in List.filled_by(7, at => at).sorted_by(at => (drafts[at].day, drafts[at].place)) {
+    pair.set_clock(drafts[node].day)
+    targets = drafts[node].links.filter_map(gap => node + try gap).filter(target => target < 7)
+    pair.apply(
+      [Change<Int>.declare(node)] + targets.map(target => Change<Int>.add_edge(node, target))
+    )
+  }
+
+  for limit in 1..7 {
+    var twin = copy pair
+    _ = twin.sweep_some(0, limit)
+  }
 }
 
 // Keeps about `edge_count` edges and one or two roots. An edge spans at most `span` nodes, so a
