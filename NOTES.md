@@ -51,8 +51,8 @@ A sweep's limit can clash with rule 11, that a sweep leaves no broken link. The 
   forgets. Those include an undeclared node that's left with no edge, even a young one. README.md has
   to say that only declared nodes are sure of their grace.
 - A sweep with a *limit* removes that many due nodes, or all if there are no more, taking those whose
-  waits began earliest. Ties go any way. The rest keep their waits and declarations. A limit of 0 or
-  less removes nothing. README.md has to describe the limit.
+  waits began earliest. Ties go any way that breaks no link. The rest keep their waits and
+  declarations. A limit of 0 or less removes nothing. README.md has to describe the limit.
 - A node that's forgotten only because it's left with no edge doesn't count toward the limit. An
   undeclared node that's picked for its own wait does.
 - Only if that choice would break a link, the nodes go in *turns*. A node's turn is the latest start
@@ -60,8 +60,9 @@ A sweep's limit can clash with rule 11, that a sweep leaves no broken link. The 
   no later turn begins until its own is over. So a sweep stops short of its limit if only loops that
   don't fit, and what they refer to, are left of a turn. If it would then take nothing, it takes one
   of those loops.
-- A sweep tries just one choice among equal waits before it goes by turns. So it may miss another that
-  would have broken no link, because it left an undeclared source with no edge.
+- If all the due nodes are declared and none is in a loop, a sweep goes by turns only if every choice
+  among equal waits would break a link. Otherwise it may miss a choice that wouldn't, and README.md
+  has to say so.
 - A sweep or its preview, with or without a limit, may look at all the dead nodes and their edges, but
   costs no more when there are more live nodes. A small batch costs no more in a larger graph.
 - README.md has to show the usual cleanup: set the clock before each batch and sweep, declare what I

@@ -113,6 +113,9 @@ To take a few nodes at a time, write `tracker.sweep(grace_period, limit: 1000)`.
 - It removes at most that many due nodes, taking first those whose waits began earliest. If no more
   are due, it does just what a sweep with no limit does. A limit of 0 or less removes nothing.
 - The rest stay dead, keep their waits and declarations, and go in a later sweep if they're still due.
+- Equal waits may leave it a choice. If all the due nodes are declared, none is in a loop, and some
+  choice takes the oldest and breaks no link, it makes such a choice. Otherwise it may try just one
+  or two, and so miss one that would have done.
 - It returns all the nodes that it forgets. An undeclared one that's forgotten only because it's left
   with no edge doesn't count toward the limit, so you may get more nodes than that.
 - A limit only puts deletion off. Repeat a sweep with a limit of 1 or more until it returns nothing,
@@ -273,4 +276,5 @@ No limit on time or memory is proved.
   every call with a variant for its keys.
 - tests/model.tests compares every call with a plain search from the roots, on random batches and
   sweeps. It also checks that no explanation repeats a node, and that a limited sweep takes the oldest
-  nodes unless that would break a link. tests/limit.tests has examples of the order when it would.
+  nodes unless that would break a link, trying every choice among equal waits if the due nodes are
+  declared and in no loop. tests/limit.tests has examples of the order when it would.

@@ -28,8 +28,35 @@ pub fn within_limit(take due: Set<Id>, waits: Waits, graph: Graph, limit: Int) -
   if limit <= 0 { return Set() }
   order = in_turn_order(due, waits, graph)
   proof pigeonhole(due.keys(), node => node, order)
-  oldest = Set.of(oldest_first(order, waits)[..limit])
-  if can_go_alone(oldest, graph) { oldest } else { take_in_turns(order, due, waits, graph, limit) }
+  by_age = oldest_first(order, waits)
+  oldest = Set.of(by_age[..limit])
+  if can_go_alone(oldest, graph) { return oldest }
+
+  // This choice comes second, since it may spend the limit on undeclared nodes that needn't count.
+  if other_oldest(by_age, due, waits, graph, limit) is some(other) and can_go_alone(other, graph) {
+    return other
+  }
+
+  take_in_turns(order, due, waits, graph, limit)
+}
+
+// Another choice among the equal waits in which the limit falls, or none if that couldn't help. It
+// begins with those that have a path to an older node, which can't go without them. The rest stay
+// in turn order, so each comes after those that refer to it. If all the nodes are declared and none
+// is in a loop, it therefore breaks a link only if every choice does.
+fn other_oldest(by_age: [Id], due: Set<Id>, waits: Waits, graph: Graph, limit: Int) -> Set<Id>? {
+  proved require limit > 0 and every node in by_age { waits.has(node) }
+  claim if result is some(nodes) {
+    0 < nodes.size <= limit and every node in nodes { by_age.has(node) }
+  }
+
+  tie = start_of(try by_age.get(limit), waits)
+  older = by_age.filter(node => start_of(node, waits) < tie)
+  if older.is_empty() or older.size == limit { return none }
+
+  var unneeded = copy due
+  for node in older { _ = split_off_group(edit unneeded, graph, node) }
+  Set.of(by_age.sorted_by(node => (start_of(node, waits), unneeded.has(node)))[..limit])
 }
 
 // Whether removing these nodes breaks no link. Any other that refers to one of them has to be left
