@@ -150,3 +150,12 @@ test "a subtree survives a detour for which ranks can't fall far enough" {
   tracked.remove([(anchor, 200)])
   expect tracked.forest.path_to(tracked.graph, 201) == [100, 101, 102, 200, 201]
 }
+
+test "a node keeps only a few spares, and none once it's dead" {
+  var tracked = Tracked {}
+  for source in 2..200 { tracked.add([(anchor, source), (source, 1)]) }
+  expect tracked.forest.spares.keys() == [1] and tracked.forest.spares_of(1).first() == 199
+  expect spares_kept <= tracked.forest.spares_of(1).size <= 2 * spares_kept
+  tracked.remove(List.filled_by(198, at => (anchor, 2 + at)))
+  expect tracked.forest.spares.is_empty()
+}

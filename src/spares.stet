@@ -13,7 +13,7 @@ const spares_kept = 8
 // A source that's more than this many edges below a node is taken for a spare.
 const max_nesting = 4
 
-// Each list has its newest spare first. A link that a node gained before it had a crowd isn't
+// Each list has its likeliest spare first. A link that a node gained before it had a crowd isn't
 // listed, but stays among its first `crowd_size` sources, since a removal only moves the last one.
 type Spares = Map<Id, List<Id>>
 
@@ -38,6 +38,9 @@ fn Repair.new_spares(self, added: [Edge]) -> Spares {
     for earlier in @forest.spares_of(target) { spares.push_unique(earlier) }
     if spares.size > 2 * spares_kept {
       spares.retain(source => @graph.sources(target).has(source) and @support(source) is not none)
+
+      // Those that rank no higher than the node can't be below it, so they're the last to go.
+      spares.sort_by(source => (@support(source)?.rank else 0) > (@support(target)?.rank else 0))
       spares.truncate(spares_kept)
     }
   }

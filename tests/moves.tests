@@ -238,6 +238,19 @@ test "previewing the removal of a folder's old link doesn't visit its files" {
   })
 }
 
+test "links back from far below don't make a folder forget its new link" {
+  expect_no_growth_from(600, size => {
+    var site = Site { order: :as_given }
+    _ = site.apply([:add_root(-1), :add_root(-2), :add_edge(-1, folder)])
+    for file in 1..size + 50 {
+      if file == size { _ = site.apply([:add_edge(-2, folder)]) }
+      _ = site.apply([:add_edge(file - 1, file), :add_edge(file, folder)])
+    }
+
+    steps_of(() => { expect site.tracker.preview([:edge(-1, folder)]).is_empty() })
+  })
+}
+
 type Owner = Int where 0 <= it < 4
 type Percent = Int where 0 <= it < 100
 
