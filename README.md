@@ -180,6 +180,8 @@ test/large.stet measured these on one core, with a million Int nodes:
 | Strand a ring, or preview that | 0.2 s |
 | Move the root to a new version at the head of a long history | 0.5 µs |
 | Let go of one item of a queue, whose shared asset has a million parts | 1 µs |
+| Publish a post, and move a gallery of a million photos to it | 3 µs |
+| Move a folder whose million files link back, with a preview and a deletion | 3.5 µs |
 | Sweep a ring | 0.3 s |
 | Declare an upload and sweep, with 30 nodes waiting and the rest live | 1.5 µs |
 | Sweep the oldest 1,000 of 100,000 due uploads, with the rest live | 15 ms |

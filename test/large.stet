@@ -20,6 +20,8 @@ fn main() {
   history(size)
   shared_asset(size)
   queue(size)
+  moving_gallery(size)
+  moving_folder(size)
   uploads(max(size, 1_000_000))
   backlog(max(size, 1_000_000))
   random_graph(size)
@@ -138,6 +140,45 @@ fn queue(size: Int) {
       }
     })
   }
+}
+
+// Each day's post gets a link from the last, then a root or a link from one, and then the gallery.
+fn moving_gallery(size: Int) {
+  (gallery, home, days) = (0, Int.min_value(), 10_000)
+  for (label, are_posts_roots) in [("root", true), ("post", false)] {
+    var tracker = Tracker<Int>.new()
+    _ = tracker.apply([:add_root(home), :add_edge(home, -1), :add_edge(-1, gallery)])
+    _ = tracker.apply(List.filled_by(size, photo => :add_edge(gallery, photo + 1)))
+    timed("gallery: move it to a new {label}", days, 3000, () => {
+      for last in reverse -days..0 {
+        post = last - 1
+        hold: Change<Int> = if are_posts_roots { :add_root(post) } else { :add_edge(home, post) }
+        _ = tracker.apply([:add_edge(last, post), hold])
+        report = tracker.apply([:add_edge(post, gallery), :remove(:edge(last, gallery))])
+        check(report.stranded.is_empty(), "the gallery has moved")
+      }
+    })
+  }
+}
+
+// The folder goes to and fro between two roots, and its files link back to it.
+fn moving_folder(size: Int) {
+  (folder, rounds) = (0, size / 10)
+  var tracker = Tracker<Int>.new(), root = -1
+  _ = tracker.apply([:add_root(-1), :add_root(-2), :add_edge(root, folder)])
+  for file in 1..=size {
+    _ = tracker.apply([:add_edge(folder, file), :add_edge(file, folder)])
+  }
+
+  timed("folder: link, delete a file, preview and unlink", rounds, 3500, () => {
+    for round in 1..=rounds {
+      _ = tracker.apply([:add_edge(-3 - root, folder)])
+      _ = tracker.apply([:remove(:node(5 * round))])
+      check(tracker.preview([:edge(root, folder)]).is_empty(), "the old link can go")
+      check(tracker.apply([:remove(:edge(root, folder))]).stranded.is_empty(), "the folder stays")
+      root = -3 - root
+    }
+  })
 }
 
 // A root has edges to many declared nodes. An upload that's never linked comes at each tick.
