@@ -1,15 +1,7 @@
 # Notes
 
 ## Open questions about the spec
-A sweep's limit can clash with rule 11, that a sweep leaves no broken link. The rule wins.
-1. **May a loop go over the limit?** Part of a loop can't go without breaking a link, and never taking
-   it would break rule 12. So a loop that's larger than the limit goes whole, in a sweep of its own,
-   when its turn comes. An old site whose pages all link to each other is one such loop. Letting newer
-   nodes go ahead of it would keep to the limit for longer, but a steady trickle of them would then
-   keep it forever.
-2. **May an older node wait for a newer one?** If an old photo is used by a newer draft, and both are
-   due, taking just the photo would break the draft's link. So the photo goes with or after the
-   draft, in the draft's turn.
+None.
 
 ## Rules that must always hold
 1. Nothing that a root still reaches is ever called dead, or reported as stranded.
@@ -60,6 +52,8 @@ A sweep's limit can clash with rule 11, that a sweep leaves no broken link. The 
   no later turn begins until its own is over. So a sweep stops short of its limit if only loops that
   don't fit, and what they refer to, are left of a turn. If it would then take nothing, it takes one
   of those loops.
+- So rule 11 outranks the limit: a loop that's larger than the limit goes whole, and an older node
+  waits for a newer one that refers to it.
 - If all the due nodes are declared and none is in a loop, a sweep goes by turns only if every choice
   among equal waits would break a link. Otherwise it may miss a choice that wouldn't, and README.md
   has to say so.
@@ -77,10 +71,13 @@ A sweep's limit can clash with rule 11, that a sweep leaves no broken link. The 
 - Moving a node to a parent that's near a root costs no more when there's more below it, however
   that parent came to be near, and in whatever order each batch lists its changes. Nor does it when
   more nodes link back to it, or more dead ones refer to it, whatever is deleted meanwhile. The same
-  goes for previewing the removal of its old link.
-- Three slow changes are accepted, and README.md has to list them: moving a root along a list that
-  links both ways, moving a node to a deep parent, and stranding a node that many dead ones refer
-  to. So is its limit on `must not panic`.
+  goes for previewing the removal of its old link. README.md lists the exceptions.
+- These slow changes are accepted, and README.md has to list them: moving a root along a list that
+  links both ways, moving a node to a deep parent, inserting into a long list, stranding or reviving a
+  node with very many links, and stranding a node that many dead ones refer to. It also has to list any
+  other ordinary move or preview that's slow, and its limit on `must not panic`.
+- Loading a new tracker begins every wait again. README.md has to warn that a program that reloads
+  more often than its grace period never sweeps anything.
 - An importer can prove `claim never panics except ["deep recursion"]` of its own calls.
 - An explanation passes through no root but its first, so a root's explanation is just itself.
 - A live node that's removed with `:node` is reported as stranded, like any other.

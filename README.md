@@ -97,6 +97,8 @@ edge names it or it's declared, and *dead* if it's known but not live.
   and a node can be both stranded and forgotten.
 - **The tracker can't list a node that you've never added.** So when you load existing data, set the
   clock and declare all of it. Its orphans' waits begin then.
+- **A program that reloads more often than its grace period never sweeps anything,** since each load
+  begins every wait again. Keep one tracker for longer than the grace period.
 
 ### Waits and sweeps
 - A dead node's *wait* begins at the clock's time in the latest batch that made it known, stranded
@@ -140,10 +142,10 @@ other nodes that lost theirs, and then also tries those that found one. If there
 also looks for a short path from a root by any edges. If it still finds none, or has tried more live
 sources than there are edges below it, its children have to look too.
 
-Moving a node to a parent that's near a root costs no more when there's more below it, in whatever
-order you reported the edges and roots. A node with many sources remembers its latest links from live
-nodes that aren't below it. So files that link back to a folder, or dead drafts that refer to it,
-don't slow its move, or the preview of removing its old link.
+Apart from the cases below, moving a node to a parent that's near a root costs no more when there's
+more below it, in whatever order you reported the edges and roots. A node with many sources remembers
+about eight of its latest links from live nodes that aren't below it. So files that link back to a
+folder, or dead drafts that refer to it, don't slow its move, or the preview of removing its old link.
 
 In a queue whose items each refer to the next and to shared assets, letting go of one item costs no
 more when the queue is longer or the assets have more parts, in whatever order you reported the
@@ -151,11 +153,23 @@ edges. Only the batch that strands an asset pays for its parts.
 
 At worst, a batch visits all that hung from the removed edges, even if it stays live, and every edge
 into or out of those nodes, even from a dead one. These ordinary changes can cost that much each
-time, so a long run of them is slow:
+time, and so can their previews, so a long run of them is slow:
 - Moving a root along a list whose items link both ways.
 - Moving a node deeper, to a parent that's more than about 60 edges from a root. One example is a
   history that gains that many versions before its root moves.
+- Inserting into a long linked list, which moves the rest of the list deeper.
+- Stranding or reviving a node with very many links, even if all their targets stay live.
 - Stranding a node again and again, if many dead nodes refer to it. Remove those to avoid this.
+- Removing a folder's last link from outside, when it stays live through one of its own files that's a
+  root, or is linked from elsewhere, and links back.
+- Moving a node to a parent whose short path from a root is hidden among hundreds of other edges, if
+  the path by which it first became live is long. The search for a short one tries 512 edges.
+- Moving a node that many link back to, or many dead ones refer to, to a link that it doesn't
+  remember. That takes eight or more other links, which then go before the old one does, or come from
+  nodes that are five or more edges below it.
+
+A preview can't keep what its search has learned, so repeating a slow one is slow each time, although
+applying it would have paid only once.
 
 These other queues can still be slow, depending on the order of their edges. A batch can cost in
 proportion to the queue's length and the asset's parts:
@@ -263,9 +277,11 @@ tested.
 No limit on time or memory is proved.
 - tests/work.tests counts steps. In the usual cases, a small change, a move or a question takes no
   more work in a larger graph, and stranding a tangle of loops costs about as much as building it.
-  Previewing removals costs about as much as applying them, even if they're repeated.
+  Previewing removals costs about as much as applying them, even if one is listed many times.
   A sweep and its preview take no more work when more nodes are live, with a limit or without, and
   theirs is about in proportion to the dead nodes and their edges.
+- tests/moves.tests moves galleries and folders of many shapes, and previews the folders' moves. None
+  costs more when there are more photos or files, whatever the order of the changes.
 - tests/sharing.tests drains queues of many shapes. A document costs no more to let go of when more
   of them share its assets. Only the last batch costs more when those have more parts, unless
   documents that are in loops leave together. The nodes may be declared.

@@ -16,9 +16,9 @@ const edges_per_try = 4
 // An edge of a detour, and the rank that its target is to have.
 data Hop { edge: Edge, rank: Rank }
 
-// A path to the node from the anchor, or from a node whose rank is low enough to leave room for the
-// rest, who number `climb` at most. It climbs from each source that it tries, and then tries the
-// other sources of the nodes that it has passed.
+// A path to the node from the anchor, or from a node whose rank is low enough to leave room for
+// those in between, of which there are `climb` at most. It climbs from each source that it tries,
+// and then tries the other sources of the nodes that it has passed.
 fn Repair.find_detour(self, node: Id, rank: Rank, climb: Climb) -> List<Hop>? {
   var untried = Deque<Hop>(), onward = Map<Id, Hop>()
   @add_side_hops(edit untried, node, rank, node)

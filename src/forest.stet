@@ -19,8 +19,9 @@ const max_rank = first_rank + (1 << 61)
 
 // The next search of the node's sources starts at `cursor`, where the last one ended. Otherwise a
 // node whose many sources die in turn would pass over all the dead ones each time.
-// A node `is_lowered` if a detour to or through it lowered its rank, which may now be far below
-// those of its children and its old parent.
+//
+// A node `is_lowered` if a detour lowered its rank, or a later climb did on its way to such a node.
+// That rank may now be far below those of its children and its old parent.
 pub type Support {
   pub readonly parent: Id,
   pub readonly rank: Rank,

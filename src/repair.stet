@@ -1,7 +1,8 @@
 // Works out a Plan, in three passes. The first revives what the added edges lead to. The second
 // finds new parents for the nodes that lost theirs, and drops any that finds none, whose children
 // then have to look too. It passes over a parent that might be the node's own descendant, so it may
-// drop too many, and the third pass revives those.
+// drop too many, and the third pass revives those. A node whose search is going nowhere may take a
+// detour, which detour.stet finds with the help of spares.stet.
 
 part of forest
 
@@ -166,8 +167,8 @@ fn Repair.drop_unsupported(edit self, removed: [Edge]) -> List<Id> {
         dropped.push(node)
         @drop(node, edit suspects)
 
-        // Reviving it now gives it back a high rank, and spares the children whose ranks are higher
-        // still. If that source turns out to hang from it, it's dropped again.
+        // Reviving a lowered node now gives it back a high rank, and the children whose ranks are
+        // higher still then keep it. If that source turns out to hang from it, it's dropped again.
         if support.is_lowered and @live_source(node) is some(source) and raised.add(node) {
           @revive_along(Edge { source, target: node })
         }
