@@ -239,8 +239,6 @@ proof fn the_rest_are_still_due<K: Key + Copy + Owned>(
         part = Path<K> { nodes: path.nodes[..at + 1] }
         prove before.is_path_from_young(path.nodes[at], part.nodes, grace)
       }
-
-      prove every at in 1..path.nodes.size { after.has_edge(path.nodes[at - 1], path.nodes[at]) }
     }
   }
 }

@@ -82,9 +82,6 @@ fn Repair.take_detour(edit self, node: Id, hops: [Hop]) -> Outcome {
   claim @is_no_worse_than(old self) and @has_same_lives_as(old self)
 
   for hop in hops {
-    invariant @raised_no_rank_of(old self)
-    invariant @is_no_worse_than(old self) and @has_same_lives_as(old self)
-
     // The anchor may have to make room.
     if hop.edge.source == anchor { _ = @rank_below(anchor, hop.rank, 1) }
     @take_hop(hop)

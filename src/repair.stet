@@ -61,7 +61,6 @@ fn Repair.spread(edit self, edges: [Edge]) {
   var next = @revived.size
   for at, edge in edges {
     invariant @is_no_worse_than(old self) and next <= @revived.size
-    invariant every node in @revived[next..] { @is_live(node) }
     invariant every node: Id {
       if @is_live(node) { (old self).is_live(node) or @revived[next..].has(node) }
     }
@@ -74,8 +73,6 @@ fn Repair.spread(edit self, edges: [Edge]) {
   }
 
   while next < @revived.size {
-    invariant @is_no_worse_than(old self) and next <= @revived.size
-    invariant every node in @revived[next..] { @is_live(node) }
     invariant every edge: Edge {
       if (old self).leaks_only_at(edges) and @leaks(edge) { @revived[next..].has(edge.source) }
     }
@@ -85,8 +82,11 @@ fn Repair.spread(edit self, edges: [Edge]) {
     source = @revived[next]
     next += 1
     targets = @graph.targets(source)
+
+    // Each revival makes one more node live, which is why the search ends.
     spec surplus = @revived.size - @live_count()
     for target in targets {
+      // So the measure above stays as it is.
       invariant @revived.size - @live_count() == surplus
       invariant @is_no_worse_than(old self) and @is_live(source) and next <= @revived.size
       invariant every node in @revived[next..] { @is_live(node) }
