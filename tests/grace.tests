@@ -134,3 +134,13 @@ test "the largest grace period is over only at the end of time" {
   expect sweep_at(edit tracker, longest - 1, longest).is_empty()
   expect sweep_at(edit tracker, longest, longest) == nodes(["n"])
 }
+
+test "a node that's swept and then linked again starts afresh" {
+  var tracker = tracker_with([:declare("a"), :add_edge("a", "b")])
+  expect sweep_at(edit tracker, 30) == nodes(["a", "b"])
+  expect apply_at(edit tracker, 40, [:add_edge("b", "a")]) == Report {}
+  expect not tracker.is_declared("a") and tracker.wait_start("a") == 40
+  expect not tracker.has_edge("a", "b")
+  expect sweep_at(edit tracker, 69).is_empty()
+  expect sweep_at(edit tracker, 70) == nodes(["a", "b"])
+}

@@ -131,6 +131,28 @@ test "a loop that's larger than the limit goes whole and alone, when nothing as 
   }
 }
 
+test "an old loop waits for a newer loop that refers to it" {
+  limit = each(3, 1)
+  var tracker = tracker_with(ring(["a", "b"]))
+  expect apply_at(edit tracker, 5, ring(["c", "d"]) + [:add_edge("d", "a")]) == Report {}
+  expect sweep_at(edit tracker, 40, limit: limit) == nodes(["c", "d"])
+  expect tracker.wait_start("a") == 0
+  expect sweep_at(edit tracker, 40, limit: limit) == nodes(["a", "b"])
+  expect sweep_at(edit tracker, 40, limit: limit).is_empty()
+}
+
+test "a loop that's left over can be revived, and then gets a new grace period" {
+  var tracker = tracker_with([:declare("first")])
+  all = nodes(["x", "y", "z"])
+  expect apply_at(edit tracker, 1, ring(["x", "y", "z"])) == Report {}
+  expect sweep_at(edit tracker, 40, limit: 3) == nodes(["first"])
+  expect tracker.apply([:add_root("y")]) == Report { revived: all }
+  expect tracker.explain("x") == ["y", "z", "x"]
+  expect apply_at(edit tracker, 50, [:remove(:root("y"))]) == Report { stranded: all }
+  expect sweep_at(edit tracker, 79, limit: 3).is_empty()
+  expect sweep_at(edit tracker, 80, limit: 3) == all
+}
+
 test "among equal waits, a sweep chooses the draft that lets the older photo go" {
   (upload, draft) = (Change<Text>.declare("upload"), Change<Text>.declare("draft"))
   var tracker = tracker_with([:declare("photo")])

@@ -1,6 +1,6 @@
 // Checks that moving a node, or previewing that, costs no more when there's more below it or when
 // more nodes refer to it.
-import orphans { Change, Report, Tracker }
+import orphans { Change, Removal, Report, Tracker }
 import random
 import ./steps { expect_no_growth, expect_no_growth_from, steps_of }
 
@@ -182,6 +182,45 @@ test "a search for a detour isn't used up on links back from far below" {
   expect_no_growth(size => blog.slowest_move(size))
 }
 
+// The gallery has 1,000 photos, and has moved from the first of a chain of posts to the last, which
+// is now a root too. It links back to that post.
+fn site_with_moved_gallery() -> Site {
+  var site = Site { order: :as_given }
+  posts = List.filled_by(100, day => Change<Int>.add_edge(post(day), post(day + 1)))
+  first = [Change<Int>.add_root(post(0))] + posts + [:add_edge(post(0), gallery)]
+  _ = site.apply(first + photos(1000))
+  expect site.apply([:add_root(post(100))]) == Report {}
+  move: List<Change<Int>> = [
+    :add_edge(post(100), gallery),
+    :add_edge(gallery, post(100)),
+    :remove(:edge(post(0), gallery)),
+  ]
+  expect site.apply(move) == Report {}
+  expect site.tracker.explain(gallery) == [post(100), gallery]
+  site
+}
+
+// The posts from that day to the last, the gallery and its photos.
+fn all_from(day: Int) -> Set<Int> {
+  Set.of(List.filled_by(101 - day, at => post(day + at)) + List.filled_by(1001, node => node))
+}
+
+test "a moved gallery is stranded only when its post loses both its root and its link" {
+  var site = site_with_moved_gallery()
+  (root, link) = (Removal<Int>.root(post(100)), Removal<Int>.edge(post(99), post(100)))
+  expect site.tracker.preview([root]).is_empty() and site.tracker.preview([link]).is_empty()
+  expect site.tracker.preview([root, link]) == all_from(100)
+  expect site.apply([:remove(root), :remove(link)]) == Report { stranded: all_from(100) }
+}
+
+test "a moved gallery hangs from the whole chain when its post stops being a root" {
+  var site = site_with_moved_gallery()
+  expect site.apply([:remove(:root(post(100)))]) == Report {}
+  expect site.tracker.explain(gallery) == List.filled_by(101, day => post(day)) + [gallery]
+  expect site.apply([:remove(:node(post(50)))])
+    == Report { stranded: all_from(50), forgotten: Set.of([post(50)]) }
+}
+
 // Files are numbered from 1.
 const folder = 0
 
@@ -249,6 +288,21 @@ test "links back from far below don't make a folder forget its new link" {
 
     steps_of(() => { expect site.tracker.preview([:edge(-1, folder)]).is_empty() })
   })
+}
+
+test "a folder stays live through one of its own files that's a root" {
+  var changes: List<Change<Int>> = [:add_root(home), :add_root(50), :add_edge(home, folder)]
+  for file in 1..=100 {
+    changes += [:add_edge(folder, file), :add_edge(file, folder)]
+  }
+
+  var site = Site { order: :as_given }
+  _ = site.apply(changes)
+  expect site.tracker.preview([:edge(home, folder)]).is_empty()
+  expect site.apply([:remove(:edge(home, folder))]) == Report {}
+  expect site.tracker.explain(1) == [50, folder, 1]
+  everything = Set.of(List.filled_by(101, node => node))
+  expect site.apply([:remove(:root(50))]) == Report { stranded: everything }
 }
 
 type Owner = Int where 0 <= it < 4
