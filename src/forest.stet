@@ -3,7 +3,7 @@
 // A parent always has a lower rank than its child. So following parents can't go around a loop, and
 // has to end at the anchor.
 
-part repair, detour, spares
+part repair, adoption, detour, spares
 
 import ./graph { Edge, Graph, Id }
 import ./numbering { anchor }
