@@ -3,12 +3,8 @@
 
 part of forest
 
-// These three only affect speed. A node tries at least `min_tries` live sources before it gives up,
-// and a glance stops `glance_size` sources past the cursor, whether they're live or dead. A deep
-// search that gets `crowd_size` past it looks for a detour before it goes on.
+// A node tries at least this many live sources before it gives up. That only affects speed.
 const min_tries = 4
-const glance_size = 8
-const crowd_size = 32
 
 // How a search for a parent ended. A node that's in doubt found none, but may have a live source.
 type Outcome = adopted | in_doubt | no_live_source
@@ -26,8 +22,6 @@ fn Repair.adopt(edit self, node: Id, search: Search, rescued: [Id]) -> Outcome {
 
   lost = @support(node) else return :no_live_source
 
-  // Many nodes may get the lesser searches, so those put off looking for a detour.
-  patience = if search is :deep { crowd_size } else { 8 * crowd_size }
   sources = @graph.sources(node)
   var tries = 0
   for step in 0..sources.size {
@@ -35,20 +29,19 @@ fn Repair.adopt(edit self, node: Id, search: Search, rescued: [Id]) -> Outcome {
 
     cursor = (lost.cursor + step) % sources.size
 
-    // A glance ends with the newest source, the likely parent of a node that's being moved.
-    if search is :glance and step == glance_size {
+    if step == search.patience and search.fallback is :newest_source {
       newest = sources.key_at(sources.size - 1)
       return if @move_to(node, newest, cursor, search.climb) { :adopted } else { :in_doubt }
     }
 
-    if step == patience and @find_detour(node, lost.rank, search.climb) is some(hops) {
+    if step == search.patience and @find_detour(node, lost.rank, search.climb) is some(hops) {
       return @take_detour(node, hops)
     }
 
     // A rescued node is near the loss, so it's a likely parent too. It could be anywhere among the
     // sources, so each step tries one. The cursor doesn't jump to it, or to the newest source,
     // since it would then have to wrap around, past all the dead ones.
-    if search.climb > 0
+    if search.tries_rescued
         and rescued.get(step) is some(parent)
         and sources.has(parent)
         and @move_to(node, parent, cursor + 1, search.climb) {
@@ -68,7 +61,7 @@ fn Repair.adopt(edit self, node: Id, search: Search, rescued: [Id]) -> Outcome {
   }
 
   if tries == 0 { return :no_live_source }
-  if search is not :deep or sources.size > crowd_size { return :in_doubt }
+  if search.fallback is not :eager_detour or sources.size > search.patience { return :in_doubt }
   hops = @find_detour(node, lost.rank, search.climb) else return :in_doubt
   @take_detour(node, hops)
 }

@@ -142,9 +142,9 @@ fn Repair.drop_unsupported(edit self, removed: [Edge]) -> List<Id> {
       if (old self).has_no_leaks() and @leaks(edge) { dropped.has(edge.target) }
     }
 
-    decreases (Int.max_value() - raised.size, @live_count(), suspects.turns_left())
+    decreases (Int.max_value() - raised.size, @live_count(), suspects.searches_left())
 
-    (node, search) = suspects.next_turn() else break
+    (node, search) = suspects.next_search() else break
     support = @support(node) else continue
     if @is_sound(node) { continue }
 
@@ -155,7 +155,7 @@ fn Repair.drop_unsupported(edit self, removed: [Edge]) -> List<Id> {
     prove @live_count() == live_before
     match outcome {
       :adopted => rescued.push(node)
-      :in_doubt if search is :glance => suspects.put_off(node)
+      :in_doubt if search.may_wait() => suspects.put_off(node)
       :in_doubt | :no_live_source => {
         dropped.push(node)
         @drop(node, edit suspects)
@@ -191,7 +191,7 @@ fn Repair.drop(edit self, node: Id, edit suspects: Suspects) {
   claim if (old self).is_live(node) {
     @live_count() < (old self).live_count()
       or (@live_count() == (old self).live_count()
-        and suspects.turns_left() == (old suspects).turns_left())
+        and suspects.searches_left() == (old suspects).searches_left())
   } by {
     if node < @graph.id_limit() {
       count_differs_at(

@@ -7,6 +7,11 @@
 
 part of forest
 
+// A node with more sources than this has a crowd, and only such a node gets spares. It's also how
+// many of a node's sources a detour tries, besides the spares. The two have to agree, or a detour
+// could miss a link that was never listed.
+const crowd_size = 32
+
 // A list is cut back to this many each time that it gets more than twice as long.
 const spares_kept = 8
 

@@ -13,17 +13,32 @@ pub type Climb = Int where 0 <= it <= max_climb
 
 const climbers_per_removal = 8
 
-// A glance tries only a few sources, and is the one search after which a node may wait. The first
-// nodes that wait then get a deep search. The rest get a shallow one, which is enough to move to a
-// node that has just taken the lost parent's place.
-pub table Search | climb: Climb {
-  glance         | 0
-  deep           | max_climb
-  shallow        | 1
-  flat           | 0
+// How hard a node looks for a parent. The first nodes that wait after a glance get a deep search.
+// The rest get a shallow one, which is enough to move to a node that has just taken the lost
+// parent's place. A flat one is for a loss that has spread far. Many nodes may get those last two,
+// so they put off looking for a detour.
+//
+// A search uses its `fallback` once it has passed `patience` sources, live or dead. If it
+// `tries_rescued`, it also tries the nodes that have just found new parents.
+pub table Search | climb: Climb | patience: Size | fallback: Fallback | tries_rescued: Bool {
+  glance         | 0            | 8              | :newest_source     | false
+  deep           | max_climb    | 32             | :eager_detour      | true
+  shallow        | 1            | 256            | :detour            | true
+  flat           | 0            | 256            | :detour            | false
 }
 
-// Both lists are queues, whose first items have had their turns.
+// Whether a node that this leaves in doubt gets another search. Otherwise it's dropped.
+pub fn Search.may_wait(self) -> Bool { self is :glance }
+
+pub type Fallback =
+  // Tries the newest source, the likely parent of a node that's being moved, and then stops.
+  | newest_source
+  // Looks for a detour, and goes on through the sources if there's none.
+  | detour
+  // The same, but it also looks if the node has too few sources to use up its patience.
+  | eager_detour
+
+// Both lists are queues, whose first items have had their searches.
 pub type Suspects {
   fresh: List<Id>,
   next_fresh: Size = 0,
@@ -41,7 +56,7 @@ pub fn Suspects.add(edit self, node: Id) { @fresh.push(node) }
 
 pub fn Suspects.put_off(edit self, node: Id) { @waiting.push(node) }
 
-pub fn Suspects.next_turn(edit self) -> (Id, Search)? {
+pub fn Suspects.next_search(edit self) -> (Id, Search)? {
   if @fresh.get(@next_fresh) is some(node) {
     @next_fresh += 1
 
@@ -58,12 +73,12 @@ pub fn Suspects.next_turn(edit self) -> (Id, Search)? {
   (node, if @next_waiting <= @max_climbers { :deep } else { :shallow })
 }
 
-// Whether the node has a turn still to come.
+// Whether the node has a search still to come.
 pub spec fn Suspects.has(self, node: Id) -> Bool {
   @fresh[@next_fresh..].has(node) or @waiting[@next_waiting..].has(node)
 }
 
-// The most turns that are left, if no more nodes are added.
-pub spec fn Suspects.turns_left(self) -> Int {
+// The most searches that are left, if no more nodes are added.
+pub spec fn Suspects.searches_left(self) -> Int {
   2 * (@fresh.size - @next_fresh) + @waiting.size - @next_waiting
 }
