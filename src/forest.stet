@@ -1,7 +1,13 @@
 // Knows which nodes are live, by keeping a supporting parent for each one.
 //
 // A parent always has a lower rank than its child. So following parents can't go around a loop, and
-// has to end at the anchor.
+// has to end at the anchor. Removing an edge that supports nothing changes nothing here.
+//
+// - repair.stet works out which supports have to change, in three passes.
+// - suspects.stet decides which node looks for a new parent next, and how hard.
+// - adoption.stet is one node's search among its sources.
+// - detour.stet finds a short path from a root, when that search is going nowhere.
+// - spares.stet remembers where a detour should look first.
 
 part repair, adoption, detour, spares
 

@@ -1,8 +1,15 @@
-// Works out a Plan, in three passes. The first revives what the added edges lead to. The second
-// finds new parents for the nodes that lost theirs, and drops any that finds none, whose children
-// then have to look too. It passes over a parent that might be the node's own descendant, so it may
-// drop too many, and the third pass revives those. A node whose search is going nowhere may take a
-// detour, which detour.stet finds with the help of spares.stet.
+// Works out a Plan, in three passes, each of which may revive nodes.
+//
+// 1. `spread` revives what the added edges lead to.
+// 2. `drop_unsupported` finds new parents for the nodes that lost theirs, by the search in
+//    adoption.stet. It drops any that finds none, whose children then have to look too. If a detour
+//    had lowered a dropped node's rank, it revives that node at once.
+// 3. `spread` revives the dropped nodes that a root still reaches. There may be some, since the
+//    search passes over a parent that might be the node's own descendant.
+//
+// Don't write a `proved require` here, or in the parts that these passes call. An importer's
+// `must terminate` can't use the claims of a function that has one, so it could no longer prove
+// that the passes end. Make it the condition of a claim, or a claim of the type Repair.
 
 part of forest
 
@@ -123,8 +130,8 @@ fn Repair.revive_along(edit self, edge: Edge) {
 }
 
 // Finds a new parent for each node that has lost its own. A node that finds none is marked as dead,
-// and its children then have to look too. Returns those nodes, some of which may still be
-// reachable.
+// and its children then have to look too. If it's a lowered one, it may be revived at once. Returns
+// the nodes that it dropped, some of which may be live again or still reachable.
 fn Repair.drop_unsupported(edit self, removed: [Edge]) -> List<Id> {
   claim if (old self).is_unsound_only_at(removed) { @is_unsound_only_at([]) }
   claim every edge: Edge {
@@ -159,12 +166,7 @@ fn Repair.drop_unsupported(edit self, removed: [Edge]) -> List<Id> {
       :in_doubt | :no_live_source => {
         dropped.push(node)
         @drop(node, edit suspects)
-
-        // Reviving a lowered node now gives it back a high rank, and the children whose ranks are
-        // higher still then keep it. If that source turns out to hang from it, it's dropped again.
-        if support.is_lowered and @live_source(node) is some(source) and raised.add(node) {
-          @revive_along(Edge { source, target: node })
-        }
+        if support.is_lowered { @revive_lowered(node, edit raised) }
       }
     }
   }
@@ -216,6 +218,17 @@ fn Repair.drop(edit self, node: Id, edit suspects: Suspects) {
   }
 }
 
+// Revives a lowered node that has just been dropped, if it has a live source. That gives it back a
+// high rank before its children look for parents, so those whose ranks are higher still keep it.
+//
+// If the source turns out to hang from it, it's dropped again. `raised` has the nodes that have
+// been revived in this way, and each gets only one chance, or the second pass might never end. An
+// importer's `must terminate` can only see that if this is `inline`.
+inline fn Repair.revive_lowered(edit self, node: Id, edit raised: Set<Id>) {
+  source = @live_source(node) else return
+  if raised.add(node) { @revive_along(Edge { source, target: node }) }
+}
+
 // Whether the node needs no parent, or else has an edge from one that's live and has a lower rank.
 fn Repair.is_sound(self, node: Id) -> Bool {
   if node == anchor { return true }
@@ -235,7 +248,7 @@ fn Repair.ways_back(self, dropped: [Id]) -> List<Edge> {
   dropped.filter_map(node => Edge { source: try @live_source(node), target: node })
 }
 
-// Like `adopt`, it starts at the node's cursor, and then wraps around.
+// Like a Scan, it starts at the node's cursor, and then wraps around.
 fn Repair.live_source(self, node: Id) -> Id? {
   claim match result {
     some(source) => @has_edge(Edge { source, target: node }) and @is_live(source)
