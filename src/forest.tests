@@ -1,19 +1,20 @@
 import ./suspects { max_climb }
+import /tests/building { chain_pairs }
 
 // A graph, and a forest that follows it. Node 0 is the anchor.
 type Tracked { graph: Graph = Graph.new(), forest: Forest = Forest.new() }
 
-fn edges_of(pairs: [(Id, Id)]) -> List<Edge> {
+fn edges_of(pairs: [(Int, Int)]) -> List<Edge> {
   pairs.map(((source, target)) => Edge { source, target })
 }
 
-fn Tracked.add(edit self, pairs: [(Id, Id)]) {
+fn Tracked.add(edit self, pairs: [(Int, Int)]) {
   added = edges_of(pairs)
   for edge in added { _ = @graph.add(edge) }
   @forest.commit(@forest.plan(@graph, added, []))
 }
 
-fn Tracked.remove(edit self, pairs: [(Id, Id)]) {
+fn Tracked.remove(edit self, pairs: [(Int, Int)]) {
   removed = edges_of(pairs)
   for edge in removed { _ = @graph.remove(edge) }
   @forest.commit(@forest.plan(@graph, [], removed))
@@ -65,14 +66,9 @@ test "a loop is saved by an edge into its far side" {
   expect tracked.live_nodes() == [1, 2, 3, 4, 5, 6, 7]
 }
 
-// The edges of a path through first, first + 1 and so on, up to last.
-fn chain(first: Id, last: Id) -> List<(Id, Id)> {
-  List.filled_by(last - first, step => (first + step, first + step + 1))
-}
-
 test "a subtree moves deeper without a visit to its nodes" {
   var tracked = Tracked {}
-  tracked.add(chain(anchor, 10) + [(anchor, 100)] + chain(100, 1000) + [(10, 100)])
+  tracked.add(chain_pairs(anchor, 10) + [(anchor, 100)] + chain_pairs(100, 1000) + [(10, 100)])
   plan = tracked.forest.plan_without(tracked.graph, edges_of([(anchor, 100)]))
   expect plan.supports.all((node, support) => node <= 100 and support is not none)
 }
@@ -80,7 +76,7 @@ test "a subtree moves deeper without a visit to its nodes" {
 test "a subtree survives a move to a parent that's too deep to climb from" {
   depth = max_climb + each(-2..=2)
   var tracked = Tracked {}
-  tracked.add(chain(anchor, depth) + [(anchor, 100)] + chain(100, 110) + [(depth, 100)])
+  tracked.add(chain_pairs(anchor, depth) + [(anchor, 100)] + chain_pairs(100, 110) + [(depth, 100)])
   before = tracked.live_nodes()
   tracked.remove([(anchor, 100)])
   expect tracked.live_nodes() == before
@@ -119,7 +115,7 @@ test "a search for a parent resumes where the last one ended, and wraps around" 
 
 // Node 100 is at the end of a long path, and has since become a root. Node 200 has many below it.
 fn with_a_shortcut(take tracked: Tracked, family: Size) -> Tracked {
-  tracked.add(chain(anchor, 110) + [(anchor, 200)] + chain(200, 200 + family))
+  tracked.add(chain_pairs(anchor, 110) + [(anchor, 200)] + chain_pairs(200, 200 + family))
   tracked.add([(anchor, 100), (102, 200)])
   tracked
 }

@@ -1,6 +1,7 @@
 // The clock, how long dead nodes wait, and the sweeps that take them.
 import orphans { Change, Report, Tracker }
-import ./timeline { apply_at, nodes, sweep_at, tracker_with }
+import ./building { nodes, tracker_with }
+import ./timeline { apply_at, sweep_at }
 
 test "the clock starts at 0, and never goes back" {
   var tracker = Tracker<Text>.new()

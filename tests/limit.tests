@@ -1,6 +1,7 @@
 // Sweeps that are given a limit. Every grace period is 30.
 import orphans { Change, Report, Tracker }
-import ./timeline { apply_at, nodes, sweep_at, tracker_with }
+import ./building { nodes, tracker_with }
+import ./timeline { apply_at, sweep_at }
 
 // Declares the first at time 1, the second at 2 and so on.
 fn declare_in_turn(edit tracker: Tracker<Text>, names: [Text]) {

@@ -2,6 +2,7 @@
 // more nodes refer to it.
 import orphans { Change, Removal, Report, Tracker }
 import random
+import ./building { chain }
 import ./steps { expect_no_growth, expect_no_growth_from, steps_of }
 
 // The order in which a batch lists its changes.
@@ -104,17 +105,14 @@ data Blog {
 // When a post gets its short path, compared with its link from the last post.
 type Hold = same_batch | next_batch | batch_before | after_all_posts | with_the_move
 
-// The edges of a path that leads down from the first node, through the numbers below its own.
-fn descent(first: Int, length: Size) -> List<Change<Int>> {
-  List.filled_by(length, step => :add_edge(first - step, first - step - 1))
-}
+fn Blog.section(self, day: Int) -> Int { post(day) - @section_depth }
 
 fn Blog.hold_of(self, day: Int) -> Change<Int> {
   if @home_depth is some(depth) { :add_edge(home - depth, post(day)) } else { :add_root(post(day)) }
 }
 
 fn Blog.publish(self, edit site: Site, day: Int) {
-  var links = [Change<Int>.add_edge(post(day - 1), post(day))] + descent(post(day), @section_depth)
+  var links = [Change<Int>.add_edge(post(day - 1), post(day))] + chain(post(day), @section(day))
   for comment in post(day) + 1..=post(day) + @comments {
     links += [:add_edge(post(day), comment), :add_edge(comment, post(day))]
   }
@@ -134,7 +132,9 @@ fn Blog.publish(self, edit site: Site, day: Int) {
 fn Blog.slowest_move(self, size: Size) -> Int {
   (days, gap) = (200, 1 + @posts_passed_over)
   var site = Site { order: @order }, holder = post(0), slowest = 0
-  _ = site.apply([Change<Int>.add_root(home), @hold_of(0)] + descent(home, @home_depth else 0))
+  _ = site.apply(
+    [Change<Int>.add_root(home), @hold_of(0)] + chain(home, home - (@home_depth else 0))
+  )
   _ = site.apply([:add_edge(holder, gallery)])
   _ = site.apply(List.filled_by(size, at => {
     :add_edge(if @photos_form_a_chain { at } else { gallery }, at + 1)
@@ -152,7 +152,7 @@ fn Blog.slowest_move(self, size: Size) -> Int {
   for day in 1..=days {
     if @hold is not :after_all_posts { @publish(edit site, day) }
     if day % gap != 0 { continue }
-    section = post(day) - @section_depth
+    section = @section(day)
     var move: List<Change<Int>> = [:add_edge(section, gallery), :remove(:edge(holder, gallery))]
     if @hold is :with_the_move { move.push(@hold_of(day)) }
     slowest = max(slowest, steps_of(() => { expect site.apply(move) == Report {} }))
@@ -380,7 +380,7 @@ fn Drive.changes(self, change: Edit, size: Size, edit last_file: Int) -> List<Ch
 fn Drive.slowest_call(self, size: Size) -> Int {
   var first: List<Change<Int>> = [:add_edge(@shelf(0), folder), :add_edge(folder, subfolder)]
   for owner in 0..4 {
-    first += [Change<Int>.add_root(account(owner))] + descent(account(owner), @shelf_depths[owner])
+    first += [Change<Int>.add_root(account(owner))] + chain(account(owner), @shelf(owner))
 
     // Otherwise it could come back with a new number, and the tracker's lists would have to grow.
     first.push(:declare(account(owner)))

@@ -1,12 +1,6 @@
 // Helps tests to make batches and sweeps at given times.
 import orphans { Change, Report, Tracker }
 
-pub fn tracker_with(changes: [Change<Text>]) -> Tracker<Text> {
-  var tracker = Tracker<Text>.new()
-  _ = tracker.apply(changes)
-  tracker
-}
-
 pub fn apply_at(edit tracker: Tracker<Text>, time: Int, changes: [Change<Text>]) -> Report<Text> {
   tracker.set_clock(time)
   tracker.apply(changes)
@@ -27,5 +21,3 @@ pub fn sweep_at(
   expect forgotten == preview
   forgotten
 }
-
-pub fn nodes(names: [Text]) -> Set<Text> { Set.of(names) }

@@ -1,22 +1,11 @@
 // Checks how much work the calls do. It counts steps, so it doesn't depend on the machine's speed.
 import orphans { Change, Removal, Report, Tracker }
+import ./building { chain, tracker_rooted_at }
 import ./steps { expect_no_growth, expect_no_growth_from, steps_of }
-
-// The edges of a path through first, first + 1 and so on, up to last.
-fn chain(first: Int, last: Int) -> List<Change<Int>> {
-  List.filled_by(last - first, step => :add_edge(first + step, first + step + 1))
-}
-
-fn tracker_with(root: Int, edges: [Change<Int>]) -> Tracker<Int> {
-  var tracker = Tracker<Int>.new()
-  _ = tracker.apply(edges)
-  _ = tracker.apply([:add_root(root)])
-  tracker
-}
 
 test "a small change or question doesn't visit the rest of the graph" {
   expect_no_growth(size => {
-    var tracker = tracker_with(0, chain(0, size) + [:add_edge(size, 1)])
+    var tracker = tracker_rooted_at(0, chain(0, size) + [:add_edge(size, 1)])
     steps_of(() => {
       for _ in 0..20 {
         expect tracker.is_live(size) and tracker.explain(2) == [0, 1, 2]
@@ -33,7 +22,7 @@ test "moving a node deeper doesn't visit those below it" {
   // Node 2 loses either its own edge, or its parent's.
   cut = each(1, 0)
   expect_no_growth(size => {
-    var tracker = tracker_with(0, chain(0, size) + [:add_edge(0, -30)] + chain(-30, -1))
+    var tracker = tracker_rooted_at(0, chain(0, size) + [:add_edge(0, -30)] + chain(-30, -1))
     steps_of(() => {
       _ = tracker.apply([:remove(:edge(cut, cut + 1)), :add_edge(-1, 2)])
       expect tracker.is_live(size)
@@ -44,7 +33,7 @@ test "moving a node deeper doesn't visit those below it" {
 test "moving a node that many link back to doesn't visit all those below it" {
   expect_no_growth(size => {
     links_back = List.filled_by(40, step => Change<Int>.add_edge(2 + step, 1))
-    var tracker = tracker_with(0, chain(0, size) + links_back + [:add_edge(0, -1)])
+    var tracker = tracker_rooted_at(0, chain(0, size) + links_back + [:add_edge(0, -1)])
     steps_of(() => {
       _ = tracker.apply([:remove(:edge(0, 1)), :add_edge(-1, 1)])
       expect tracker.is_live(size)
@@ -55,7 +44,7 @@ test "moving a node that many link back to doesn't visit all those below it" {
 test "moving a leaf to the end of a long path doesn't climb all of it" {
   leaf = -1
   expect_no_growth(size => {
-    var tracker = tracker_with(0, chain(0, size) + [:add_edge(0, leaf)])
+    var tracker = tracker_rooted_at(0, chain(0, size) + [:add_edge(0, leaf)])
     steps_of(() => {
       _ = tracker.apply([:remove(:edge(0, leaf)), :add_edge(size, leaf)])
       expect tracker.is_live(leaf)
@@ -71,7 +60,7 @@ test "pinning an item of a long list, and moving albums to it, doesn't visit the
       if links_back { size } else { 0 },
       item => Change<Int>.add_edge(item + 1, item),
     )
-    var tracker = tracker_with(0, chain(0, size) + back)
+    var tracker = tracker_rooted_at(0, chain(0, size) + back)
     steps_of(() => {
       for item in [200, 400, 300] {
         _ = tracker.apply([:add_root(item)])
@@ -89,7 +78,7 @@ test "pinning an item of a long list, and moving albums to it, doesn't visit the
 
 test "moving the root to a new version doesn't visit the history" {
   expect_no_growth(size => {
-    var tracker = tracker_with(0, chain(0, size))
+    var tracker = tracker_rooted_at(0, chain(0, size))
     steps_of(() => {
       for version in reverse -100..0 {
         before = version + 1
@@ -104,7 +93,7 @@ test "moving the root to a new version doesn't visit the history" {
 test "a shared asset doesn't pass over its dead documents again and again" {
   asset = -1
   expect_no_growth(size => {
-    var tracker = tracker_with(0, List.filled_by(size, document => :add_edge(document, asset)))
+    var tracker = tracker_rooted_at(0, List.filled_by(size, document => :add_edge(document, asset)))
     _ = tracker.apply(List.filled_by(size, document => :add_root(document)))
     total = steps_of(() => {
       for document in 0..size { _ = tracker.apply([:remove(:root(document))]) }
@@ -120,7 +109,7 @@ test "a shared asset doesn't pass over its dead documents again and again" {
 test "a shared asset doesn't pass over its dead documents again after a visitor has held it" {
   (asset, other_asset, gap) = (-1, -2, 20)
   expect_no_growth(size => {
-    var tracker = tracker_with(0, List.filled_by(size, document => :add_edge(document, asset)))
+    var tracker = tracker_rooted_at(0, List.filled_by(size, document => :add_edge(document, asset)))
     _ = tracker.apply(List.filled_by(size, document => :add_edge(document, other_asset)))
     _ = tracker.apply(List.filled_by(size / gap, kept => :add_root(kept * gap)))
     total = steps_of(() => {
@@ -139,7 +128,7 @@ test "a shared asset doesn't pass over its dead documents again after a visitor 
 test "a queue whose items share an asset doesn't search all of them for each one that leaves" {
   asset = -1
   expect_no_growth_from(100, size => {
-    var tracker = tracker_with(0, List.filled_by(size, item => :add_edge(item, asset)))
+    var tracker = tracker_rooted_at(0, List.filled_by(size, item => :add_edge(item, asset)))
     _ = tracker.apply(chain(0, size))
     total = steps_of(() => {
       for item in 0..size {
@@ -174,7 +163,7 @@ test "a queue whose asset has many parts drains quickly, in either order" {
 test "a hub that loses its edges one by one isn't rebuilt for each" {
   hub = -1
   expect_no_growth(size => {
-    var tracker = tracker_with(hub, List.filled_by(size, node => :add_edge(hub, node)))
+    var tracker = tracker_rooted_at(hub, List.filled_by(size, node => :add_edge(hub, node)))
     total = steps_of(() => {
       for node in 0..size { _ = tracker.apply([:remove(:edge(hub, node))]) }
     })
@@ -186,7 +175,7 @@ test "a hub that loses its edges one by one isn't rebuilt for each" {
 test "a preview that names a shared asset once for each document lists its edges only once" {
   asset = -1
   expect_no_growth_from(50, size => {
-    var tracker = tracker_with(0, List.filled_by(size, document => :add_edge(document, asset)))
+    var tracker = tracker_rooted_at(0, List.filled_by(size, document => :add_edge(document, asset)))
     removals = List.filled(size, Removal<Int>.node(asset))
     steps_of(() => { expect tracker.preview(removals) == Set.of([asset]) }) / size
   })
@@ -200,7 +189,7 @@ test "stranding a tangle of loops costs about as much as building it" {
     for gap in [40, 50, 60] { edges.push(:add_edge(node + gap, node)) }
   }
 
-  building = steps_of(() => { tracker = tracker_with(0, edges) })
+  building = steps_of(() => { tracker = tracker_rooted_at(0, edges) })
   previewing = steps_of(() => { expect tracker.preview([:root(0)]).size == size + 1 })
   stranding = steps_of(() => {
     expect tracker.apply([:remove(:root(0))]).stranded.size == size + 1
@@ -236,7 +225,8 @@ test "a sweep and its preview cost no more when there are more live nodes" {
 
 test "a small batch costs no more when more nodes are waiting" {
   expect_no_growth(size => {
-    var tracker = tracker_with(-1, chain(0, size) + List.filled_by(size, node => :declare(node)))
+    var tracker =
+      tracker_rooted_at(-1, chain(0, size) + List.filled_by(size, node => :declare(node)))
     steps_of(() => {
       for time in 1..20 {
         tracker.set_clock(time)
@@ -252,7 +242,7 @@ test "a small batch costs no more when more nodes are waiting" {
 test "a sweep and its preview cost in proportion to the dead nodes and their edges" {
   photo = -2
   expect_no_growth(size => {
-    var tracker = tracker_with(-1, chain(0, size))
+    var tracker = tracker_rooted_at(-1, chain(0, size))
     _ = tracker.apply(List.filled_by(size, draft => :add_edge(draft, photo)))
     tracker.set_clock(10)
     _ = tracker.apply([:declare(size / 2)])
@@ -268,7 +258,7 @@ test "a sweep and its preview cost in proportion to the dead nodes and their edg
 test "a limited sweep and its preview cost no more when there are more live nodes" {
   (limit, expected) = each((1, 2), (3, 2), (4, 4))
   expect_no_growth(size => {
-    var tracker = tracker_with(0, [])
+    var tracker = tracker_rooted_at(0, [])
     for node in 1..size {
       _ = tracker.apply([:add_edge(0, node), :add_edge(node, 0), :declare(node)])
     }
@@ -290,7 +280,7 @@ test "a limited sweep and its preview cost no more when there are more live node
 test "a limited sweep costs in proportion to the dead nodes and their edges" {
   (shape, hub) = (each(0..3), -2)
   expect_no_growth(size => {
-    var tracker = tracker_with(-1, List.filled_by(size, node => :declare(node)))
+    var tracker = tracker_rooted_at(-1, List.filled_by(size, node => :declare(node)))
     if shape < 2 { tracker.set_clock(1) }
     (edges, limit, expected) = match shape {
       // A newer hub is forgotten along with all that it refers to, or else holds it all back.
@@ -329,7 +319,7 @@ test "previewing any removals costs about as much as applying them" (
     }
   }
 
-  var tracker = tracker_with(0, changes)
+  var tracker = tracker_rooted_at(0, changes)
   removals = List.filled(copies, drawn.map(widened)).flat_map(list => list)
   batch = removals.map(removal => Change<Int>.remove(removal))
   previewing = steps_of(() => { _ = tracker.preview(removals) })
