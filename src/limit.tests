@@ -1,9 +1,10 @@
-type Few = Int where 0 <= it < 6
+type Orphan = Int where 0 <= it < 6
+type Start = Int where 0 <= it < 6
 
 // Nodes that are all due. Each one's wait began at its entry in `starts`.
 type Orphans { due: Set<Id>, waits: Waits, graph: Graph }
 
-fn orphans_of(starts: [Few], edges: [(Few, Few)]) -> Orphans {
+fn orphans_of(starts: [Start], edges: [(Orphan, Orphan)]) -> Orphans {
   var due = Set<Id>(), waits = Waits.new(), graph = Graph.new()
   for node in 0..starts.size { due.add(node) }
   for node in due.keys().sorted_by(node => starts[node]) {
@@ -38,8 +39,8 @@ test "an old node's turn comes just after a newer one that refers to it" {
 }
 
 test "the nodes are listed by their turns, and no group begins before one that leads to it" (
-  starts: [Few; 6],
-  edges: List<(Few, Few)>,
+  starts: [Start; 6],
+  edges: List<(Orphan, Orphan)>,
 ) {
   orphans = orphans_of(starts, edges)
   order = orphans.order()

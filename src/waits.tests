@@ -1,5 +1,5 @@
-type Few = Int where 0 <= it < 5
-type Step = set_clock(Int) | begin(Few) | restart(Few) | end(Few)
+type Node = Int where 0 <= it < 5
+type Step = set_clock(Int) | begin(Node) | restart(Node) | end(Node)
 
 test "the waits agree with a Map" (steps: List<Step>) {
   var waits = Waits.new(), starts = Map<Id, Time>(), clock: Time = 0

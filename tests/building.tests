@@ -1,5 +1,6 @@
 // Helps tests to build trackers, batches and the sets that they expect.
 import orphans { Change, Tracker }
+import random
 
 // A new tracker that has had this one batch.
 pub fn tracker_with(changes: [Change<Text>]) -> Tracker<Text> {
@@ -39,3 +40,19 @@ pub fn chain_pairs(first: Int, last: Int) -> List<(Int, Int)> {
 
 expect chain(1, 3) == [Change<Int>.add_edge(1, 2), :add_edge(2, 3)]
 expect chain_pairs(-1, -3) == [(-1, -2), (-2, -3)] and chain_pairs(5, 5).is_empty()
+
+// The order in which a batch lists its changes.
+pub type Order = as_given | backward | shuffled(u8)
+
+pub fn Order.arrange(self, take changes: List<Change<Int>>) -> List<Change<Int>> {
+  match self {
+    :as_given => {}
+    :backward => changes.reverse()
+    :shuffled(seed) => {
+      var rng = random.new(seed)
+      rng.shuffle(edit changes)
+    }
+  }
+
+  changes
+}

@@ -234,10 +234,12 @@ fn Pair.expect_same_edges(self) {
   }
 }
 
-// With so few nodes, random changes often meet.
-type Few = Int where 0 <= it < 5
+// With so few nodes and times, random changes often meet, and waits are often equal.
+type Node = Int where 0 <= it < 5
+type Ticks = Int where 0 <= it < 5
+type Limit = Int where 0 <= it < 5
 
-fn widened(change: Change<Few>) -> Change<Int> {
+fn widened(change: Change<Node>) -> Change<Int> {
   match change {
     :add_root(node) => :add_root(node)
     :add_edge(source, target) => :add_edge(source, target)
@@ -249,7 +251,7 @@ fn widened(change: Change<Few>) -> Change<Int> {
 }
 
 // With no pause, the clock is set back.
-data Round { pause: Few, batch: List<Change<Few>>, grace: Few?, limit: Few? }
+data Round { pause: Ticks, batch: List<Change<Node>>, grace: Ticks?, limit: Limit? }
 
 test "any batches and sweeps give the model's answers" (rounds: List<Round>) {
   var pair = Pair { node_count: 5 }
@@ -267,12 +269,12 @@ test "any batches and sweeps give the model's answers" (rounds: List<Round>) {
 }
 
 // A page that's saved at some time, with its links.
-data Page { time: Few, is_declared: Bool, links: [Few?; 2] }
+data Page { time: Ticks, is_declared: Bool, links: [Node?; 2] }
 
 test "repeating a limited sweep gives the nodes of one whole sweep, each once" (
   pages: [Page; 5],
-  grace: Few,
-  extra_room: Few,
+  grace: Ticks,
+  extra_room: Limit,
 ) {
   var pair = Pair { node_count: 5 }
   for node in [0, 1, 2, 3, 4].sorted_by(node => pages[node].time) {
@@ -295,11 +297,12 @@ test "repeating a limited sweep gives the nodes of one whole sweep, each once" (
 }
 
 type Day = Int where 0 <= it < 3
+type Place = Int where 0 <= it < 5
 type Gap = Int where 1 <= it < 7
 
 // A declared node that's saved on some day, at some place in that day's order. Each link leads that
 // far ahead among the nodes, so there are no loops.
-data Draft { day: Day, place: Few, links: [Gap?; 2] }
+data Draft { day: Day, place: Place, links: [Gap?; 2] }
 
 test "a limited sweep of declared nodes takes the oldest whenever some choice of them can go" (
   drafts: [Draft; 7],

@@ -1,25 +1,8 @@
 // Checks that moving a node, or previewing that, costs no more when there's more below it or when
 // more nodes refer to it.
 import orphans { Change, Removal, Report, Tracker }
-import random
-import ./building { chain }
+import ./building { Order, chain }
 import ./steps { expect_no_growth, expect_no_growth_from, steps_of }
-
-// The order in which a batch lists its changes.
-type Order = as_given | backward | shuffled(u8)
-
-fn Order.arrange(self, take changes: List<Change<Int>>) -> List<Change<Int>> {
-  match self {
-    :as_given => {}
-    :backward => changes.reverse()
-    :shuffled(seed) => {
-      var rng = random.new(seed)
-      rng.shuffle(edit changes)
-    }
-  }
-
-  changes
-}
 
 // A tracker that gets each batch in that order.
 type Site { order: Order, tracker: Tracker<Int> = Tracker.new() }
@@ -82,7 +65,7 @@ test "moving a gallery to each day's post, which the home page links to, doesn't
   })
 }
 
-type Few = Int where 0 <= it <= 5
+type Distance = Int where 0 <= it <= 5
 type Depth = Int where 0 <= it <= 50
 type Comments = Int where 0 <= it <= 50
 
@@ -92,8 +75,8 @@ data Blog {
   home_depth: Depth?,
   hold: Hold,
   // How many links lead from a post to its section that takes the gallery.
-  section_depth: Few,
-  posts_passed_over: Few,
+  section_depth: Distance,
+  posts_passed_over: Distance,
   // Otherwise they all hang from the gallery itself.
   photos_form_a_chain: Bool,
   photos_link_back: Bool,
@@ -324,7 +307,7 @@ type Files = listed | in_subfolder | dead
 data Drive {
   files: Files,
   // How many links lead from each owner to its shelf.
-  shelf_depths: [Few; 4],
+  shelf_depths: [Distance; 4],
   batches: [[Edit?; 4]; 12],
   order: Order,
 }

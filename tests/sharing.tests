@@ -1,32 +1,31 @@
 // Checks that a document costs no more to let go of when many others share its assets, or when
 // those have many parts.
 import orphans { Change, Tracker }
-import random
+import ./building { Order }
 import ./steps { expect_no_growth_from, steps_of }
 
-type Few = Int where 1 <= it <= 10
+type Count = Int where 1 <= it <= 10
 
 // The documents form a queue, in which each refers to the next, and every one to all the assets.
 data Shape {
-  assets: Few,
+  assets: Count,
   // Otherwise they all hang from the asset itself.
   parts_form_a_chain: Bool,
   parts_link_back: Bool,
   // A document's attachments are its own, and go when it does.
-  attachments: Few?,
+  attachments: Count?,
   attachments_link_back: Bool,
+  // The links lead from each document to the next. Otherwise they follow the other edges.
+  links_come_first: Bool,
   order: Order,
   // Otherwise the holder has an edge to the head.
   head_is_root: Bool,
   // Otherwise the batch that lets go of the old head also holds the new one.
   head_is_held_early: Bool,
-  leaving_per_batch: Few,
+  leaving_per_batch: Count,
   cleanup: Cleanup,
   nodes_are_declared: Bool,
 }
-
-// The order in which the edges are reported. The links are those from one document to the next.
-type Order = links_first | links_last | backward | shuffled(u8)
 
 type Cleanup = not_at_all | in_same_batch | in_next_batch
 
@@ -64,16 +63,7 @@ fn Shape.edges(self, size: Size, parts: Size) -> List<Change<Int>> {
     }
   }
 
-  match @order {
-    :links_first => links + uses
-    :links_last => uses + links
-    :backward => (links + uses).reversed()
-    :shuffled(seed) => {
-      var edges = links + uses, rng = random.new(seed)
-      rng.shuffle(edit edges)
-      edges
-    }
-  }
+  @order.arrange(if @links_come_first { links + uses } else { uses + links })
 }
 
 fn declarations_for(change: Change<Int>) -> List<Change<Int>> {
@@ -107,7 +97,7 @@ fn Shape.steps_to_drain(self, size: Size, parts: Size) -> List<Int> {
 
 test "a document costs no more to let go of when more of them share its assets" (
   shape: Shape,
-  parts: Few?,
+  parts: Count?,
 ) {
   set_time_limit(120s)
 
