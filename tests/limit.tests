@@ -86,6 +86,14 @@ test "an old photo waits for the newer draft that uses it, even if both are due"
   }
 }
 
+test "a sweep goes by turns if the oldest nodes can't go together" {
+  var tracker = tracker_with([:declare("photo")])
+  _ = apply_at(edit tracker, 3, [:declare("upload")])
+  _ = apply_at(edit tracker, 5, [:declare("draft"), :add_edge("draft", "photo")])
+  expect sweep_at(edit tracker, 40, limit: 2) == nodes(["upload", "draft"])
+  expect sweep_at(edit tracker, 40, limit: 2) == nodes(["photo"])
+}
+
 test "an old photo doesn't wait for an undeclared draft that's forgotten along with it" {
   var tracker = tracker_with([])
   declare_in_turn(edit tracker, ["photo", "upload"])
@@ -101,15 +109,6 @@ test "an old photo waits for an undeclared draft that another edge would keep kn
   _ = apply_at(edit tracker, 3, [:add_edge("draft", "photo"), :add_edge(other.0, other.1)])
   expect sweep_at(edit tracker, 40, limit: 1) == nodes(["upload"])
   expect tracker.has_edge("draft", "photo")
-}
-
-test "among equal waits, a page goes before what it uses" {
-  links: List<Change<Text>> = [:add_edge("page", "photo"), :add_edge("photo", "thumb")]
-  var tracker = tracker_with(each(links, links.reversed()))
-  _ = tracker.apply([:declare("thumb"), :declare("photo"), :declare("page")])
-  for name in ["page", "photo", "thumb"] {
-    expect sweep_at(edit tracker, 30, limit: 1) == nodes([name])
-  }
 }
 
 test "a loop that doesn't fit in what's left of the limit goes first in the next sweep" {
@@ -154,6 +153,15 @@ test "a loop that's left over can be revived, and then gets a new grace period" 
   expect sweep_at(edit tracker, 80, limit: 3) == all
 }
 
+test "among equal waits, a page goes before what it uses" {
+  links: List<Change<Text>> = [:add_edge("page", "photo"), :add_edge("photo", "thumb")]
+  var tracker = tracker_with(each(links, links.reversed()))
+  _ = tracker.apply([:declare("thumb"), :declare("photo"), :declare("page")])
+  for name in ["page", "photo", "thumb"] {
+    expect sweep_at(edit tracker, 30, limit: 1) == nodes([name])
+  }
+}
+
 test "among equal waits, a sweep chooses the draft that lets the older photo go" {
   (upload, draft) = (Change<Text>.declare("upload"), Change<Text>.declare("draft"))
   var tracker = tracker_with([:declare("photo")])
@@ -174,12 +182,4 @@ test "among equal waits, a sweep chooses all that have paths to the older nodes"
   _ = apply_at(edit tracker, 5, names.map(name => Change<Text>.declare(name)) + links)
   expect sweep_at(edit tracker, 40, limit: 5) == nodes(["photo", "icon", "draft", "page", "note"])
   expect sweep_at(edit tracker, 40, limit: 5) == nodes(["u1", "u2", "u3"])
-}
-
-test "a sweep goes by turns if the oldest nodes can't go together" {
-  var tracker = tracker_with([:declare("photo")])
-  _ = apply_at(edit tracker, 3, [:declare("upload")])
-  _ = apply_at(edit tracker, 5, [:declare("draft"), :add_edge("draft", "photo")])
-  expect sweep_at(edit tracker, 40, limit: 2) == nodes(["upload", "draft"])
-  expect sweep_at(edit tracker, 40, limit: 2) == nodes(["photo"])
 }

@@ -1,7 +1,7 @@
 // Checks that moving a node, or previewing that, costs no more when there's more below it or when
-// more nodes refer to it.
+// more nodes refer to it, and that the answers are still right after a move.
 import orphans { Change, Removal, Report, Tracker }
-import ./building { Order, chain }
+import ./building { Order, chain, tracker_rooted_at }
 import ./steps { expect_no_growth, expect_no_growth_from, steps_of }
 
 // A tracker that gets each batch in that order.
@@ -10,6 +10,82 @@ type Site { order: Order, tracker: Tracker<Int> = Tracker.new() }
 fn Site.apply(edit self, changes: [Change<Int>]) -> Report<Int> {
   @tracker.apply(@order.arrange(changes))
 }
+
+// Moves in a long list.
+
+test "moving a node deeper doesn't visit those below it" {
+  // Node 2 loses either its own edge, or its parent's.
+  cut = each(1, 0)
+  expect_no_growth(size => {
+    var tracker = tracker_rooted_at(0, chain(0, size) + [:add_edge(0, -30)] + chain(-30, -1))
+    steps_of(() => {
+      _ = tracker.apply([:remove(:edge(cut, cut + 1)), :add_edge(-1, 2)])
+      expect tracker.is_live(size)
+    })
+  })
+}
+
+test "moving a node that many link back to doesn't visit all those below it" {
+  expect_no_growth(size => {
+    links_back = List.filled_by(40, step => Change<Int>.add_edge(2 + step, 1))
+    var tracker = tracker_rooted_at(0, chain(0, size) + links_back + [:add_edge(0, -1)])
+    steps_of(() => {
+      _ = tracker.apply([:remove(:edge(0, 1)), :add_edge(-1, 1)])
+      expect tracker.is_live(size)
+    })
+  })
+}
+
+test "moving a leaf to the end of a long path doesn't climb all of it" {
+  leaf = -1
+  expect_no_growth(size => {
+    var tracker = tracker_rooted_at(0, chain(0, size) + [:add_edge(0, leaf)])
+    steps_of(() => {
+      _ = tracker.apply([:remove(:edge(0, leaf)), :add_edge(size, leaf)])
+      expect tracker.is_live(leaf)
+    })
+  })
+}
+
+// Two albums move to the pinned item or just past it. Unpinning it may visit their photos.
+test "pinning an item of a long list, and moving albums to it, doesn't visit the rest" {
+  (photos, offsets, links_back) = (each(0, 300), each([0, 0], [0, 20], [20, 0]), each(true, false))
+  expect_no_growth_from(1000, size => {
+    back = List.filled_by(
+      if links_back { size } else { 0 },
+      item => Change<Int>.add_edge(item + 1, item),
+    )
+    var tracker = tracker_rooted_at(0, chain(0, size) + back)
+    steps_of(() => {
+      for item in [200, 400, 300] {
+        _ = tracker.apply([:add_root(item)])
+        for at, offset in offsets {
+          album = -1000 * (item + at)
+          _ = tracker.apply([Change<Int>.add_edge(0, album)] + chain(album, album + photos))
+          _ = tracker.apply([:add_edge(item + offset, album), :remove(:edge(0, album))])
+        }
+
+        expect tracker.apply([:remove(:root(item))]) == Report {}
+      }
+    })
+  })
+}
+
+test "moving the root to a new version doesn't visit the history" {
+  expect_no_growth(size => {
+    var tracker = tracker_rooted_at(0, chain(0, size))
+    steps_of(() => {
+      for version in reverse -100..0 {
+        before = version + 1
+        report =
+          tracker.apply([:remove(:root(before)), :add_root(version), :add_edge(version, before)])
+        expect report.stranded.is_empty()
+      }
+    })
+  })
+}
+
+// Moves of a gallery to the posts of a blog.
 
 // Photos are numbered from 1.
 const gallery = 0
@@ -203,6 +279,8 @@ test "a moved gallery hangs from the whole chain when its post stops being a roo
   expect site.apply([:remove(:node(post(50)))])
     == Report { stranded: all_from(50), forgotten: Set.of([post(50)]) }
 }
+
+// Moves of a folder whose files refer to it.
 
 // Files are numbered from 1.
 const folder = 0

@@ -1,8 +1,80 @@
 // Checks that a document costs no more to let go of when many others share its assets, or when
 // those have many parts.
-import orphans { Change, Tracker }
-import ./building { Order }
-import ./steps { expect_no_growth_from, steps_of }
+import orphans { Change, Report, Tracker }
+import ./building { Order, chain, tracker_rooted_at }
+import ./steps { expect_no_growth, expect_no_growth_from, steps_of }
+
+test "a shared asset doesn't pass over its dead documents again and again" {
+  asset = -1
+  expect_no_growth(size => {
+    var tracker = tracker_rooted_at(0, List.filled_by(size, document => :add_edge(document, asset)))
+    _ = tracker.apply(List.filled_by(size, document => :add_root(document)))
+    total = steps_of(() => {
+      for document in 0..size { _ = tracker.apply([:remove(:root(document))]) }
+    })
+
+    expect not tracker.is_live(asset)
+    total / size
+  })
+}
+
+// An asset moves to each visitor, and then has to resume its search where it left off. There are
+// two, since one that's alone searches on without trying the visitor.
+test "a shared asset doesn't pass over its dead documents again after a visitor has held it" {
+  (asset, other_asset, gap) = (-1, -2, 20)
+  expect_no_growth(size => {
+    var tracker = tracker_rooted_at(0, List.filled_by(size, document => :add_edge(document, asset)))
+    _ = tracker.apply(List.filled_by(size, document => :add_edge(document, other_asset)))
+    _ = tracker.apply(List.filled_by(size / gap, kept => :add_root(kept * gap)))
+    total = steps_of(() => {
+      for document in 0..size by gap {
+        visitor = size + document
+        _ = tracker.apply([:add_root(visitor), :add_edge(visitor, asset), :remove(:root(document))])
+        _ = tracker.apply([:remove(:root(visitor))])
+      }
+    })
+
+    expect not tracker.is_live(asset)
+    total / size
+  })
+}
+
+test "a queue whose items share an asset doesn't search all of them for each one that leaves" {
+  asset = -1
+  expect_no_growth_from(100, size => {
+    var tracker = tracker_rooted_at(0, List.filled_by(size, item => :add_edge(item, asset)))
+    _ = tracker.apply(chain(0, size))
+    total = steps_of(() => {
+      for item in 0..size {
+        _ = tracker.apply([:add_root(item + 1), :remove(:root(item))])
+      }
+    })
+
+    expect not tracker.is_live(asset)
+    total / size
+  })
+}
+
+test "a queue whose asset has many parts drains quickly, in either order" {
+  (size, asset) = (8000, -1)
+  parts = List.filled_by(1000, part => -2 - part)
+  uses = List.filled_by(size, item => Change<Int>.add_edge(item, asset))
+    + parts.map(part => Change<Int>.add_edge(asset, part))
+  edges = if each(true, false) { chain(0, size) + uses } else { uses + chain(0, size) }
+  var tracker = Tracker<Int>.new(), draining = 0
+  loading = steps_of(() => { _ = tracker.apply([Change<Int>.add_root(0)] + edges) })
+  for item in 0..size {
+    var stranded = Set.of([item])
+    if item == size - 1 { stranded.extend(parts + [asset]) }
+    draining += steps_of(() => {
+      expect tracker.apply([:remove(:root(item)), :add_root(item + 1)]) == Report { stranded }
+    })
+
+    expect draining < 5 * loading
+  }
+}
+
+// The rest draw queues of many shapes.
 
 type Count = Int where 1 <= it <= 10
 

@@ -1,7 +1,10 @@
 // Checks how much work the calls do. It counts steps, so it doesn't depend on the machine's speed.
-import orphans { Change, Removal, Report, Tracker }
+// Moves are in moves.tests, and queues and shared assets are in sharing.tests.
+import orphans { Change, Removal, Tracker }
 import ./building { chain, tracker_rooted_at }
 import ./steps { expect_no_growth, expect_no_growth_from, steps_of }
+
+// Batches and questions.
 
 test "a small change or question doesn't visit the rest of the graph" {
   expect_no_growth(size => {
@@ -18,146 +21,19 @@ test "a small change or question doesn't visit the rest of the graph" {
   })
 }
 
-test "moving a node deeper doesn't visit those below it" {
-  // Node 2 loses either its own edge, or its parent's.
-  cut = each(1, 0)
+test "a small batch costs no more when more nodes are waiting" {
   expect_no_growth(size => {
-    var tracker = tracker_rooted_at(0, chain(0, size) + [:add_edge(0, -30)] + chain(-30, -1))
+    var tracker =
+      tracker_rooted_at(-1, chain(0, size) + List.filled_by(size, node => :declare(node)))
     steps_of(() => {
-      _ = tracker.apply([:remove(:edge(cut, cut + 1)), :add_edge(-1, 2)])
-      expect tracker.is_live(size)
-    })
-  })
-}
-
-test "moving a node that many link back to doesn't visit all those below it" {
-  expect_no_growth(size => {
-    links_back = List.filled_by(40, step => Change<Int>.add_edge(2 + step, 1))
-    var tracker = tracker_rooted_at(0, chain(0, size) + links_back + [:add_edge(0, -1)])
-    steps_of(() => {
-      _ = tracker.apply([:remove(:edge(0, 1)), :add_edge(-1, 1)])
-      expect tracker.is_live(size)
-    })
-  })
-}
-
-test "moving a leaf to the end of a long path doesn't climb all of it" {
-  leaf = -1
-  expect_no_growth(size => {
-    var tracker = tracker_rooted_at(0, chain(0, size) + [:add_edge(0, leaf)])
-    steps_of(() => {
-      _ = tracker.apply([:remove(:edge(0, leaf)), :add_edge(size, leaf)])
-      expect tracker.is_live(leaf)
-    })
-  })
-}
-
-// Two albums move to the pinned item or just past it. Unpinning it may visit their photos.
-test "pinning an item of a long list, and moving albums to it, doesn't visit the rest" {
-  (photos, offsets, links_back) = (each(0, 300), each([0, 0], [0, 20], [20, 0]), each(true, false))
-  expect_no_growth_from(1000, size => {
-    back = List.filled_by(
-      if links_back { size } else { 0 },
-      item => Change<Int>.add_edge(item + 1, item),
-    )
-    var tracker = tracker_rooted_at(0, chain(0, size) + back)
-    steps_of(() => {
-      for item in [200, 400, 300] {
-        _ = tracker.apply([:add_root(item)])
-        for at, offset in offsets {
-          album = -1000 * (item + at)
-          _ = tracker.apply([Change<Int>.add_edge(0, album)] + chain(album, album + photos))
-          _ = tracker.apply([:add_edge(item + offset, album), :remove(:edge(0, album))])
-        }
-
-        expect tracker.apply([:remove(:root(item))]) == Report {}
+      for time in 1..20 {
+        tracker.set_clock(time)
+        _ = tracker.apply([:declare(0), :remove(:edge(1, 2)), :add_edge(-1, size)])
+        _ = tracker.apply([:add_edge(1, 2), :remove(:edge(-1, size))])
+        expect [0, 2, size].all(node => tracker.wait_start(node) == time)
       }
     })
   })
-}
-
-test "moving the root to a new version doesn't visit the history" {
-  expect_no_growth(size => {
-    var tracker = tracker_rooted_at(0, chain(0, size))
-    steps_of(() => {
-      for version in reverse -100..0 {
-        before = version + 1
-        report =
-          tracker.apply([:remove(:root(before)), :add_root(version), :add_edge(version, before)])
-        expect report.stranded.is_empty()
-      }
-    })
-  })
-}
-
-test "a shared asset doesn't pass over its dead documents again and again" {
-  asset = -1
-  expect_no_growth(size => {
-    var tracker = tracker_rooted_at(0, List.filled_by(size, document => :add_edge(document, asset)))
-    _ = tracker.apply(List.filled_by(size, document => :add_root(document)))
-    total = steps_of(() => {
-      for document in 0..size { _ = tracker.apply([:remove(:root(document))]) }
-    })
-
-    expect not tracker.is_live(asset)
-    total / size
-  })
-}
-
-// An asset moves to each visitor, and then has to resume its search where it left off. There are
-// two, since one that's alone searches on without trying the visitor.
-test "a shared asset doesn't pass over its dead documents again after a visitor has held it" {
-  (asset, other_asset, gap) = (-1, -2, 20)
-  expect_no_growth(size => {
-    var tracker = tracker_rooted_at(0, List.filled_by(size, document => :add_edge(document, asset)))
-    _ = tracker.apply(List.filled_by(size, document => :add_edge(document, other_asset)))
-    _ = tracker.apply(List.filled_by(size / gap, kept => :add_root(kept * gap)))
-    total = steps_of(() => {
-      for document in 0..size by gap {
-        visitor = size + document
-        _ = tracker.apply([:add_root(visitor), :add_edge(visitor, asset), :remove(:root(document))])
-        _ = tracker.apply([:remove(:root(visitor))])
-      }
-    })
-
-    expect not tracker.is_live(asset)
-    total / size
-  })
-}
-
-test "a queue whose items share an asset doesn't search all of them for each one that leaves" {
-  asset = -1
-  expect_no_growth_from(100, size => {
-    var tracker = tracker_rooted_at(0, List.filled_by(size, item => :add_edge(item, asset)))
-    _ = tracker.apply(chain(0, size))
-    total = steps_of(() => {
-      for item in 0..size {
-        _ = tracker.apply([:add_root(item + 1), :remove(:root(item))])
-      }
-    })
-
-    expect not tracker.is_live(asset)
-    total / size
-  })
-}
-
-test "a queue whose asset has many parts drains quickly, in either order" {
-  (size, asset) = (8000, -1)
-  parts = List.filled_by(1000, part => -2 - part)
-  uses = List.filled_by(size, item => Change<Int>.add_edge(item, asset))
-    + parts.map(part => Change<Int>.add_edge(asset, part))
-  edges = if each(true, false) { chain(0, size) + uses } else { uses + chain(0, size) }
-  var tracker = Tracker<Int>.new(), draining = 0
-  loading = steps_of(() => { _ = tracker.apply([Change<Int>.add_root(0)] + edges) })
-  for item in 0..size {
-    var stranded = Set.of([item])
-    if item == size - 1 { stranded.extend(parts + [asset]) }
-    draining += steps_of(() => {
-      expect tracker.apply([:remove(:root(item)), :add_root(item + 1)]) == Report { stranded }
-    })
-
-    expect draining < 5 * loading
-  }
 }
 
 test "a hub that loses its edges one by one isn't rebuilt for each" {
@@ -169,15 +45,6 @@ test "a hub that loses its edges one by one isn't rebuilt for each" {
     })
 
     total / size
-  })
-}
-
-test "a preview that names a shared asset once for each document lists its edges only once" {
-  asset = -1
-  expect_no_growth_from(50, size => {
-    var tracker = tracker_rooted_at(0, List.filled_by(size, document => :add_edge(document, asset)))
-    removals = List.filled(size, Removal<Int>.node(asset))
-    steps_of(() => { expect tracker.preview(removals) == Set.of([asset]) }) / size
   })
 }
 
@@ -197,6 +64,51 @@ test "stranding a tangle of loops costs about as much as building it" {
 
   expect max(previewing, stranding) < 2 * building
 }
+
+// Previews of removals.
+
+test "a preview that names a shared asset once for each document lists its edges only once" {
+  asset = -1
+  expect_no_growth_from(50, size => {
+    var tracker = tracker_rooted_at(0, List.filled_by(size, document => :add_edge(document, asset)))
+    removals = List.filled(size, Removal<Int>.node(asset))
+    steps_of(() => { expect tracker.preview(removals) == Set.of([asset]) }) / size
+  })
+}
+
+type Hub = Int where 0 <= it < 4
+type Copies = Int where 1 <= it <= 100
+
+fn widened(removal: Removal<Hub>) -> Removal<Int> {
+  match removal {
+    :root(node) => :root(node)
+    :edge(source, target) => :edge(source, target)
+    :node(node) => :node(node)
+  }
+}
+
+// Besides the edges among them, the hubs each have one from and one to a hundred other nodes.
+test "previewing any removals costs about as much as applying them" (
+  edges: List<(Hub, Hub)>,
+  drawn: List<Removal<Hub>>,
+  copies: Copies,
+) {
+  var changes: List<Change<Int>> = edges.map(((source, target)) => :add_edge(source, target))
+  for hub in 0..4 {
+    for other in 100..200 {
+      changes += [:add_edge(other, hub), :add_edge(hub, other + 100)]
+    }
+  }
+
+  var tracker = tracker_rooted_at(0, changes)
+  removals = List.filled(copies, drawn.map(widened)).flat_map(list => list)
+  batch = removals.map(removal => Change<Int>.remove(removal))
+  previewing = steps_of(() => { _ = tracker.preview(removals) })
+  applying = steps_of(() => { _ = tracker.apply(batch) })
+  expect previewing < 3 * applying
+}
+
+// Sweeps and their previews.
 
 // Each draft uses the root, which has an edge to and from every live node, and a photo of its own.
 test "a sweep and its preview cost no more when there are more live nodes" {
@@ -218,21 +130,6 @@ test "a sweep and its preview cost no more when there are more live nodes" {
         _ = tracker.apply([:declare(draft), :add_edge(draft, 0), :add_edge(draft, photo)])
         expected = if time > 5 { Set.of([draft + 5, photo + 5]) } else { Set() }
         expect tracker.preview_sweep(5) == expected and tracker.sweep(5) == expected
-      }
-    })
-  })
-}
-
-test "a small batch costs no more when more nodes are waiting" {
-  expect_no_growth(size => {
-    var tracker =
-      tracker_rooted_at(-1, chain(0, size) + List.filled_by(size, node => :declare(node)))
-    steps_of(() => {
-      for time in 1..20 {
-        tracker.set_clock(time)
-        _ = tracker.apply([:declare(0), :remove(:edge(1, 2)), :add_edge(-1, size)])
-        _ = tracker.apply([:add_edge(1, 2), :remove(:edge(-1, size))])
-        expect [0, 2, size].all(node => tracker.wait_start(node) == time)
       }
     })
   })
@@ -293,36 +190,4 @@ test "a limited sweep costs in proportion to the dead nodes and their edges" {
     _ = tracker.apply(edges)
     steps_of(() => { expect tracker.sweep(0, limit).size == expected }) / size
   })
-}
-
-type Hub = Int where 0 <= it < 4
-type Copies = Int where 1 <= it <= 100
-
-fn widened(removal: Removal<Hub>) -> Removal<Int> {
-  match removal {
-    :root(node) => :root(node)
-    :edge(source, target) => :edge(source, target)
-    :node(node) => :node(node)
-  }
-}
-
-// Besides the edges among them, the hubs each have one from and one to a hundred other nodes.
-test "previewing any removals costs about as much as applying them" (
-  edges: List<(Hub, Hub)>,
-  drawn: List<Removal<Hub>>,
-  copies: Copies,
-) {
-  var changes: List<Change<Int>> = edges.map(((source, target)) => :add_edge(source, target))
-  for hub in 0..4 {
-    for other in 100..200 {
-      changes += [:add_edge(other, hub), :add_edge(hub, other + 100)]
-    }
-  }
-
-  var tracker = tracker_rooted_at(0, changes)
-  removals = List.filled(copies, drawn.map(widened)).flat_map(list => list)
-  batch = removals.map(removal => Change<Int>.remove(removal))
-  previewing = steps_of(() => { _ = tracker.preview(removals) })
-  applying = steps_of(() => { _ = tracker.apply(batch) })
-  expect previewing < 3 * applying
 }
