@@ -82,7 +82,7 @@ test "removals that are harmless alone can strand a node together" {
   expect tracker.preview([:edge("ann", "logo"), :edge("bo", "logo")]) == nodes(["logo"])
 }
 
-test "a dead node is listed until its last edge is removed" {
+test "an undeclared dead node is listed until its last edge is removed" {
   var tracker = tracker_with(graph_of(["home"], [("home", "a"), ("a", "b"), ("draft", "home")]))
   expect tracker.dead_nodes() == nodes(["draft"])
   _ = tracker.apply([:remove(:edge("home", "a"))])
@@ -92,7 +92,7 @@ test "a dead node is listed until its last edge is removed" {
   expect tracker.dead_nodes().is_empty()
 }
 
-test "nodes that were never live are forgotten with their last edge" {
+test "undeclared nodes that were never live are forgotten with their last edge" {
   var tracker = tracker_with(graph_of(["home"], [("draft", "photo")]))
   expect tracker.apply([:remove(:node("draft"))]) == Report { forgotten: nodes(["draft", "photo"]) }
   expect tracker.apply([:add_edge("note", "scan")]) == Report {}
@@ -100,7 +100,7 @@ test "nodes that were never live are forgotten with their last edge" {
   expect report == Report { forgotten: nodes(["note", "scan"]) }
 }
 
-test "a node that comes and goes within a batch is forgotten" {
+test "an undeclared node that comes and goes within a batch is forgotten" {
   var tracker = tracker_with(graph_of(["home"], []))
   unlinked = tracker.apply([:add_edge("home", "upload"), :remove(:edge("home", "upload"))])
   expect unlinked == Report { forgotten: nodes(["upload"]) }
@@ -108,7 +108,7 @@ test "a node that comes and goes within a batch is forgotten" {
   expect unpinned == Report { forgotten: nodes(["pin"]) }
 }
 
-test "a stranded node is forgotten once, in the batch that takes its last edge" {
+test "an undeclared stranded node is forgotten once, in the batch that takes its last edge" {
   var tracker =
     tracker_with(graph_of(["home"], [("home", "a"), ("a", "b"), ("b", "a"), ("home", "c")]))
   unlinked = tracker.apply([:remove(:edge("home", "a")), :remove(:edge("home", "c"))])

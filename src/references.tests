@@ -31,7 +31,7 @@ test "removing a node takes its root and all of its edges, and no others" {
   expect not references.has_edge(each("a", "b"), "b") and not references.has_edge("b", "c")
 }
 
-test "a key is remembered only while it's a root or an edge names it" {
+test "an undeclared key is remembered only while it's a root or an edge names it" {
   references = references_after([
     :add_root("root"),
     :add_edge("root", "gone"),

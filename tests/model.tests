@@ -117,7 +117,7 @@ fn Model.expect_allowed(self, forgotten: Set<Int>, grace: Int, limit: Int) {
   expect forgotten.is_empty() == (due.is_empty() or limit <= 0)
   if forgotten.is_empty() { return }
 
-  // Unless it breaks a link, or a tie leaves a choice, the ticket's own answer is the only one.
+  // Unless it breaks a link, or a tie leaves a choice, taking the oldest is the only right answer.
   oldest = @forgotten_with(due.first_items(limit))
   is_tied = limit < due.size and @starts[due[limit - 1]] == @starts[due[limit]]
   if not is_tied and not @breaks_a_link(oldest) { expect forgotten == oldest }
