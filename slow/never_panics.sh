@@ -1,25 +1,7 @@
 #!/bin/sh
 # Checks that an importer can prove that its own calls of the tracker never panic. Run it from the
 # package's folder. test/importer.sh checks the same of the README's example.
-set -eu
-
-package=$PWD
-folder=$(mktemp -d)
-trap 'rm -rf "$folder"' EXIT
-cd "$folder"
-
-run() {
-  "$@" >"$folder/said" 2>&1 && return
-  cat "$folder/said"
-  echo "failed: $*"
-  exit 1
-}
-
-run stet new app tool empty
-cd app
-rm -f src/main.tests
-claim='claim never panics except ["deep recursion"]'
-run stet add "$package" me/orphans
+. test/helpers/importer_project.sh
 
 # A function that only applies a batch, with Int keys.
 cat >src/main.stet <<END

@@ -1,37 +1,19 @@
 #!/bin/sh
 # Releases the README's example from a project of its own, and checks what that importer is told.
-set -eu
-
-package=$PWD
-folder=$(mktemp -d)
-trap 'rm -rf "$folder"' EXIT
-cd "$folder"
-
-fail() {
-  cat "$folder/said"
-  echo "failed: $1"
-  exit 1
-}
-
-run() { "$@" >"$folder/said" 2>&1 || fail "$*"; }
-
-run stet new app tool empty
-cd app
-rm -f src/main.tests
-sed -n '/^```stet$/,/^```$/p' "$package/README.md" | grep -v '^```' >../example
-cp ../example src/main.stet
+. test/helpers/importer_project.sh
 
 # The README accounts for each of these. A recursion with no limit would count as another guard,
 # which matters because the claims about panics leave out running out of stack.
-run stet add "$package" me/orphans
-grep -q 'has 3 calls of `panic`, 10 unproved guards .* 2 loops ' ../said ||
+grep -q 'has 3 calls of `panic`, 10 unproved guards .* 2 loops ' "$said" ||
   fail "the places that an importer is warned of have changed"
 
+sed -n '/^```stet$/,/^```$/p' "$package/README.md" | grep -v '^```' >../example
+cp ../example src/main.stet
 run stet release
-if grep -q '^Proved' ../said; then fail "an importer has to prove the package's claims again"; fi
+if grep -q '^Proved' "$said"; then fail "an importer has to prove the package's claims again"; fi
 
 run out/main
-[ "$(LC_ALL=C sort ../said)" = "3 would be stranded
+[ "$(LC_ALL=C sort "$said")" = "3 would be stranded
 day 35: delete upload
 day 40: delete paris
 day 40: delete rome
@@ -43,8 +25,7 @@ home -> rome -> paris" ] || fail "the example doesn't print what its comments sa
 run stet prove
 
 # It can also prove that applying a batch never panics.
-claim='  claim never panics except ["deep recursion"]'
-awk -v claim="$claim" '{ print } /^fn save\(/ { print claim "\n" }' ../example >src/main.stet
+awk -v claim="$claim" '{ print } /^fn save\(/ { print "  " claim "\n" }' ../example >src/main.stet
 run grep -F "$claim" src/main.stet
 run stet prove --thorough
 run stet release
