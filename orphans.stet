@@ -11,8 +11,8 @@ part proofs/orphans, proofs/sweep, proofs/limit
 
 import ./src/forest { Forest, Plan, Support }
 import ./src/grace {
-  can_go_together, carries_on, due_nodes, end_isolated_waits, has_only_edges_at, is_left_isolated,
-  is_old, is_restarted, just_dead_nodes_wait, update_waits,
+  are_old_with_no_outside_source, carries_on, due_nodes, end_isolated_waits, has_only_edges_at,
+  is_left_isolated, is_old, is_restarted, just_dead_nodes_wait, update_waits,
 }
 import ./src/graph { Edge, Id }
 import ./src/limit { breaks_no_link, has_its_sources, is_one_group, leads_to, within_limit }

@@ -2,11 +2,12 @@
 
 part of orphans
 
-// The due nodes can go together, and a path from a young node never enters a set that can.
+// The due nodes are old and have no outside source, and a path from a young node never enters such
+// a set.
 proof fn largest_set_is_due<K: Key + Copy + Owned>(tracker: Tracker<K>, due: Set<Id>, grace: Int) {
-  require can_go_together(due.keys(), tracker.waits, tracker.references.graph, grace)
+  require are_old_with_no_outside_source(due.keys(), tracker.waits, tracker.references.graph, grace)
   require every other: List<Id> {
-    if can_go_together(other, tracker.waits, tracker.references.graph, grace) {
+    if are_old_with_no_outside_source(other, tracker.waits, tracker.references.graph, grace) {
       every id in other { due.has(id) }
     }
   }
@@ -20,7 +21,7 @@ proof fn largest_set_is_due<K: Key + Copy + Owned>(tracker: Tracker<K>, due: Set
     only_needed_keys_are_kept(tracker, node)
     prove every path: Path<K> { not tracker.is_path_from_young(node, path.nodes, grace) } by {
       if tracker.is_path_from_young(node, path.nodes, grace) {
-        a_path_is_spared(tracker, due, grace, path.nodes, path.nodes.size - 1)
+        a_path_is_protected(tracker, due, grace, path.nodes, path.nodes.size - 1)
       }
     }
   }
@@ -47,7 +48,7 @@ proof fn largest_set_is_due<K: Key + Copy + Owned>(tracker: Tracker<K>, due: Set
     }
   }
 
-  prove can_go_together(stated, tracker.waits, tracker.references.graph, grace)
+  prove are_old_with_no_outside_source(stated, tracker.waits, tracker.references.graph, grace)
   prove every node: K {
     if tracker.is_due(node, grace) { numbering.id(node) is some(id) and stated.has(id) }
   } by {
@@ -55,20 +56,20 @@ proof fn largest_set_is_due<K: Key + Copy + Owned>(tracker: Tracker<K>, due: Set
   }
 }
 
-proof fn a_path_is_spared<K: Key + Copy + Owned>(
+proof fn a_path_is_protected<K: Key + Copy + Owned>(
   tracker: Tracker<K>,
   due: Set<Id>,
   grace: Int,
   path: [K],
   at: Int,
 ) {
-  require can_go_together(due.keys(), tracker.waits, tracker.references.graph, grace)
+  require are_old_with_no_outside_source(due.keys(), tracker.waits, tracker.references.graph, grace)
   require 0 <= at < path.size and tracker.is_path_from_young(path[path.size - 1], path, grace)
   claim tracker.references.numbering.id(path[at]) is some(id) and not due.has(id)
   decreases at
 
   if at > 0 {
-    a_path_is_spared(tracker, due, grace, path, at - 1)
+    a_path_is_protected(tracker, due, grace, path, at - 1)
     numbering = tracker.references.numbering
     if numbering.id(path[at - 1]) is some(source) and numbering.id(path[at]) is some(target) {
       prove tracker.references.graph.has(Edge { source, target })
@@ -85,7 +86,7 @@ proof fn a_young_node_is_not_due<K: Key + Copy + Owned>(tracker: Tracker<K>, nod
   prove tracker.is_young(node, grace) == tracker.is_path_from_young(node, path.nodes, grace)
 }
 
-// A path that spared the source would go on to the target.
+// A path that protected the source would go on to the target.
 proof fn sources_are_due_too<K: Key + Copy + Owned>(
   tracker: Tracker<K>,
   source: K,

@@ -186,17 +186,17 @@ fn has_waited(waits: Waits, node: Id) -> Bool {
   waits.start(node) is some(start) and start < waits.clock
 }
 
-// The waiting nodes that aren't young, and that no path leads to from one that is. A path that
-// leaves the dead nodes can't come back to them, so this never follows a live node's edges.
+// The waiting nodes that aren't *protected*, by being young or by a path from one that is. A path
+// that leaves the dead nodes can't come back to them, so this never follows a live node's edges.
 pub fn due_nodes(waits: Waits, graph: Graph, grace: Int) -> Set<Id> {
-  claim can_go_together(result.keys(), waits, graph, grace)
+  claim are_old_with_no_outside_source(result.keys(), waits, graph, grace)
   claim every other: List<Id> {
-    if can_go_together(other, waits, graph, grace) {
+    if are_old_with_no_outside_source(other, waits, graph, grace) {
       every node in other { result.has(node) }
     }
   }
 
-  var due = Set<Id>(), spared = List<Id>()
+  var due = Set<Id>(), protected = List<Id>()
   for at, wait in waits.all {
     invariant every node: Id {
       due.has(node)
@@ -204,52 +204,52 @@ pub fn due_nodes(waits: Waits, graph: Graph, grace: Int) -> Set<Id> {
     }
 
     invariant every node: Id {
-      spared.has(node)
+      protected.has(node)
         == (waits.all[..at].any(done => done.node == node) and not is_old(waits, node, grace))
     }
 
-    if waits.clock - wait.start < grace { spared.push(wait.node) } else { due.add(wait.node) }
+    if waits.clock - wait.start < grace { protected.push(wait.node) } else { due.add(wait.node) }
   }
 
-  while spared.pop() is some(source) {
+  while protected.pop() is some(source) {
     invariant every node in due { is_old(waits, node, grace) }
-    invariant every node in spared { waits.has(node) and not due.has(node) }
+    invariant every node in protected { waits.has(node) and not due.has(node) }
     invariant every edge: Edge {
       if graph.has(edge) and due.has(edge.target) and waits.has(edge.source) {
-        due.has(edge.source) or spared.has(edge.source)
+        due.has(edge.source) or protected.has(edge.source)
       }
     }
 
-    // No node is spared without need.
+    // No node is protected without need.
     invariant every other: List<Id> {
-      if can_go_together(other, waits, graph, grace) {
+      if are_old_with_no_outside_source(other, waits, graph, grace) {
         every node in other { due.has(node) }
       }
     }
 
-    decreases due.size + spared.size
+    decreases due.size + protected.size
 
     targets = graph.targets(source)
     for target in targets {
       invariant every node in due { is_old(waits, node, grace) }
-      invariant every node in spared { waits.has(node) and not due.has(node) }
+      invariant every node in protected { waits.has(node) and not due.has(node) }
       invariant waits.has(source) and not due.has(source)
       invariant every edge: Edge {
         if graph.has(edge) and due.has(edge.target) and waits.has(edge.source) {
           due.has(edge.source)
-            or spared.has(edge.source)
+            or protected.has(edge.source)
             or (edge.source == source and _rest.has(edge.target))
         }
       }
 
       invariant every other: List<Id> {
-        if can_go_together(other, waits, graph, grace) {
+        if are_old_with_no_outside_source(other, waits, graph, grace) {
           every node in other { due.has(node) }
         }
       }
 
       prove graph.has(Edge { source, target })
-      if due.swap_remove(target) { spared.push(target) }
+      if due.swap_remove(target) { protected.push(target) }
     }
   }
 
@@ -301,7 +301,12 @@ pub spec fn is_old(waits: Waits, node: Id, grace: Int) -> Bool {
 
 // Whether these nodes are all old, and no other waiting node has an edge to one of them. The due
 // nodes are the largest such set.
-pub spec fn can_go_together(nodes: [Id], waits: Waits, graph: Graph, grace: Int) -> Bool {
+pub spec fn are_old_with_no_outside_source(
+  nodes: [Id],
+  waits: Waits,
+  graph: Graph,
+  grace: Int,
+) -> Bool {
   (every node in nodes { is_old(waits, node, grace) }) and every edge: Edge {
     if graph.has(edge) and nodes.has(edge.target) and waits.has(edge.source) {
       nodes.has(edge.source)

@@ -5,7 +5,7 @@ pub data Edge { source: Id, target: Id }
 
 pub spec fn Edge.touches(self, node: Id) -> Bool { @source == node or @target == node }
 
-// `peak` is the most that a removal has left in the two sets, since they last gave up their spare
+// `peak` is the most that a removal has left in the two sets, since they last gave up their unused
 // room.
 type Neighbors { sources: Set<Id> = Set(), targets: Set<Id> = Set(), peak: Int = 0 }
 
@@ -81,14 +81,14 @@ pub fn Graph.remove(edit self, edge: Edge) -> Bool {
   if max(edge.source, edge.target) >= @nodes.size { return false }
   if not @nodes[edge.source].targets.swap_remove(edge.target) { return false }
   @nodes[edge.target].sources.swap_remove(edge.source)
-  @nodes[edge.source].free_spare_room()
-  @nodes[edge.target].free_spare_room()
+  @nodes[edge.source].free_unused_room()
+  @nodes[edge.target].free_unused_room()
   true
 }
 
 // A Set keeps its memory as it empties, so in time every node could otherwise be holding the memory
 // of the largest hub. This waits until most of the edges have gone, so their removals pay for it.
-fn Neighbors.free_spare_room(edit self) {
+fn Neighbors.free_unused_room(edit self) {
   claim every node: Id { @sources.has(node) == (old @sources).has(node) }
   claim every node: Id { @targets.has(node) == (old @targets).has(node) }
 

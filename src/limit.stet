@@ -30,10 +30,11 @@ pub fn within_limit(take due: Set<Id>, waits: Waits, graph: Graph, limit: Int) -
   proof pigeonhole(due.keys(), node => node, order)
   by_age = oldest_first(order, waits)
   oldest = Set.of(by_age[..limit])
-  if can_go_alone(oldest, graph) { return oldest }
+  if leaves_no_broken_link(oldest, graph) { return oldest }
 
   // This choice comes second, since it may spend the limit on undeclared nodes that needn't count.
-  if other_oldest(by_age, due, waits, graph, limit) is some(other) and can_go_alone(other, graph) {
+  if other_oldest(by_age, due, waits, graph, limit) is some(other)
+      and leaves_no_broken_link(other, graph) {
     return other
   }
 
@@ -55,13 +56,13 @@ fn other_oldest(by_age: [Id], due: Set<Id>, waits: Waits, graph: Graph, limit: I
   if older.is_empty() or older.size == limit { return none }
 
   var unneeded = copy due
-  for node in older { _ = split_off_group(edit unneeded, graph, node) }
+  for node in older { _ = split_off_leading_to(edit unneeded, graph, node) }
   Set.of(by_age.sorted_by(node => (start_of(node, waits), unneeded.has(node)))[..limit])
 }
 
 // Whether removing these nodes breaks no link. Any other that refers to one of them has to be left
 // with no edge, so that it's forgotten too. A declared node still has its edge to the anchor.
-fn can_go_alone(nodes: Set<Id>, graph: Graph) -> Bool {
+fn leaves_no_broken_link(nodes: Set<Id>, graph: Graph) -> Bool {
   claim result == breaks_no_link(nodes, graph)
 
   // Each source is only looked at once, since it may refer to all of the nodes.
@@ -109,8 +110,10 @@ fn take_in_turns(order: [Id], due: Set<Id>, waits: Waits, graph: Graph, limit: I
     if taken.size == limit or (start > turn and is_turn_unfinished) { break }
     turn = max(turn, start)
 
-    group = split_off_group(edit untried, graph, node)
-    if group.size <= limit - taken.size and can_follow(group, taken, graph) {
+    // The other groups that lead to the node have been tried, so this is just its own. It's empty
+    // if that has been tried too.
+    group = split_off_leading_to(edit untried, graph, node)
+    if group.size <= limit - taken.size and outside_sources_are_taken(group, taken, graph) {
       taken.add_all(group)
     } else {
       is_turn_unfinished = true
@@ -119,11 +122,11 @@ fn take_in_turns(order: [Id], due: Set<Id>, waits: Waits, graph: Graph, limit: I
 
   if not taken.is_empty() { return taken }
   untried = due
-  split_off_group(edit untried, graph, order[0])
+  split_off_leading_to(edit untried, graph, order[0])
 }
 
 // Whether every node that refers to the group is in it, or has been taken.
-fn can_follow(group: Set<Id>, taken: Set<Id>, graph: Graph) -> Bool {
+fn outside_sources_are_taken(group: Set<Id>, taken: Set<Id>, graph: Graph) -> Bool {
   claim result == every edge: Edge {
     if graph.has(edge) and group.has(edge.target) {
       group.has(edge.source) or taken.has(edge.source)
@@ -134,8 +137,7 @@ fn can_follow(group: Set<Id>, taken: Set<Id>, graph: Graph) -> Bool {
 }
 
 // Removes and returns the node and those that have a path to it, as far as they're among `nodes`.
-// That's just its group, if those that refer to the group have already been removed.
-fn split_off_group(edit nodes: Set<Id>, graph: Graph, node: Id) -> Set<Id> {
+fn split_off_leading_to(edit nodes: Set<Id>, graph: Graph, node: Id) -> Set<Id> {
   claim every other: Id {
     (old nodes).has(other) == (nodes.has(other) or result.has(other))
   }
@@ -146,37 +148,37 @@ fn split_off_group(edit nodes: Set<Id>, graph: Graph, node: Id) -> Set<Id> {
     if graph.has(edge) and result.has(edge.target) { not nodes.has(edge.source) }
   }
 
-  var group = Set<Id>(), found = List<Id>()
+  var leading = Set<Id>(), found = List<Id>()
   if nodes.swap_remove(node) { found.push(node) }
   while found.pop() is some(target) {
     invariant every other: Id {
-      (old nodes).has(other) == (nodes.has(other) or group.has(other) or found.has(other))
+      (old nodes).has(other) == (nodes.has(other) or leading.has(other) or found.has(other))
     }
 
     invariant every other: Id {
-      if group.has(other) or found.has(other) { leads_to(graph, other, node) }
+      if leading.has(other) or found.has(other) { leads_to(graph, other, node) }
     }
 
     invariant every edge: Edge {
-      if graph.has(edge) and group.has(edge.target) { not nodes.has(edge.source) }
+      if graph.has(edge) and leading.has(edge.target) { not nodes.has(edge.source) }
     }
 
     decreases nodes.size + found.size
 
-    group.add(target)
+    leading.add(target)
     sources = graph.sources(target)
     for source in sources {
       invariant every other: Id {
-        (old nodes).has(other) == (nodes.has(other) or group.has(other) or found.has(other))
+        (old nodes).has(other) == (nodes.has(other) or leading.has(other) or found.has(other))
       }
 
-      invariant not nodes.has(node) and group.has(target)
+      invariant not nodes.has(node) and leading.has(target)
       invariant every other: Id {
-        if group.has(other) or found.has(other) { leads_to(graph, other, node) }
+        if leading.has(other) or found.has(other) { leads_to(graph, other, node) }
       }
 
       invariant every edge: Edge {
-        if graph.has(edge) and group.has(edge.target) and nodes.has(edge.source) {
+        if graph.has(edge) and leading.has(edge.target) and nodes.has(edge.source) {
           edge.target == target and _rest.has(edge.source)
         }
       }
@@ -185,7 +187,7 @@ fn split_off_group(edit nodes: Set<Id>, graph: Graph, node: Id) -> Set<Id> {
     }
   }
 
-  group
+  leading
 }
 
 // Lists the due nodes by their turns. A node's turn is the latest start among its own wait and
@@ -217,7 +219,7 @@ fn in_turn_order(due: Set<Id>, waits: Waits, graph: Graph) -> List<Id> {
       }
     }
 
-    if unseen.has(node) { order += split_off_reached(edit unseen, graph, node) }
+    if unseen.has(node) { order += split_off_reached_from(edit unseen, graph, node) }
   }
 
   order.reversed()
@@ -225,7 +227,7 @@ fn in_turn_order(due: Set<Id>, waits: Waits, graph: Graph) -> List<Id> {
 
 // Removes and returns the nodes that a depth-first search among them reaches from the first, in the
 // order in which it leaves them.
-fn split_off_reached(edit nodes: Set<Id>, graph: Graph, first: Id) -> List<Id> {
+fn split_off_reached_from(edit nodes: Set<Id>, graph: Graph, first: Id) -> List<Id> {
   proved require nodes.has(first)
   claim every node: Id {
     (old nodes).has(node) == (nodes.has(node) or result.has(node))

@@ -73,8 +73,8 @@ fn ring(size: Int) {
 
   tracker.set_clock(10)
   _ = tracker.apply([:declare(0)])
-  timed("ring: spare every node from a sweep", size, 150, () => {
-    check(tracker.sweep(10).is_empty(), "one young node spares the ring")
+  timed("ring: protect every node from a sweep", size, 150, () => {
+    check(tracker.sweep(10).is_empty(), "one young node protects the ring")
   })
 
   timed("ring: preview sweeping every node", size, 200, () => {

@@ -4,7 +4,7 @@ import ./building { nodes, tracker_with }
 import ./timeline { apply_at, sweep_at }
 
 // Declares the first at time 1, the second at 2 and so on.
-fn declare_in_turn(edit tracker: Tracker<Text>, names: [Text]) {
+fn declare_one_by_one(edit tracker: Tracker<Text>, names: [Text]) {
   for at, name in names { _ = apply_at(edit tracker, at + 1, [:declare(name)]) }
 }
 
@@ -20,7 +20,7 @@ fn ring(names: [Text]) -> List<Change<Text>> {
 
 test "a limit takes the oldest nodes, and leaves the rest as they were" {
   var tracker = tracker_with([])
-  declare_in_turn(edit tracker, ["a", "b", "c", "d", "e"])
+  declare_one_by_one(edit tracker, ["a", "b", "c", "d", "e"])
   expect sweep_at(edit tracker, 40, limit: 2) == nodes(["a", "b"])
   expect tracker.is_declared("c") and tracker.wait_start("c") == 3
   expect sweep_at(edit tracker, 40, limit: 2) == nodes(["c", "d"])
@@ -80,7 +80,7 @@ test "an old node that a young one uses isn't due, and takes none of the limit" 
 
 test "an old photo waits for the newer draft that uses it, even if both are due" {
   var tracker = tracker_with([:add_edge("draft", "photo")])
-  declare_in_turn(edit tracker, ["photo", "upload", "draft", "latest"])
+  declare_one_by_one(edit tracker, ["photo", "upload", "draft", "latest"])
   for name in ["upload", "draft", "photo", "latest"] {
     expect sweep_at(edit tracker, 40, limit: 1) == nodes([name])
   }
@@ -96,7 +96,7 @@ test "a sweep goes by turns if the oldest nodes can't go together" {
 
 test "an old photo doesn't wait for an undeclared draft that's forgotten along with it" {
   var tracker = tracker_with([])
-  declare_in_turn(edit tracker, ["photo", "upload"])
+  declare_one_by_one(edit tracker, ["photo", "upload"])
   _ = apply_at(edit tracker, 3, [:add_edge("draft", "photo")])
   expect sweep_at(edit tracker, 40, limit: 1) == nodes(["photo", "draft"])
   expect sweep_at(edit tracker, 40, limit: 1) == nodes(["upload"])
@@ -104,7 +104,7 @@ test "an old photo doesn't wait for an undeclared draft that's forgotten along w
 
 test "an old photo waits for an undeclared draft that another edge would keep known" {
   var tracker = tracker_with([:add_root("home")])
-  declare_in_turn(edit tracker, ["photo", "upload"])
+  declare_one_by_one(edit tracker, ["photo", "upload"])
   other = each(("draft", "home"), ("draft", "draft"), ("folder", "draft"))
   _ = apply_at(edit tracker, 3, [:add_edge("draft", "photo"), :add_edge(other.0, other.1)])
   expect sweep_at(edit tracker, 40, limit: 1) == nodes(["upload"])

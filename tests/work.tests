@@ -135,7 +135,7 @@ test "a sweep and its preview cost no more when there are more live nodes" {
   })
 }
 
-// A chain of drafts shares a photo. The middle one is young, and spares the second half.
+// A chain of drafts shares a photo. The middle one is young, and protects the second half.
 test "a sweep and its preview cost in proportion to the dead nodes and their edges" {
   photo = -2
   expect_no_growth(size => {
