@@ -1,13 +1,25 @@
 // Chooses which of the due nodes a sweep takes, when its limit doesn't allow them all.
 //
 // A node can't go while one that stays refers to it, or that link would break. So a loop can only
-// go as a whole. A *group* is the nodes that have paths to each other, or one that's in no loop.
+// go as a whole, and an old node may have to wait for a newer one.
+//
+// - A *group* is the nodes that have paths to each other, or one that's in no loop.
+// - A node's *turn* is the latest start among its own wait and those of the nodes that have a path
+//   to it. So no node's turn is earlier than that of one that refers to it.
+// - If the limit falls among equal waits, a *blocker* is a node that has a path to one that's older
+//   than those. The older node may be unable to go without it.
+//
+// `within_limit` makes the first of these three choices that breaks no link:
+//
+// 1. The oldest nodes, with equal waits in turn order.
+// 2. The oldest nodes, with the blockers first among equal waits. This comes second, since it may
+//    spend the limit on undeclared blockers that needn't count.
+// 3. Whole groups, turn by turn. This never breaks a link, but may pass over the oldest nodes, stop
+//    short of the limit, or take one loop that's larger than it.
 
 import ./grace { has_only_edges_at, is_left_isolated }
 import ./graph { Edge, Graph, Id }
 import ./waits { Time, Waits }
-
-type Step = enter(Id) | leave(Id)
 
 // The due nodes to remove, which are the oldest unless that would break a link.
 pub fn within_limit(take due: Set<Id>, waits: Waits, graph: Graph, limit: Int) -> Set<Id> {
@@ -29,23 +41,63 @@ pub fn within_limit(take due: Set<Id>, waits: Waits, graph: Graph, limit: Int) -
   order = in_turn_order(due, waits, graph)
   proof pigeonhole(due.keys(), node => node, order)
   by_age = oldest_first(order, waits)
+
   oldest = Set.of(by_age[..limit])
   if leaves_no_broken_link(oldest, graph) { return oldest }
 
-  // This choice comes second, since it may spend the limit on undeclared nodes that needn't count.
-  if other_oldest(by_age, due, waits, graph, limit) is some(other)
-      and leaves_no_broken_link(other, graph) {
-    return other
+  if oldest_with_blockers_first(by_age, due, waits, graph, limit) is some(unblocked)
+      and leaves_no_broken_link(unblocked, graph) {
+    return unblocked
   }
 
   take_in_turns(order, due, waits, graph, limit)
 }
 
-// Another choice among the equal waits in which the limit falls, or none if that couldn't help. It
-// begins with those that have a path to an older node, which can't go without them. The rest stay
-// in turn order, so each comes after those that refer to it. If all the nodes are declared and none
-// is in a loop, it therefore breaks a link only if every choice does.
-fn other_oldest(by_age: [Id], due: Set<Id>, waits: Waits, graph: Graph, limit: Int) -> Set<Id>? {
+// Lists the due nodes by their turns. Each turn opens with a node whose own wait began then. No
+// group's first node comes before that of a group that refers to it.
+//
+// That's the reverse of the order in which depth-first searches leave the nodes, if each search
+// begins at the newest node that's left.
+fn in_turn_order(due: Set<Id>, waits: Waits, graph: Graph) -> List<Id> {
+  proved require every node in due { waits.has(node) }
+  claim every node: Id { result.has(node) == due.has(node) }
+
+  // Nothing outside the first node's group leads to it.
+  claim if has_its_sources(due.keys(), graph) and result.size > 0 {
+    every node: Id {
+      if leads_to(graph, node, result[0]) { leads_to(graph, result[0], node) }
+    }
+  }
+
+  var unseen = copy due, order = List<Id>()
+  by_age = oldest_first(due.keys(), waits)
+  for at, node in reverse by_age {
+    invariant every other: Id { due.has(other) == (unseen.has(other) or order.has(other)) }
+    invariant every done in by_age[at..] { not unseen.has(done) }
+    invariant if has_its_sources(due.keys(), graph) { has_its_sources(unseen.keys(), graph) }
+    invariant if has_its_sources(due.keys(), graph) and order.last() is some(last) {
+      every other: Id {
+        if leads_to(graph, other, last) { unseen.has(other) or leads_to(graph, last, other) }
+      }
+    }
+
+    if unseen.has(node) { order += split_off_reached_from(edit unseen, graph, node) }
+  }
+
+  order.reversed()
+}
+
+// The second choice, or none if it couldn't help, as when the limit doesn't fall among equal waits.
+// The blockers stay in turn order, as do the rest, so each node comes after those that refer to it.
+// If all the nodes are declared and none is in a loop, it therefore breaks a link only if every
+// choice does.
+fn oldest_with_blockers_first(
+  by_age: [Id],
+  due: Set<Id>,
+  waits: Waits,
+  graph: Graph,
+  limit: Int,
+) -> Set<Id>? {
   proved require limit > 0 and every node in by_age { waits.has(node) }
   claim if result is some(nodes) {
     0 < nodes.size <= limit and every node in nodes { by_age.has(node) }
@@ -55,9 +107,9 @@ fn other_oldest(by_age: [Id], due: Set<Id>, waits: Waits, graph: Graph, limit: I
   older = by_age.filter(node => start_of(node, waits) < tie)
   if older.is_empty() or older.size == limit { return none }
 
-  var unneeded = copy due
-  for node in older { _ = split_off_leading_to(edit unneeded, graph, node) }
-  Set.of(by_age.sorted_by(node => (start_of(node, waits), unneeded.has(node)))[..limit])
+  var non_blockers = copy due
+  for node in older { _ = split_off_leading_to(edit non_blockers, graph, node) }
+  Set.of(by_age.sorted_by(node => (start_of(node, waits), non_blockers.has(node)))[..limit])
 }
 
 // Whether removing these nodes breaks no link. Any other that refers to one of them has to be left
@@ -86,8 +138,8 @@ fn leaves_no_broken_link(nodes: Set<Id>, graph: Graph) -> Bool {
   sources.all(source => is_left_isolated(graph, nodes, source))
 }
 
-// Takes whole groups, turn by turn, while they fit. If that takes nothing, the first group is a
-// loop that will never fit, so it goes alone.
+// The third choice takes whole groups, turn by turn, while they fit. If that takes nothing, the
+// first group is a loop that will never fit, so it goes alone.
 fn take_in_turns(order: [Id], due: Set<Id>, waits: Waits, graph: Graph, limit: Int) -> Set<Id> {
   proved require limit > 0 and order.size > 0
   proved require every node in order { due.has(node) and waits.has(node) }
@@ -190,40 +242,7 @@ fn split_off_leading_to(edit nodes: Set<Id>, graph: Graph, node: Id) -> Set<Id> 
   leading
 }
 
-// Lists the due nodes by their turns. A node's turn is the latest start among its own wait and
-// those of the nodes that have a path to it, and each turn opens with a node whose own wait began
-// then. No group's first node comes before that of a group that refers to it.
-//
-// That's the reverse of the order in which depth-first searches leave the nodes, if each search
-// begins at the newest node that's left.
-fn in_turn_order(due: Set<Id>, waits: Waits, graph: Graph) -> List<Id> {
-  proved require every node in due { waits.has(node) }
-  claim every node: Id { result.has(node) == due.has(node) }
-
-  // Nothing outside the first node's group leads to it.
-  claim if has_its_sources(due.keys(), graph) and result.size > 0 {
-    every node: Id {
-      if leads_to(graph, node, result[0]) { leads_to(graph, result[0], node) }
-    }
-  }
-
-  var unseen = copy due, order = List<Id>()
-  by_age = oldest_first(due.keys(), waits)
-  for at, node in reverse by_age {
-    invariant every other: Id { due.has(other) == (unseen.has(other) or order.has(other)) }
-    invariant every done in by_age[at..] { not unseen.has(done) }
-    invariant if has_its_sources(due.keys(), graph) { has_its_sources(unseen.keys(), graph) }
-    invariant if has_its_sources(due.keys(), graph) and order.last() is some(last) {
-      every other: Id {
-        if leads_to(graph, other, last) { unseen.has(other) or leads_to(graph, last, other) }
-      }
-    }
-
-    if unseen.has(node) { order += split_off_reached_from(edit unseen, graph, node) }
-  }
-
-  order.reversed()
-}
+type Step = enter(Id) | leave(Id)
 
 // Removes and returns the nodes that a depth-first search among them reaches from the first, in the
 // order in which it leaves them.
