@@ -243,39 +243,12 @@ pub fn Tracker.wait_start(self, node: read K) -> Int? {
 // as 0. But it never breaks a link. So a node may have to wait for a newer one that refers to it,
 // and a loop that's larger than the limit goes whole, in a sweep of its own.
 pub fn Tracker.sweep(edit self, grace: Int, limit: Int? = none) -> Set<K> {
-  claim every node: K {
-    result.has(node) == (old self).preview_sweep(grace, limit).has(node)
-  }
+  claim terminates
+  claim never panics
 
-  claim if limit is some(most) { (old self).is_within_limit(result, most) }
+  // --- What it returns ---
 
-  // A limit only puts deletion off.
-  claim every node in result { (old self).is_swept(node, grace) }
-  claim every node: K {
-    @is_swept(node, grace) == ((old self).is_swept(node, grace) and not result.has(node))
-  } by {
-    the_rest_are_still_swept(old self, self, result, grace, node)
-  }
-
-  claim if (old self).has_room_for_all(grace, limit) {
-    every node: K { result.has(node) == (old self).is_swept(node, grace) }
-  }
-
-  claim result.is_empty()
-    == ((limit is some(most) and most <= 0)
-      or every node: K { not (old self).is_swept(node, grace) })
-
-  claim every node: K {
-    if (old self).is_declared(node) and (old self).is_young(node, grace) { not result.has(node) }
-  } by {
-    a_young_node_is_not_due(old self, node, grace)
-  }
-
-  // It leaves no broken link.
-  claim every source: K, target: K {
-    if (old self).has_edge(source, target) and @is_known(source) { @has_edge(source, target) }
-  }
-
+  // It returns just the nodes that it forgets.
   claim every node: K {
     result.has(node) == ((old self).is_known(node) and not @is_known(node))
   } by {
@@ -283,7 +256,51 @@ pub fn Tracker.sweep(edit self, grace: Int, limit: Int? = none) -> Set<K> {
     only_needed_keys_are_kept(self, node)
   }
 
-  // It takes the edges and declarations of the due nodes that it returns, and changes nothing else.
+  // Those are just what its preview names.
+  claim every node: K {
+    result.has(node) == (old self).preview_sweep(grace, limit).has(node)
+  }
+
+  // Each is due, or is known only by its edges to and from due nodes.
+  claim every node in result { (old self).is_swept(node, grace) }
+
+  // A declared node is sure of its grace.
+  claim every node: K {
+    if (old self).is_declared(node) and (old self).is_young(node, grace) { not result.has(node) }
+  } by {
+    a_young_node_is_not_due(old self, node, grace)
+  }
+
+  // --- Its limit ---
+
+  // It keeps to the limit, unless it takes a single loop.
+  claim if limit is some(most) { (old self).is_within_limit(result, most) }
+
+  // With no limit, or one that has room for every due node, it takes them all.
+  claim if (old self).has_room_for_all(grace, limit) {
+    every node: K { result.has(node) == (old self).is_swept(node, grace) }
+  }
+
+  // It takes something, unless the limit is 0 or less, or there's nothing to take.
+  claim result.is_empty()
+    == ((limit is some(most) and most <= 0)
+      or every node: K { not (old self).is_swept(node, grace) })
+
+  // A limit only puts deletion off, since a later sweep can take just what this one left over.
+  claim every node: K {
+    @is_swept(node, grace) == ((old self).is_swept(node, grace) and not result.has(node))
+  } by {
+    the_rest_are_still_swept(old self, self, result, grace, node)
+  }
+
+  // --- What it leaves ---
+
+  // It leaves no broken link.
+  claim every source: K, target: K {
+    if (old self).has_edge(source, target) and @is_known(source) { @has_edge(source, target) }
+  }
+
+  // It takes just the edges of the due nodes that it returns.
   claim every source: K, target: K {
     @has_edge(source, target)
       == ((old self).has_edge(source, target)
@@ -291,22 +308,23 @@ pub fn Tracker.sweep(edit self, grace: Int, limit: Int? = none) -> Set<K> {
         and not (result.has(target) and (old self).is_due(target, grace)))
   }
 
+  // It takes just their declarations.
   claim every node: K {
     @is_declared(node)
       == ((old self).is_declared(node)
         and not (result.has(node) and (old self).is_due(node, grace)))
   }
 
+  // No node stops or starts being a root, or live.
   claim every node: K { @is_root(node) == (old self).is_root(node) }
   claim every node: K { @is_live(node) == (old self).is_live(node) }
+
+  // It restarts no wait, and doesn't move the clock.
   claim every node: K {
     result.has(node) or @wait_start(node) == (old self).wait_start(node)
   }
 
   claim @clock() == (old self).clock()
-
-  claim terminates
-  claim never panics
 
   ids = @ids_to_sweep(grace, limit)
 
@@ -327,6 +345,9 @@ pub fn Tracker.sweep(edit self, grace: Int, limit: Int? = none) -> Set<K> {
 
 // Returns just what `sweep` would, and changes nothing.
 pub fn Tracker.preview_sweep(self, grace: Int, limit: Int? = none) -> Set<K> {
+  // This claim alone is in private terms. A limit may leave a choice among equal waits, which the
+  // public ones don't settle. So it says that the preview makes its choice by `ids_to_sweep`, as
+  // the sweep does, and that's how the sweep proves that it returns what its preview named.
   claim every node: K {
     result.has(node) == @loses_every_edge(node, @ids_to_sweep(grace, limit))
   }
@@ -437,7 +458,9 @@ fn report_of<K: Key + Copy + Owned>(plan: Plan, before: Forest, known: Reference
   report
 }
 
-// The claims above are written in these terms, which say nothing of how the tracker works.
+// The claims of the public calls are written in these terms, which say nothing of how the tracker
+// works. The one exception is the first claim of `preview_sweep`, whose comment says why. The
+// private terms, which the private functions' claims use too, are in proofs/ and src/.
 
 pub spec data Path<K> { nodes: List<K> }
 pub spec data Nodes<K> { nodes: List<K> }
