@@ -14,3 +14,27 @@ test "the wiki's loop is kept, stranded and revived" {
     "Nothing keeps map.png",
   ]
 }
+
+test "a photo is kept between its cut and its paste, and deleted only after its grace period" {
+  (home, photo) = (Item.page("Home"), Item.image("photo.png"))
+  cut = Change<Item>.remove(:edge(home, photo))
+  var wiki = Wiki {}
+  wiki.store(1, [home, photo])
+  _ = wiki.save(1, [:add_root(home), :add_edge(home, photo)])
+  _ = wiki.save(50, [cut])
+  wiki.clean_up(51)
+  _ = wiki.save(52, [:add_edge(home, photo)])
+  _ = wiki.save(60, [cut])
+  wiki.clean_up(89)
+  expect wiki.stored == Set.of([home, photo])
+  wiki.clean_up(90)
+  expect wiki.stored == Set.of([home])
+}
+
+test "an item that's removed by name is deleted at once" {
+  draft = Item.page("Draft")
+  var wiki = Wiki {}
+  wiki.store(1, [draft])
+  _ = wiki.save(1, [:remove(:node(draft))])
+  expect wiki.stored.is_empty()
+}
