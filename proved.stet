@@ -83,16 +83,16 @@ proof fn edge_after_removals(
   }
 }
 
-// The harm that a cleanup must never do: once the stranded nodes are deleted, no root has gone, and
-// no node that's left alive refers to one that has.
-pub fn stranded_nodes_are_safe_to_delete(
+// A node that's reported as stranded isn't a root, and no live node refers to it. It may yet be
+// revived, so it's not to be deleted until it's forgotten.
+pub fn stranded_nodes_are_out_of_use(
   edit tracker: Tracker<Text>,
   changes: [Change<Text>],
 ) -> ProofOnly<Bool> {
   claim result
 
   stranded = tracker.apply(changes).stranded
-  proof_only(every node in stranded { is_safe_to_delete(tracker, node) })
+  proof_only(every node in stranded { is_out_of_use(tracker, node) })
 }
 
 // The calls that change a tracker.
@@ -263,14 +263,14 @@ pub fn new_tracker_is_empty(node: Text) -> Bool {
   not tracker.is_live(node) and tracker.dead_nodes().is_empty()
 }
 
-// A listed node is as safe to delete as a stranded one, and has an edge or a declaration for its
-// removal to take.
-pub fn dead_nodes_are_safe_to_delete(tracker: Tracker<Text>) -> Set<Text> {
+// The same goes for a node that's listed as dead as for a stranded one: it isn't a root, and no
+// live node refers to it. It still has an edge or a declaration, so it hasn't been forgotten.
+pub fn dead_nodes_are_out_of_use(tracker: Tracker<Text>) -> Set<Text> {
   claim every node in result {
-    is_safe_to_delete(tracker, node) and (tracker.is_named(node) or tracker.is_declared(node))
+    is_out_of_use(tracker, node) and (tracker.is_named(node) or tracker.is_declared(node))
   }
 
-  // Deleting them all leaves no edge that a root doesn't reach.
+  // None is missed: each edge leads from a live node or a listed one.
   claim every source: Text, target: Text {
     if tracker.has_edge(source, target) { result.has(source) or tracker.is_live(source) }
   }
@@ -278,7 +278,7 @@ pub fn dead_nodes_are_safe_to_delete(tracker: Tracker<Text>) -> Set<Text> {
   tracker.dead_nodes()
 }
 
-spec fn is_safe_to_delete(tracker: Tracker<Text>, node: Text) -> Bool {
+spec fn is_out_of_use(tracker: Tracker<Text>, node: Text) -> Bool {
   not tracker.is_root(node) and every source: Text {
     not (tracker.is_live(source) and tracker.has_edge(source, node))
   }
