@@ -251,9 +251,6 @@ pub fn Tracker.sweep(edit self, grace: Int, limit: Int? = none) -> Set<K> {
   // It returns just the nodes that it forgets.
   claim every node: K {
     result.has(node) == ((old self).is_known(node) and not @is_known(node))
-  } by {
-    only_needed_keys_are_kept(old self, node)
-    only_needed_keys_are_kept(self, node)
   }
 
   // Those are just what its preview names.
@@ -411,7 +408,6 @@ fn Tracker.due_ids(self, grace: Int) -> Set<Id> {
 
   claim @are_due(result, grace) by { largest_set_is_due(self, result, grace) }
   claim every node: K { @is_swept(node, grace) == @loses_every_edge(node, result) } by {
-    largest_set_is_due(self, result, grace)
     swept_nodes_lose_every_edge(self, result, grace, node)
   }
 

@@ -242,10 +242,6 @@ pub fn References.isolate(edit self, nodes: Set<Id>) -> List<Edge> {
         @graph.has(other) == (before.has(other) and not edges[..at].has(other))
       }
 
-      invariant every other: Edge {
-        removed.has(other) == ((old @graph).has(other) and not @graph.has(other))
-      }
-
       if @graph.remove(edge) { removed.push(edge) }
     }
   }
